@@ -1,0 +1,38 @@
+// Who may dial in, and in which role. The department lists them in a file.
+import net
+import server/auth_throttle
+import server/config
+import ./people { Name, Role }
+import ./refusal { Refusal }
+
+pub type Directory { tokens: config.Tokens, roles: Map<Name, Role> }
+
+// Someone who has shown their token. Only this module can make one.
+pub type Caller { pub readonly name: Name, pub readonly role: Role }
+
+pub fn load(file: Path) -> Directory {
+  tokens = config.tokens_from_file(file)
+  var roles = Map<Name, Role>()
+  for listed in tokens.names() {
+    name = Name.of(listed) else fail config.exit_error(
+      2,
+      "the name {listed} isn't 1 to 32 lower-case letters, digits, dots, dashes or underscores",
+    )
+    [role] = Role.all.filter(role => tokens.names_with(role.code).has(listed))
+      else fail config.exit_error(2, "{listed} needs one role: 1 student, 2 adviser or 3 chair")
+    roles[name] = role
+  }
+
+  Directory { tokens, roles }
+}
+
+pub fn Directory.log_in(self, socket: net.Conn, token: Str) -> Caller fails Refusal {
+  match auth_throttle.verify_token_text(socket, token, @tokens) {
+    :valid(listed) => {
+      name = Name.of(listed) else panic("load checked every name")
+      Caller { name, role: @roles[name] }
+    }
+    :invalid => fail Refusal.token
+    :try_later => fail Refusal.busy
+  }
+}

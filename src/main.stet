@@ -1,0 +1,40 @@
+// adviser --listen HOST:PORT --people FILE --data FOLDER
+//
+// A relay that runs interviews between thesis students and advisers, and then matches them.
+// README.md describes the protocol.
+import cli
+import net
+import system
+import tasks
+import server/listener
+import server/saved_state
+import ./directory { Directory }
+import ./state { database }
+import ./talk
+
+data Options is cli.Cli {
+  listen: net.Address,  // where people dial in
+  people: cli.File,     // a line for each person: name, role (1 student, 2 adviser, 3 chair), token
+  data: cli.File,       // the folder that holds this year's interviews, rankings and matches
+}
+
+fn serve(address: net.Address, directory: Directory) {
+  has_listened = listener.serve(
+    address.host,
+    address.port,
+    talk.options,
+    port => Console.line("listening on {address.line_with_port(port)}"),
+    connection => talk.handle_connection(edit connection, directory),
+    talk.send_goodbye,
+  )
+  if not has_listened { tasks.quit(1) }
+}
+
+fn main() {
+  system.private_file_modes()  // so that this machine's other users can't read the rankings
+  options = cli.read<Options>("adviser")
+  listed = directory.load(options.people.path())
+  with saved_state.Store = database.open_in(options.data.path()) {
+    database.upkeep().run(() => serve(options.listen, listed))
+  }
+}

@@ -1,0 +1,13 @@
+// Why a command was refused. The client gets "ERR", the case's name and its explanation.
+pub table Refusal | explanation: Str {
+  unknown         | "that isn't a command"
+  login           | "begin with LOGIN and your token"
+  token           | "that token isn't known"
+  busy            | "too many tries, so wait a moment"
+  role            | "that command isn't for your role"
+  changed_role    | "you joined in another role, so ask the chair"
+  interests       | "give 1 to 10 topics of up to 60 bytes, with commas between them"
+  full            | "the department is full"
+}
+
+pub fn Refusal.line(self) -> Text { "ERR {@name}: {@explanation}\n" }
