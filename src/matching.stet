@@ -1,0 +1,240 @@
+// Deferred acceptance. Students apply in the order of their lists, and each adviser keeps the best
+// applicants so far.
+import ./people { Name }
+
+// An adviser's free places, and the students whom they would take, best first.
+pub data Opening { places: Size, ranking: List<Name> }
+
+// Those who take part in one matching. A list may name people who don't, and they're passed over.
+pub data Market { students: Map<Name, List<Name>>, advisers: Map<Name, Opening> }
+
+// The positions are private, since they would give away part of each ranking.
+pub type Match {
+  pub readonly student: Name,
+  pub readonly adviser: Name,
+  choice: Size,  // Where the adviser is in the student's list.
+  rank: Size,    // Where the student is in the adviser's list.
+}
+
+// ## What a good matching is
+
+// Someone who isn't in a list comes after all who are.
+spec fn position(list: [Name], name: Name) -> Int { list.find(name) else list.size }
+
+spec fn load(matches: [Match], adviser: Name) -> Int {
+  matches.count(pair => pair.adviser == adviser)
+}
+
+spec fn listed_each_other(market: Market, student: Name, adviser: Name) -> Bool {
+  market.students.get(student) is some(list)
+    and list.has(adviser)
+    and market.advisers.get(adviser) is some(opening)
+    and opening.ranking.has(student)
+}
+
+// The student has no adviser, or has one whom they like less than this one.
+spec fn student_would_switch(
+  market: Market,
+  matches: [Match],
+  student: Name,
+  adviser: Name,
+) -> Bool {
+  market.students.get(student) is some(list) and every pair in matches {
+    if pair.student == student { position(list, adviser) < position(list, pair.adviser) }
+  }
+}
+
+// The adviser listed this student, and has a free place or a student whom they like less.
+spec fn adviser_would_take(market: Market, matches: [Match], student: Name, adviser: Name) -> Bool {
+  market.advisers.get(adviser) is some(opening)
+    and opening.ranking.has(student)
+    and (load(matches, adviser) < opening.places or any pair in matches {
+      pair.adviser == adviser
+        and position(opening.ranking, student) < position(opening.ranking, pair.student)
+    })
+}
+
+spec fn is_stable(market: Market, matches: [Match]) -> Bool {
+  every student, list in market.students {
+    every adviser in list {
+      not (student_would_switch(market, matches, student, adviser)
+        and adviser_would_take(market, matches, student, adviser))
+    }
+  }
+}
+
+spec fn fits_places(market: Market, matches: [Match]) -> Bool {
+  every adviser, opening in market.advisers { load(matches, adviser) <= opening.places }
+}
+
+spec fn has_one_adviser_each(matches: [Match]) -> Bool {
+  every i in 0..matches.size {
+    every j in 0..matches.size { i == j or matches[i].student != matches[j].student }
+  }
+}
+
+// ## Finding one
+
+pub fn deferred_acceptance(market: Market) -> List<Match> {
+  // **Stable.** No student and adviser would both rather have each other than what they got.
+  claim is_stable(market, result)
+
+  // **Places.** No adviser gets more students than they have places, and no student two advisers.
+  claim fits_places(market, result) and has_one_adviser_each(result)
+
+  // **Consent.** Nobody is matched with someone they left off their list.
+  claim every pair in result { listed_each_other(market, pair.student, pair.adviser) }
+  claim terminates
+
+  var held = List<Match>()
+  students = market.students.keys()
+  for at, student in students {
+    invariant is_sound(market, held)
+    invariant every i in 0..at { is_settled(market, held, students[i]) }
+    invariant every i in at..students.size { not is_held(held, students[i]) }
+
+    admit(market, edit held, student)
+  }
+
+  held
+}
+
+// Lets a new student apply, and then anyone who loses their place as a result, until each of them
+// is held or has run out of advisers.
+fn admit(market: Market, edit held: List<Match>, newcomer: Name) {
+  proved require is_sound(market, held)
+  proved require market.students.has(newcomer) and not is_held(held, newcomer)
+  claim is_sound(market, held)
+  claim every other: Name {
+    if other == newcomer or is_settled(market, old held, other) { is_settled(market, held, other) }
+  }
+
+  claim every other: Name {
+    if is_held(held, other) { other == newcomer or is_held(old held, other) }
+  }
+
+  claim terminates
+
+  var student = newcomer, choice: Size = 0
+  while market.students[student].get(choice) is some(adviser) {
+    invariant is_sound(market, held)
+    invariant market.students.has(student) and not is_held(held, student)
+    invariant student == newcomer or is_held(old held, student)
+    invariant was_refused_by_first(market, held, student, choice)
+    invariant every other: Name {
+      if other != student and (other == newcomer or is_settled(market, old held, other)) {
+        is_settled(market, held, other)
+      }
+    }
+
+    invariant every other: Name {
+      if is_held(held, other) { other == newcomer or is_held(old held, other) }
+    }
+
+    decreases choices_left(market, student, choice)
+      + held.sum(pair => choices_left(market, pair.student, pair.choice))
+
+    match answer(market, held, student, adviser) {
+      :refuse => choice += 1
+      :accept(rank) => {
+        held.push(Match { student, adviser, choice, rank })
+        return
+      }
+      :replace(at, rank) => {
+        dropped = replace(edit held[at], Match { student, adviser, choice, rank })
+        student = dropped.student
+        choice = dropped.choice + 1
+      }
+    }
+  }
+}
+
+// What an adviser does with an application. `at` is the match that has to make way for it.
+type Answer = refuse | accept(rank: Size) | replace(at: Size, rank: Size)
+
+fn answer(market: Market, held: [Match], student: Name, adviser: Name) -> Answer {
+  proved require is_sound(market, held)
+  claim match result {
+    :refuse => not adviser_would_take(market, held, student, adviser)
+    :accept(rank) => has_rank(market, student, adviser, rank)
+      and load(held, adviser) < market.advisers[adviser].places
+    :replace(at, rank) => has_rank(market, student, adviser, rank)
+      and load(held, adviser) >= market.advisers[adviser].places
+      and is_least_liked(held, adviser, at)
+      and rank < held[at].rank
+  }
+
+  opening = market.advisers.get(adviser) else return :refuse
+  rank = opening.ranking.find(student) else return :refuse
+  if held.count(pair => pair.adviser == adviser) < opening.places { return :accept(rank) }
+  at = least_liked(held, adviser) else return :refuse
+  if rank < held[at].rank { :replace(at, rank) } else { :refuse }
+}
+
+fn least_liked(held: [Match], adviser: Name) -> Size? {
+  claim if result is some(at) {
+    is_least_liked(held, adviser, at)
+  } else {
+    every pair in held { pair.adviser != adviser }
+  }
+
+  var least: Size? = none
+  for at, pair in held {
+    invariant if least is some(found) {
+      is_least_liked(held[..at], adviser, found)
+    } else {
+      every i in 0..at { held[i].adviser != adviser }
+    }
+
+    if pair.adviser != adviser { continue }
+    if least is some(found) and held[found].rank >= pair.rank { continue }
+    least = at
+  }
+
+  least
+}
+
+// ## Why it works
+
+spec fn is_held(held: [Match], student: Name) -> Bool {
+  any pair in held { pair.student == student }
+}
+
+spec fn has_rank(market: Market, student: Name, adviser: Name, rank: Int) -> Bool {
+  market.advisers.get(adviser) is some(opening)
+    and opening.ranking.has(student)
+    and position(opening.ranking, student) == rank
+}
+
+spec fn is_least_liked(held: [Match], adviser: Name, at: Int) -> Bool {
+  0 <= at < held.size
+    and held[at].adviser == adviser
+    and every pair in held { pair.adviser != adviser or pair.rank <= held[at].rank }
+}
+
+spec fn choices_left(market: Market, student: Name, choice: Int) -> Int {
+  if market.students.get(student) is some(list) { max(list.size - choice, 0) } else { 0 }
+}
+
+// None of the first advisers in the student's list would take them now. An adviser's students only
+// get better, so once that's true it stays true.
+spec fn was_refused_by_first(market: Market, held: [Match], student: Name, count: Int) -> Bool {
+  market.students.get(student) is some(list)
+    and 0 <= count <= list.size
+    and every i in 0..count { not adviser_would_take(market, held, student, list[i]) }
+}
+
+spec fn is_settled(market: Market, held: [Match], student: Name) -> Bool {
+  is_held(held, student)
+    or (market.students.get(student) is some(list)
+      and was_refused_by_first(market, held, student, list.size))
+}
+
+spec fn is_sound(market: Market, held: [Match]) -> Bool {
+  fits_places(market, held) and has_one_adviser_each(held) and every pair in held {
+    market.students.get(pair.student) is some(list)
+      and list.get(pair.choice) == pair.adviser
+      and has_rank(market, pair.student, pair.adviser, pair.rank)
+      and was_refused_by_first(market, held, pair.student, pair.choice)
+  }
+}
