@@ -1,0 +1,134 @@
+// Decides who interviews whom in one round. Students are seated in order of fewest interviews, and
+// one who is seated may be moved to another adviser to make room, but never loses their turn.
+import ./people { Name }
+
+// A student who wants an interview.
+pub data Seeker {
+  interviews: Size,     // How many they've had.
+  arrival: Size,        // This breaks ties.
+  options: List<Name>,  // The advisers whom they could see, best first.
+}
+
+// Each busy adviser's student.
+pub type Seats = Map<Name, Name>
+
+spec fn is_seated(seats: Seats, student: Name) -> Bool {
+  any _, seated in seats { seated == student }
+}
+
+// Each student sees one of their own options, and at most one.
+spec fn is_possible(seekers: Map<Name, Seeker>, seats: Seats) -> Bool {
+  every adviser, student in seats {
+    seekers.get(student) is some(seeker)
+      and seeker.options.has(adviser)
+      and every other, seated in seats { other == adviser or seated != student }
+  }
+}
+
+spec fn is_busy_with_as_few(
+  seekers: Map<Name, Seeker>,
+  seats: Seats,
+  adviser: Name,
+  interviews: Int,
+) -> Bool {
+  seats.get(adviser) is some(student)
+    and seekers.get(student) is some(seeker)
+    and seeker.interviews <= interviews
+}
+
+pub fn seat_students(seekers: Map<Name, Seeker>) -> Seats {
+  claim is_possible(seekers, result)
+
+  // **Fair turns.** A student only sits out if every adviser whom they could see is busy, with
+  // someone who has had no more interviews than they have.
+  claim every student, seeker in seekers {
+    is_seated(result, student) or every adviser in seeker.options {
+      is_busy_with_as_few(seekers, result, adviser, seeker.interviews)
+    }
+  }
+
+  queue = seekers.entry_list().sorted_by(entry => (entry.value.interviews, entry.value.arrival))
+
+  // A search that failed would fail again at the same advisers, so later ones leave them alone.
+  var seats = Seats(), dead_ends = Set<Name>()
+  for at, entry in queue {
+    invariant is_possible(seekers, seats)
+    invariant every adviser in dead_ends { seats.has(adviser) }
+    invariant every _, student in seats {
+      any i in 0..at { queue[i].key == student }
+    }
+
+    invariant every i in 0..at {
+      is_seated(seats, queue[i].key) or every adviser in queue[i].value.options {
+        dead_ends.has(adviser)
+          and is_busy_with_as_few(seekers, seats, adviser, queue[i].value.interviews)
+      }
+    }
+
+    prove every adviser, _ in seats {
+      is_busy_with_as_few(seekers, seats, adviser, entry.value.interviews)
+    }
+
+    spec before = seats
+    var tried = copy dead_ends
+    if not find_seat(seekers, edit seats, edit tried, entry.key) {
+      dead_ends = tried
+      prove every adviser in entry.value.options {
+        dead_ends.has(adviser)
+          and is_busy_with_as_few(seekers, seats, adviser, entry.value.interviews)
+      }
+    }
+
+    prove every other: Name {
+      if is_seated(before, other) { is_seated(seats, other) }
+    }
+  }
+
+  seats
+}
+
+// Gives a student their best free adviser. If there's none, it takes a busy one who hasn't been
+// tried, as long as that adviser's student can be seated somewhere else.
+fn find_seat(
+  seekers: Map<Name, Seeker>,
+  edit seats: Seats,
+  edit tried: Set<Name>,
+  student: Name,
+) -> Bool {
+  proved require is_possible(seekers, seats)
+  proved require seekers.has(student) and not is_seated(seats, student)
+  proved require every adviser in tried { seats.has(adviser) }
+  claim is_possible(seekers, seats)
+  claim every adviser in tried { seats.has(adviser) }
+  claim every adviser in old tried {
+    tried.has(adviser) and seats.get(adviser) == (old seats).get(adviser)
+  }
+
+  claim if result {
+    every other: Name {
+      is_seated(seats, other) == (other == student or is_seated(old seats, other))
+    }
+  } else {
+    seats == old seats and every adviser in seekers[student].options { tried.has(adviser) }
+  }
+
+  options = seekers[student].options
+  if options.first_where(adviser => not seats.has(adviser)) is some(free) {
+    seats[free] = student
+    return true
+  }
+
+  for at, adviser in options {
+    invariant seats == old seats
+    invariant every each in tried { seats.has(each) }
+    invariant every each in old tried { tried.has(each) }
+    invariant every i in 0..at { tried.has(options[i]) }
+
+    if not tried.add(adviser) { continue }
+    moved = replace(edit seats[adviser], student)
+    if find_seat(seekers, edit seats, edit tried, moved) { return true }
+    seats[adviser] = moved
+  }
+
+  false
+}
