@@ -9,6 +9,7 @@ import tasks
 import server/listener
 import server/saved_state
 import ./directory { Directory }
+import ./hub
 import ./state { database }
 import ./talk
 
@@ -34,7 +35,7 @@ fn main() {
   system.private_file_modes()  // so that this machine's other users can't read the rankings
   options = cli.read<Options>("adviser")
   listed = directory.load(options.people.path())
-  with saved_state.Store = database.open_in(options.data.path()) {
+  with saved_state.Store = database.open_in(options.data.path()), hub.Lines = hub.new() {
     database.upkeep().run(() => serve(options.listen, listed))
   }
 }

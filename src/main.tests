@@ -1,5 +1,5 @@
 // These tests run the real main on a simulated network, disk and clock.
-import server/scenarios { checkpoint, send_sigterm, set_disk_fault, write_bytes }
+import server/scenarios { checkpoint, close, send_sigterm, set_disk_fault, write_bytes }
 
 with scenarios
 
@@ -22,6 +22,8 @@ fn with_server(scenario: fn()) {
 fn send(connection: Str, line: Str) -> Text {
   write_bytes(connection, "{line}\n", 10s).bytes().utf8_lossy()
 }
+
+fn receive(connection: Str) -> Text { write_bytes(connection, "", 100ms).bytes().utf8_lossy() }
 
 fn log_in(name: Str) -> Text { send(name, "LOGIN token-of-the-person-{name}") }
 
@@ -70,5 +72,37 @@ test "a shutdown doesn't wait for an idle client" {
     send_sigterm()
     expect since.exit_codes() == [0]
     expect checkpoint().at - since.at < 1000
+  })
+}
+
+test "only the chair sees who has joined, and who is here" {
+  with_server(() => {
+    for name in ["ada", "bob", "cy", "knuth", "chair"] { _ = log_in(name) }
+    expect send("knuth", "PLACES 2").starts_with("ERR not_joined:")
+    for name in ["ada", "bob", "cy", "knuth"] { _ = send(name, "JOIN Logic, algorithms") }
+    expect send("knuth", "PLACES 2") == "OK\n"
+    expect send("ada", "PLACES 2").starts_with("ERR role:")
+    expect send("knuth", "WHO").starts_with("ERR role:")
+    close("bob")
+    expect send("cy", "QUIT") == "OK\n"
+
+    expect send("chair", "WHO") == """
+      - knuth adviser here places=2: logic, algorithms
+      - ada student here: logic, algorithms
+      - bob student away: logic, algorithms
+      - cy student away: logic, algorithms
+      OK
+
+      """
+  })
+}
+
+test "a second login takes over from the first" {
+  with_server(() => {
+    for name in ["ada", "chair"] { _ = log_in(name) }
+    expect send("laptop", "LOGIN token-of-the-person-ada").starts_with("OK ada student\n")
+    expect receive("ada") == "* BYE you logged in somewhere else\n"
+    expect send("laptop", "JOIN logic").starts_with("OK\n")
+    expect send("chair", "WHO").starts_with("- ada student here")
   })
 }

@@ -19,6 +19,7 @@ pub table Role | code: Int {
 pub type Name = Text where is_name(it)
 pub type Topic = Text where 1 <= it.size <= max_topic_size and is_printable(it)
 pub type Interests = List<Topic> where 1 <= it.size <= max_topics
+pub type Places = Int where 0 <= it <= max_students
 
 fn is_name(text: Str) -> Bool {
   1 <= text.size <= max_name_size

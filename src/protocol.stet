@@ -1,11 +1,23 @@
 // Reads a client's lines. A line is a verb, in either case, and then its arguments.
 import unicode
-import ./people { Interests, Topic }
+import ./people { Interests, Places, Role, Topic }
 import ./refusal { Refusal }
 
 pub const max_line_size = 1_024
 
-pub type Request = join(Interests)
+// A command changes what's saved.
+pub type Command = join(Interests) | set_places(Places)
+
+pub type Request = command(Command) | who | quit
+
+pub fn Request.is_open_to(self, role: Role) -> Bool {
+  match self {
+    :command(:join(_)) => role is not :chair
+    :command(:set_places(_)) => role is :adviser
+    :who => role is :chair
+    :quit => true
+  }
+}
 
 // Returns the token, if this is a LOGIN line.
 pub fn parse_login(line: [u8]) -> Text? {
@@ -16,10 +28,19 @@ pub fn parse_login(line: [u8]) -> Text? {
 pub fn parse(line: [u8]) -> Request fails Refusal {
   (verb, rest) = first_word(line.utf8() else fail Refusal.unknown)
   match verb.upper_ascii() {
-    "JOIN" => :join(parse_interests(rest) else fail Refusal.interests)
+    "JOIN" => :command(:join(parse_interests(rest) else fail Refusal.interests))
+    "PLACES" => :command(:set_places(parse_places(rest) else fail Refusal.places))
+    "WHO" => alone(:who, rest)
+    "QUIT" => alone(:quit, rest)
     else => fail Refusal.unknown
   }
 }
+
+fn alone(take request: Request, rest: Str) -> Request fails Refusal {
+  if rest.is_empty() { request } else { fail Refusal.arguments }
+}
+
+fn parse_places(text: Str) -> Places? { Places.of(try text.to_int()) }
 
 fn first_word(text: Str) -> (Str, Str) {
   (word, rest) = text.trim().cut(' ')

@@ -2,9 +2,15 @@ expect parse_login("login abc") == "abc"
 expect parse_login("LOGIN") is none
 expect parse("DANCE") fails :unknown
 expect parse([0xff]) fails :unknown
+expect parse("WHO ada") fails :arguments
+expect parse("PLACES 0") == :command(:set_places(0))
+
+test "a number of places has to be in range" {
+  expect parse("PLACES {each("", "-1", "1001", "two", "9".repeat(30))}") fails :places
+}
 
 test "topics are compared without their case or spacing" {
-  expect parse("join  Type   Theory,GÖDEL , type theory") is :join(topics)
+  expect parse("join  Type   Theory,GÖDEL , type theory") is :command(:join(topics))
     and topics.join("|") == "type theory|gödel"
 }
 

@@ -7,6 +7,9 @@ pub table Refusal | explanation: Str {
   role            | "that command isn't for your role"
   changed_role    | "you joined in another role, so ask the chair"
   interests       | "give 1 to 10 topics of up to 60 bytes, with commas between them"
+  places          | "give a number of places, from 0 to 1000"
+  not_joined      | "JOIN first, with your research interests"
+  arguments       | "that command takes no arguments"
   full            | "the department is full"
 }
 

@@ -1,6 +1,6 @@
 // The students and advisers who have joined.
 import server/store
-import ./people { Interests, Name, Role }
+import ./people { Interests, Name, Places, Role }
 import ./refusal { Refusal }
 
 pub data Student {
@@ -8,7 +8,7 @@ pub data Student {
   arrival: Size,  // How many students had joined before this one.
 }
 
-pub data Adviser { interests: Interests }
+pub data Adviser { interests: Interests, places: Places = 1 }
 
 pub type Roster {
   pub readonly students: store.Table<Name, Student> = store.Table(),
@@ -40,4 +40,8 @@ pub fn Roster.join(edit self, name: Name, role: Role, interests: Interests) fail
     }
     :chair => fail Refusal.role
   }
+}
+
+pub fn Roster.set_places(edit self, name: Name, places: Places) fails Refusal {
+  if not @advisers.update(name, adviser => { adviser.places = places }) { fail Refusal.not_joined }
 }

@@ -3,10 +3,13 @@ import error
 import net
 import server/listener
 import server/rules
+import ./commands
 import ./directory { Caller, Directory }
+import ./hub
 import ./protocol { Request }
 import ./refusal { Refusal }
 import ./state { database }
+import ./views
 
 const max_login_size = 512
 
@@ -14,17 +17,35 @@ pub const options: listener.Options = listener.Options { shutdown_timeout: 4s }
 
 pub fn handle_connection(edit connection: listener.Connection, directory: Directory) {
   connection.mark_idle()
-  line = connection.read_line(max_login_size)
+  first_line = connection.read_line(max_login_size)
 
   // A stranger gets one try, since they may be guessing, or speaking some other protocol.
-  caller = log_in(connection.socket, line, directory) catch refusal {
+  caller = log_in(connection.socket, first_line, directory) catch refusal {
     return connection.send(refusal.line())
   }
 
+  session = hub.connect(caller)
   connection.send("OK {caller.name} {caller.role.name}\n")
+  connection.idle_timeout = forever  // People wait for their turn. TCP keepalive drops a dead line.
   loop {
+    outbox = session.take_output()
+    connection.send(outbox.text)
+    if outbox.is_last { return }
+
     connection.mark_idle()
-    connection.send(reply_to(caller, connection.read_line(protocol.max_line_size)))
+    line = connection.read_line_or(
+      protocol.max_line_size,
+      session.signal(),
+      () => session.has_output(),
+    ) else continue
+    if line.trim().is_empty() { continue }
+    request = protocol.parse(line) catch refusal {
+      connection.send(refusal.line())
+      continue
+    }
+
+    connection.send(reply_to(caller, request))
+    if request is :quit { return }
   }
 }
 
@@ -37,8 +58,8 @@ fn log_in(socket: net.Conn, line: [u8], directory: Directory) -> Caller fails Re
   caller
 }
 
-fn reply_to(caller: Caller, line: [u8]) -> Text {
-  run(caller, protocol.parse(line)) catch e {
+fn reply_to(caller: Caller, request: Request) -> Text {
+  run(caller, request) catch e {
     match e {
       Refusal(refusal) => refusal.line()
       error.Error(failure) => {
@@ -51,14 +72,15 @@ fn reply_to(caller: Caller, line: [u8]) -> Text {
 }
 
 fn run(caller: Caller, request: Request) -> Text {
+  if not request.is_open_to(caller.role) { fail Refusal.role }
   match request {
-    :join(interests) => database.change(
-      rules.no_caller(),
-      (state, _) => state.roster.join(caller.name, caller.role, interests),
-    )
+    :command(command) => {
+      database.change(rules.no_caller(), (state, _) => commands.run(edit state, caller, command))
+      "OK\n"
+    }
+    :who => views.who(database.state(), hub.online())
+    :quit => "OK\n"
   }
-
-  "OK\n"
 }
 
 // The listener calls this whenever a connection ends, unless handle_connection returned normally.

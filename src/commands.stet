@@ -1,0 +1,12 @@
+// The commands that write. Each edits a draft of the State, which is discarded if it's refused.
+import ./directory { Caller }
+import ./protocol { Command }
+import ./refusal { Refusal }
+import ./state { State }
+
+pub fn run(edit state: State, caller: Caller, command: Command) fails Refusal {
+  match command {
+    :join(interests) => state.roster.join(caller.name, caller.role, interests)
+    :set_places(places) => state.roster.set_places(caller.name, places)
+  }
+}
