@@ -1,6 +1,4 @@
-fn names(text: Str) -> List<Name> {
-  text.words().list().map(word => Name.of(word) else panic("not a name"))
-}
+import ./helpers { names }
 
 fn market_of(students: [(Name, Str)], advisers: [(Name, Size, Str)]) -> Market {
   Market {

@@ -10,6 +10,9 @@ pub table Refusal | explanation: Str {
   places          | "give a number of places, from 0 to 1000"
   not_joined      | "JOIN first, with your research interests"
   arguments       | "that command takes no arguments"
+  interviewing    | "wait until the rounds are over"
+  nobody          | "no student and adviser who are here need an interview with each other"
+  round           | "that isn't the round that's on"
   full            | "the department is full"
 }
 

@@ -1,11 +1,10 @@
-fn name_of(text: Str) -> Name { Name.of(text) else panic("not a name") }
+import ./helpers { name_of, names }
 
 // Each student is their number of interviews and their options. They're named s0, s1 and so on.
 fn seekers_of(students: [(Size, Text)]) -> Map<Name, Seeker> {
   var seekers = Map<Name, Seeker>()
   for arrival, (interviews, advisers) in students {
-    options = advisers.words().list().map(name_of)
-    seekers[name_of("s{arrival}")] = Seeker { interviews, arrival, options }
+    seekers[name_of("s{arrival}")] = Seeker { interviews, arrival, options: names(advisers) }
   }
 
   seekers

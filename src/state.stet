@@ -2,8 +2,9 @@
 import server/saved_state
 import server/store
 import ./roster { Roster }
+import ./schedule { Schedule }
 
-pub data State { roster: Roster = Roster() }
+pub data State { roster: Roster = Roster(), schedule: Schedule = Schedule() }
 
 pub State is store.Tables
 

@@ -1,0 +1,110 @@
+// The rounds of interviews: which one is on, and who has met whom.
+import server/store
+import ./people { Interests, Name }
+import ./refusal { Refusal }
+import ./roster { Roster }
+import ./seating { Seeker }
+
+pub type RoundCount = Int where 1 <= it <= 1_000
+pub type Minutes = Int where 1 <= it <= 24 * 60
+
+// A series of rounds, as the chair asked for it.
+pub data Plan { rounds: RoundCount, minutes: Minutes }
+
+pub type Phase = not_started | interviewing(plan: Plan, last_round: Size) | ranking(plan: Plan)
+
+data Interview { partner: Name }
+
+pub type Schedule {
+  pub readonly phase: Phase = :not_started,
+  pub readonly round: Size = 0,  // The latest one. Rounds count from 1, all year.
+
+  // Each interview is here twice, under each person's name and the round.
+  interviews: store.Table<(Name, Int), Interview> = store.Table(),
+}
+
+pub Schedule is store.Tables
+
+pub fn Schedule.new() -> Schedule { Schedule {} }
+
+// ## Who has met whom
+
+// Returns whom this person is in an interview with now.
+pub fn Schedule.partner(self, name: Name) -> Name? {
+  if @phase is :interviewing(..) { @interviews.get((name, @round))?.partner } else { none }
+}
+
+pub fn Schedule.interview_count(self, name: Name) -> Size { @interviews.count_under(name) }
+
+// Everyone whom this person has met, or is meeting now, in the order of their first interviews.
+pub fn Schedule.met(self, name: Name) -> Set<Name> {
+  Set.of(@interviews.all().under(name).values().map(interview => interview.partner))
+}
+
+// ## Rounds
+
+pub fn Schedule.start(edit self, plan: Plan, roster: Roster, online: Set<Name>) fails Refusal {
+  if @phase is :interviewing(..) { fail Refusal.interviewing }
+  last_round = @round + plan.rounds
+  if not @begin_round(roster, online) { fail Refusal.nobody }
+  @phase = :interviewing(plan, last_round)
+}
+
+// The round is named so that if the clock and the chair both end it, the next one isn't skipped.
+pub fn Schedule.end_round(edit self, round: Int, roster: Roster, online: Set<Name>) fails Refusal {
+  :interviewing(plan, last_round) = @phase else fail Refusal.round
+  if round != @round { fail Refusal.round }
+  if round == last_round or not @begin_round(roster, online) { @phase = :ranking(plan) }
+}
+
+// Returns false, and changes nothing, if no two people who are online can be paired.
+fn Schedule.begin_round(edit self, roster: Roster, online: Set<Name>) -> Bool {
+  seats = seating.seat_students(@seekers(roster, online))
+  if seats.is_empty() { return false }
+
+  @round += 1
+  for adviser, student in seats {
+    @interviews.insert((student, @round), Interview { partner: adviser })
+    @interviews.insert((adviser, @round), Interview { partner: student })
+  }
+
+  true
+}
+
+// An adviser who can give an interview in this round.
+data Host { name: Name, interests: Interests, interviews: Size }
+
+fn Schedule.seekers(self, roster: Roster, online: Set<Name>) -> Map<Name, Seeker> {
+  var hosts = List<Host>()
+  for (name, adviser) in roster.advisers.all().to_list() {
+    if not online.has(name) or adviser.places == 0 { continue }
+    hosts.push(Host { name, interests: adviser.interests, interviews: @interview_count(name) })
+  }
+
+  var seekers = Map<Name, Seeker>()
+  for (name, student) in roster.students.all().to_list() {
+    if not online.has(name) { continue }
+    seekers[name] = Seeker {
+      interviews: @interview_count(name),
+      arrival: student.arrival,
+      options: @options(name, student.interests, hosts),
+    }
+  }
+
+  seekers
+}
+
+// The advisers whom a student hasn't met, with the most shared topics first, and then the least
+// busy.
+fn Schedule.options(self, student: Name, interests: Interests, hosts: [Host]) -> List<Name> {
+  met = @met(student)
+  topics = Set.of(interests)
+  var scored = List<(Int, Size, Name)>()
+  for host in hosts {
+    if met.has(host.name) { continue }
+    shared_topics = host.interests.count(topic => topics.has(topic))
+    scored.push((-shared_topics, host.interviews, host.name))
+  }
+
+  scored.sorted().map(((_, _, name)) => name)
+}
