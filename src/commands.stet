@@ -1,12 +1,15 @@
 // The commands that write. Each edits a draft of the State, which is discarded if it's refused.
 import ./directory { Caller }
+import ./people { Name }
 import ./protocol { Command }
 import ./refusal { Refusal }
 import ./state { State }
 
-pub fn run(edit state: State, caller: Caller, command: Command) fails Refusal {
+pub fn run(edit state: State, caller: Caller, command: Command, online: Set<Name>) fails Refusal {
   match command {
     :join(interests) => state.roster.join(caller.name, caller.role, interests)
     :set_places(places) => state.roster.set_places(caller.name, places)
+    :start(plan) => state.schedule.start(plan, state.roster, online)
+    :end_round(round) => state.schedule.end_round(round, state.roster, online)
   }
 }

@@ -1,26 +1,82 @@
 // Who is connected, and what each of them has yet to be sent. None of it is saved. Only a person's
 // own task writes to their socket, so a slow reader holds up nobody else.
-import shared_state { SharedState, Table, Visitor }
+import shared_state { SharedState, Table, Tx, Visitor }
 import tasks
 import ./directory { Caller }
 import ./people { Name }
+import ./schedule { Stage }
+import ./state { database, State }
+import ./views
 
+const max_outbox_size = 128 << 10  // A client that falls further behind than this is disconnected.
 const output_added = tasks.Notify.new()
 
 // If `is_last` is set, the connection ends after this text.
 pub data Outbox { text: Text = "", is_last: Bool = false }
 
-data Line { session: Int, outbox: Outbox = Outbox {} }
+data Line { caller: Caller, session: Int, outbox: Outbox = Outbox {} }
 
 pub shared port Lines = SharedState<Hub>
 
-pub type Hub { lines: Table<Name, Line> = Table(), sessions: Int = 0 }
+pub type Hub {
+  lines: Table<Name, Line> = Table(),
+  sessions: Int = 0,
+  announced: Stage? = none,
+
+  // This isn't saved, so a round that a restart interrupts gets its full time again.
+  round_ends: MonotonicTime? = none,
+}
 
 fn Hub.visit_tables(edit self, edit visitor: Visitor) { @lines.visit(edit visitor) }
 
 pub fn new() -> SharedState<Hub> { shared_state.new(Hub {}, Hub.visit_tables) }
 
 pub fn online() -> Set<Name> { Set.of(shared_state.read(Lines, hub => hub.lines.keys())) }
+
+fn Hub.tell(edit self, edit tx: Tx, name: Name, text: Str) {
+  edit outbox = @lines.at_to_edit(name).outbox
+  if outbox.is_last { return }
+  outbox.is_last = outbox.text.size + text.size > max_outbox_size
+  outbox.text.add(if outbox.is_last { "* BYE you fell too far behind\n" } else { text })
+  tx.wake_all(output_added.derive_from_text(name))
+}
+
+// ## Announcements
+
+// Tells everyone about the saved stage, unless they've been told. It compares stages, so nothing is
+// missed if the task that made a change is stopped right after it.
+fn Hub.catch_up(edit self, edit tx: Tx, state: State) {
+  stage = state.schedule.stage()
+  if @announced == stage { return }
+  @announced = stage
+  @round_ends = match stage.phase {
+    :interviewing(plan, _) => Clock.monotonic() + 1m * plan.minutes
+    :not_started | :ranking(_) => none
+  }
+
+  for name in @lines.keys() {
+    @tell(edit tx, name, views.stage_notice(state, @lines.at(name).caller, @time_left()))
+  }
+}
+
+fn Hub.time_left(self) -> Duration {
+  if @round_ends is some(end) { max(end - Clock.monotonic(), 0s) } else { forever }
+}
+
+// Returns the stage that everyone now knows about, and how long it has to run.
+pub fn announce() -> (Stage, Duration) {
+  state = database.state()
+  shared_state.change(Lines, (hub, tx) => {
+    hub.catch_up(edit tx, state)
+    (state.schedule.stage(), hub.time_left())
+  })
+}
+
+// The notices that say where one person stands.
+pub fn status(caller: Caller) -> Text {
+  (_, time_left) = announce()
+  views.stage_notice(database.state(), caller, time_left)
+}
 
 // ## Sessions
 
@@ -29,9 +85,10 @@ pub unique type Session { name: Name, id: Int } cleanup disconnect(name, id)
 
 // A person has one session. The new one wins, since the old one may be on a dead network.
 pub fn connect(caller: Caller) -> Session {
+  outbox = Outbox { text: status(caller) }
   id = shared_state.change(Lines, (hub, tx) => {
     hub.sessions += 1
-    hub.lines.put(caller.name, Line { session: hub.sessions })
+    hub.lines.put(caller.name, Line { caller, session: hub.sessions, outbox })
     tx.wake_all(output_added.derive_from_text(caller.name))
     hub.sessions
   })

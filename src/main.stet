@@ -12,6 +12,7 @@ import ./directory { Directory }
 import ./hub
 import ./state { database }
 import ./talk
+import ./timekeeper
 
 data Options is cli.Cli {
   listen: net.Address,  // where people dial in
@@ -27,6 +28,7 @@ fn serve(address: net.Address, directory: Directory) {
     port => Console.line("listening on {address.line_with_port(port)}"),
     connection => talk.handle_connection(edit connection, directory),
     talk.send_goodbye,
+    background: timekeeper.run,
   )
   if not has_listened { tasks.quit(1) }
 }

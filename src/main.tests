@@ -1,5 +1,7 @@
 // These tests run the real main on a simulated network, disk and clock.
-import server/scenarios { checkpoint, close, send_sigterm, set_disk_fault, write_bytes }
+import server/scenarios {
+  checkpoint, close, power_loss, send_sigterm, set_disk_fault, start, wait, write_bytes,
+}
 
 with scenarios
 
@@ -29,9 +31,9 @@ fn log_in(name: Str) -> Text { send(name, "LOGIN token-of-the-person-{name}") }
 
 test "students and advisers log in and join, but the chair can't join" {
   with_server(() => {
-    expect log_in("ada") == "OK ada student\n"
-    expect log_in("knuth") == "OK knuth adviser\n"
-    expect log_in("chair") == "OK chair chair\n"
+    expect log_in("ada") == "OK ada student\n* WELCOME JOIN with your research interests\n"
+    expect log_in("knuth") == "OK knuth adviser\n* WELCOME JOIN with your research interests\n"
+    expect log_in("chair") == "OK chair chair\n* WAITING the interviews haven't started\n"
     for name in ["ada", "knuth"] { expect send(name, "JOIN algorithms") == "OK\n" }
     expect send("chair", "JOIN budgets").starts_with("ERR role:")
   })
@@ -50,7 +52,7 @@ test "a bad name or role in the people file stops the relay" {
   file = each("Ada 1 {"a".repeat(16)}\n", "ada 4 {"a".repeat(16)}\n")
   scenarios.run(main, autostart: false, settings: flags, files: [("people", file)], () => {
     since = checkpoint()
-    scenarios.start([])
+    start([])
     expect since.exit_codes() == [2]
   })
 }
@@ -104,5 +106,86 @@ test "a second login takes over from the first" {
     expect receive("ada") == "* BYE you logged in somewhere else\n"
     expect send("laptop", "JOIN logic").starts_with("OK\n")
     expect send("chair", "WHO").starts_with("- ada student here")
+  })
+}
+
+// ## Rounds
+
+const everyone: [Str; 6] = ["ada", "bob", "cy", "knuth", "liskov", "chair"]
+const ranking_notice = "* RANKING the rounds are over, and it's time to rank\n"
+
+// Three students and two advisers dial in and join, and the chair dials in.
+fn gather() {
+  for name in everyone { _ = log_in(name) }
+  for (name, topic) in [
+    ("ada", "types"),
+    ("bob", "algorithms"),
+    ("cy", "types"),
+    ("knuth", "algorithms"),
+    ("liskov", "types"),
+  ] {
+    expect send(name, "JOIN {topic}") == "OK\n"
+  }
+}
+
+test "rounds run by the clock, and whoever sat out goes next" {
+  with_server(() => {
+    gather()
+    expect send("ada", "START 2 1").starts_with("ERR role:")
+    expect send("chair", "START 2 1") == "OK\n* ROUND 1 60s\n"
+    expect receive("ada") == "* INTERVIEW 1 60s liskov: types\n"
+    expect receive("knuth") == "* INTERVIEW 1 60s bob: algorithms\n"
+    expect receive("cy") == "* ROUND 1 60s\n"
+
+    wait(58s)
+    expect send("cy", "STATUS") == "* ROUND 1 2s\nOK\n"
+    wait(2s)
+    expect receive("cy") == "* INTERVIEW 2 60s liskov: types\n"
+    wait(1m)
+    expect receive("cy") == ranking_notice
+  })
+}
+
+test "when the chair and the clock both end a round, the next one isn't skipped" {
+  with_server(() => {
+    gather()
+    _ = send("chair", "START 3 1")
+    set_disk_fault(:slow(2s))
+    wait(each(59s, 61s))
+    simulate(only: [], () => {
+      _ = send("chair", "END 1")
+      wait(10s)
+    })
+
+    expect send("chair", "STATUS").contains("* ROUND 2 ")
+    expect send("chair", "END 1").starts_with("ERR round:")
+    expect send("chair", "END 2") == "OK\n* ROUND 3 60s\n"
+  })
+}
+
+test "after a restart, the round goes on with the same partners and its full time" {
+  with_server(() => {
+    gather()
+    _ = send("chair", "START 1 1")
+    wait(50s)
+    power_loss()
+    close("ada")
+    start([])
+    expect log_in("ada") == "OK ada student\n* INTERVIEW 1 60s liskov: types\n"
+    wait(1m)
+    expect receive("ada") == ranking_notice
+  })
+}
+
+test "a round that can't be ended for a full disk ends once there's room" {
+  with_server(() => {
+    gather()
+    _ = send("chair", "START 2 1")
+    set_disk_fault(:full)
+    wait(90s)
+    expect send("chair", "STATUS") == "* ROUND 1 0s\nOK\n"
+    set_disk_fault(:ok)
+    wait(10s)
+    expect receive("chair") == "* ROUND 2 60s\n"
   })
 }

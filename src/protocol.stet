@@ -2,20 +2,21 @@
 import unicode
 import ./people { Interests, Places, Role, Topic }
 import ./refusal { Refusal }
+import ./schedule { Minutes, Plan, RoundCount }
 
 pub const max_line_size = 1_024
 
 // A command changes what's saved.
-pub type Command = join(Interests) | set_places(Places)
+pub type Command = join(Interests) | set_places(Places) | start(Plan) | end_round(Int)
 
-pub type Request = command(Command) | who | quit
+pub type Request = command(Command) | status | who | quit
 
 pub fn Request.is_open_to(self, role: Role) -> Bool {
   match self {
     :command(:join(_)) => role is not :chair
     :command(:set_places(_)) => role is :adviser
-    :who => role is :chair
-    :quit => true
+    :command(:start(_) | :end_round(_)) | :who => role is :chair
+    :status | :quit => true
   }
 }
 
@@ -30,6 +31,9 @@ pub fn parse(line: [u8]) -> Request fails Refusal {
   match verb.upper_ascii() {
     "JOIN" => :command(:join(parse_interests(rest) else fail Refusal.interests))
     "PLACES" => :command(:set_places(parse_places(rest) else fail Refusal.places))
+    "START" => :command(:start(parse_plan(rest) else fail Refusal.plan))
+    "END" => :command(:end_round(rest.to_int() else fail Refusal.round))
+    "STATUS" => alone(:status, rest)
     "WHO" => alone(:who, rest)
     "QUIT" => alone(:quit, rest)
     else => fail Refusal.unknown
@@ -41,6 +45,14 @@ fn alone(take request: Request, rest: Str) -> Request fails Refusal {
 }
 
 fn parse_places(text: Str) -> Places? { Places.of(try text.to_int()) }
+
+fn parse_plan(text: Str) -> Plan? {
+  [rounds, minutes] = text.words().list() else return none
+  Plan {
+    rounds: try RoundCount.of(try rounds.to_int()),
+    minutes: try Minutes.of(try minutes.to_int()),
+  }
+}
 
 fn first_word(text: Str) -> (Str, Str) {
   (word, rest) = text.trim().cut(' ')

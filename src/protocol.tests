@@ -18,3 +18,7 @@ test "interests that are missing, too many, too long or unprintable are refused"
   topics = each("", "a,,b", "a,b,c,d,e,f,g,h,i,j,k", "x".repeat(61), "a\u{1b}[2J")
   expect parse("JOIN {topics}") fails :interests
 }
+
+test "a plan needs rounds and minutes that are in range" {
+  expect parse("START {each("", "3", "0 5", "3 0", "1001 5", "3 1441", "3 5 7")}") fails :plan
+}

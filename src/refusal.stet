@@ -10,6 +10,7 @@ pub table Refusal | explanation: Str {
   places          | "give a number of places, from 0 to 1000"
   not_joined      | "JOIN first, with your research interests"
   arguments       | "that command takes no arguments"
+  plan            | "give the number of rounds, up to 1000, and the minutes in each, up to 1440"
   interviewing    | "wait until the rounds are over"
   nobody          | "no student and adviser who are here need an interview with each other"
   round           | "that isn't the round that's on"

@@ -45,3 +45,8 @@ pub fn Roster.join(edit self, name: Name, role: Role, interests: Interests) fail
 pub fn Roster.set_places(edit self, name: Name, places: Places) fails Refusal {
   if not @advisers.update(name, adviser => { adviser.places = places }) { fail Refusal.not_joined }
 }
+
+// This is for someone who is known to have joined.
+pub fn Roster.interests(self, name: Name) -> Interests {
+  @students.get(name)?.interests else @advisers.get(name)?.interests else panic("not in the roster")
+}

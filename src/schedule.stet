@@ -13,6 +13,9 @@ pub data Plan { rounds: RoundCount, minutes: Minutes }
 
 pub type Phase = not_started | interviewing(plan: Plan, last_round: Size) | ranking(plan: Plan)
 
+// Everyone is told where they stand whenever this changes.
+pub data Stage { round: Size, phase: Phase }
+
 data Interview { partner: Name }
 
 pub type Schedule {
@@ -26,6 +29,8 @@ pub type Schedule {
 pub Schedule is store.Tables
 
 pub fn Schedule.new() -> Schedule { Schedule {} }
+
+pub fn Schedule.stage(self) -> Stage { Stage { round: @round, phase: @phase } }
 
 // ## Who has met whom
 

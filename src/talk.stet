@@ -75,9 +75,14 @@ fn run(caller: Caller, request: Request) -> Text {
   if not request.is_open_to(caller.role) { fail Refusal.role }
   match request {
     :command(command) => {
-      database.change(rules.no_caller(), (state, _) => commands.run(edit state, caller, command))
+      online = hub.online()
+      database.change(
+        rules.no_caller(),
+        (state, _) => commands.run(edit state, caller, command, online),
+      )
       "OK\n"
     }
+    :status => hub.status(caller) + "OK\n"
     :who => views.who(database.state(), hub.online())
     :quit => "OK\n"
   }

@@ -1,0 +1,35 @@
+// The background task that tells people when the stage changes, and ends each round on time.
+import error
+import tasks
+import server/listener
+import server/rules
+import ./hub
+import ./refusal { Refusal }
+import ./state { database }
+
+const retry_delay = 5s
+
+// A shutdown sends everyone offline. A round that ended then would look like the last one.
+fn should_stop() -> Bool { tasks.is_canceled() or listener.is_stopping() }
+
+pub fn run() {
+  while not should_stop() {
+    tasks.isolated(keep_time) catch failure {
+      Log.line("can't move on to the next round: {failure}")
+      _ = tasks.sleep(retry_delay)
+    }
+  }
+}
+
+// Returns when the stage has changed.
+fn keep_time() fails error.Error {
+  (stage, time_left) = hub.announce()
+  news = database.watch(state => state.schedule.stage() != stage)
+  if news.key.wait_until(time_left, () => news.is_due()) or should_stop() { return }
+
+  online = hub.online()
+  database.change(
+    rules.no_caller(),
+    (state, _) => state.schedule.end_round(stage.round, state.roster, online),
+  ) catch Refusal(_) {}  // The chair has just ended it.
+}
