@@ -4,6 +4,8 @@ import shared_state { SharedState, Table, Tx, Visitor }
 import tasks
 import ./directory { Caller }
 import ./people { Name }
+import ./refusal { Refusal }
+import ./rooms { Message, Room }
 import ./schedule { Stage }
 import ./state { database, State }
 import ./views
@@ -76,6 +78,29 @@ pub fn announce() -> (Stage, Duration) {
 pub fn status(caller: Caller) -> Text {
   (_, time_left) = announce()
   views.stage_notice(database.state(), caller, time_left)
+}
+
+// ## Talking
+
+// Returns the names of those who were sent the message. Nothing is kept for anyone who's away.
+pub fn say(speaker: Caller, room: Room, message: Message) -> List<Name> fails Refusal {
+  state = database.state()
+  audience = rooms.audience(state, speaker.name, room)
+  notice = rooms.notice(speaker.name, room, message)
+  hearers = shared_state.change(Lines, (hub, tx) => {
+    hub.catch_up(edit tx, state)  // People learn of a room before they hear anything in it.
+    var reached = List<Name>()
+    for name in audience {
+      if not hub.lines.has(name) { continue }
+      hub.tell(edit tx, name, notice)
+      if not hub.lines.at(name).outbox.is_last { reached.push(name) }
+    }
+
+    reached
+  })
+
+  if hearers.is_empty() { fail Refusal.away }
+  hearers
 }
 
 // ## Sessions

@@ -1,4 +1,5 @@
 // These tests run the real main on a simulated network, disk and clock.
+import tasks
 import server/scenarios {
   checkpoint, close, power_loss, send_sigterm, set_disk_fault, start, wait, write_bytes,
 }
@@ -187,5 +188,79 @@ test "a round that can't be ended for a full disk ends once there's room" {
     set_disk_fault(:ok)
     wait(10s)
     expect receive("chair") == "* ROUND 2 60s\n"
+  })
+}
+
+// ## Talking
+
+fn skip_notices() {
+  for name in everyone { _ = receive(name) }
+}
+
+// Afterward, ada is with liskov, bob is with knuth, and cy is sitting out.
+fn begin_first_round() {
+  gather()
+  _ = send("chair", "START 3 10")
+  skip_notices()
+}
+
+test "what's said in an interview reaches the partner and nobody else" {
+  with_server(() => {
+    begin_first_round()
+    expect send("ada", "SAY liskov Do you take thesis students?") == "OK liskov\n"
+    expect receive("liskov") == "* FROM ada: Do you take thesis students?\n"
+    expect send("liskov", "say Ada I do.") == "OK ada\n"
+    expect receive("ada") == "* FROM liskov: I do.\n"
+
+    for (name, room) in [("cy", "liskov"), ("ada", "knuth"), ("ada", "bob"), ("ada", "ada")] {
+      expect send(name, "SAY {room} psst").starts_with("ERR room:")
+    }
+
+    for name in everyone { expect receive(name) == "" }
+  })
+}
+
+test "a line that's sent as the round ends reaches the old partner in time, or nobody" {
+  with_server(() => {
+    begin_first_round()
+    (reply, _) = simulate(
+      only: [],
+      () => tasks.all(() => send("ada", "SAY liskov secret"), () => send("chair", "END 1")),
+    )
+
+    heard = receive("liskov")
+    expect heard.starts_with("* FROM ada: secret\n") == reply.contains("OK liskov")
+    expect heard.contains("secret") == reply.contains("OK liskov")
+    expect not receive("knuth").contains("secret")
+    expect send("ada", "SAY liskov late").contains("ERR room:")
+  })
+}
+
+test "a speaker is told if their partner is away, and can go on when they're back" {
+  with_server(() => {
+    begin_first_round()
+    close("liskov")
+    wait(1s)
+    expect send("ada", "SAY liskov hello?").starts_with("ERR away:")
+    expect not log_in("liskov").contains("hello?")
+    expect send("ada", "SAY liskov hello!") == "OK liskov\n"
+  })
+}
+
+test "a flood is slowed, and a partner who never reads is dropped without holding up the speaker" {
+  with_server(() => {
+    begin_first_round()
+    flood = "SAY liskov {"x".repeat(1000)}\n".repeat(60)
+    replies = send("ada", flood)
+    expect replies.count("OK liskov") == 50 and replies.count("ERR busy") == 10
+
+    for _ in 0..6 {
+      wait(10s)
+      _ = send("ada", flood)
+    }
+
+    wait(1s)
+    expect send("ada", "SAY liskov hello?").starts_with("ERR away:")
+    expect receive("liskov").contains("* FROM ada: x")
   })
 }

@@ -1,19 +1,20 @@
 // Reads a client's lines. A line is a verb, in either case, and then its arguments.
 import unicode
-import ./people { Interests, Places, Role, Topic }
+import ./people { Interests, Name, Places, Role, Topic }
 import ./refusal { Refusal }
+import ./rooms { Message, Room }
 import ./schedule { Minutes, Plan, RoundCount }
 
-pub const max_line_size = 1_024
+pub const max_line_size = 2_048
 
 // A command changes what's saved.
 pub type Command = join(Interests) | set_places(Places) | start(Plan) | end_round(Int)
 
-pub type Request = command(Command) | status | who | quit
+pub type Request = command(Command) | say(Room, Message) | status | who | quit
 
 pub fn Request.is_open_to(self, role: Role) -> Bool {
   match self {
-    :command(:join(_)) => role is not :chair
+    :command(:join(_)) | :say(..) => role is not :chair
     :command(:set_places(_)) => role is :adviser
     :command(:start(_) | :end_round(_)) | :who => role is :chair
     :status | :quit => true
@@ -33,6 +34,11 @@ pub fn parse(line: [u8]) -> Request fails Refusal {
     "PLACES" => :command(:set_places(parse_places(rest) else fail Refusal.places))
     "START" => :command(:start(parse_plan(rest) else fail Refusal.plan))
     "END" => :command(:end_round(rest.to_int() else fail Refusal.round))
+    "SAY" => {
+      (room, text) = first_word(rest)
+      message = Message.of(text) else fail Refusal.message
+      :say(parse_room(room) else fail Refusal.room, message)
+    }
     "STATUS" => alone(:status, rest)
     "WHO" => alone(:who, rest)
     "QUIT" => alone(:quit, rest)
@@ -53,6 +59,10 @@ fn parse_plan(text: Str) -> Plan? {
     minutes: try Minutes.of(try minutes.to_int()),
   }
 }
+
+fn parse_name(word: Str) -> Name? { Name.of(word.lower_ascii()) }
+
+fn parse_room(word: Str) -> Room? { :interview(try parse_name(word)) }
 
 fn first_word(text: Str) -> (Str, Str) {
   (word, rest) = text.trim().cut(' ')

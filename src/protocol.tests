@@ -22,3 +22,8 @@ test "interests that are missing, too many, too long or unprintable are refused"
 test "a plan needs rounds and minutes that are in range" {
   expect parse("START {each("", "3", "0 5", "3 0", "1001 5", "3 1441", "3 5 7")}") fails :plan
 }
+
+test "a message can't be empty, too long, or able to pass for the relay's own line" {
+  text = each("", "x".repeat(1001), "hi\r* RANKING", "\u{1b}[1A", "\u{202e}olleh")
+  expect parse("SAY ada {text}") fails :message
+}

@@ -3,7 +3,7 @@ pub table Refusal | explanation: Str {
   unknown         | "that isn't a command"
   login           | "begin with LOGIN and your token"
   token           | "that token isn't known"
-  busy            | "too many tries, so wait a moment"
+  busy            | "you're going too fast, so wait a moment"
   role            | "that command isn't for your role"
   changed_role    | "you joined in another role, so ask the chair"
   interests       | "give 1 to 10 topics of up to 60 bytes, with commas between them"
@@ -14,6 +14,9 @@ pub table Refusal | explanation: Str {
   interviewing    | "wait until the rounds are over"
   nobody          | "no student and adviser who are here need an interview with each other"
   round           | "that isn't the round that's on"
+  room            | "you aren't in that room"
+  message         | "give the room, and then up to 1000 bytes of printable text"
+  away            | "nobody else in that room is here now, so that wasn't sent"
   full            | "the department is full"
 }
 

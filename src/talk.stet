@@ -2,6 +2,7 @@
 import error
 import net
 import server/listener
+import server/rate
 import server/rules
 import ./commands
 import ./directory { Caller, Directory }
@@ -12,6 +13,10 @@ import ./state { database }
 import ./views
 
 const max_login_size = 512
+
+// Far more than anyone types. It keeps one person from flooding a partner off the line, or the
+// disk.
+const pace = rate.Rate { name: "commands", n: 5, burst: 50 }
 
 pub const options: listener.Options = listener.Options { shutdown_timeout: 4s }
 
@@ -73,6 +78,9 @@ fn reply_to(caller: Caller, request: Request) -> Text {
 
 fn run(caller: Caller, request: Request) -> Text {
   if not request.is_open_to(caller.role) { fail Refusal.role }
+  is_paced = caller.role is not :chair and request is not :quit
+  if is_paced and not rate.spend(pace, caller.name, 1) { fail Refusal.busy }
+
   match request {
     :command(command) => {
       online = hub.online()
@@ -82,6 +90,7 @@ fn run(caller: Caller, request: Request) -> Text {
       )
       "OK\n"
     }
+    :say(room, message) => "OK {hub.say(caller, room, message).join(" ")}\n"
     :status => hub.status(caller) + "OK\n"
     :who => views.who(database.state(), hub.online())
     :quit => "OK\n"

@@ -1,0 +1,27 @@
+// Who hears what. A speaker names the room, so that a line typed just as a round ends can't reach
+// their next partner.
+import ./people { Name }
+import ./refusal { Refusal }
+import ./state { State }
+
+// An interview is named after the other person in it.
+pub type Room = interview(partner: Name)
+
+pub type Message = Text where 1 <= it.size <= 1_000 and people.is_printable(it)
+
+// Returns the other people in the room, if the speaker is in it.
+pub fn audience(state: State, speaker: Name, room: Room) -> List<Name> fails Refusal {
+  match room {
+    :interview(partner) => {
+      if state.schedule.partner(speaker) != partner { fail Refusal.room }
+      [partner]
+    }
+  }
+}
+
+// What the audience is sent.
+pub fn notice(speaker: Name, room: Room, message: Message) -> Text {
+  match room {
+    :interview(_) => "* FROM {speaker}: {message}\n"
+  }
+}
