@@ -9,6 +9,7 @@ pub fn run(edit state: State, caller: Caller, command: Command, online: Set<Name
   match command {
     :join(interests) => state.roster.join(caller.name, caller.role, interests)
     :set_places(places) => state.roster.set_places(caller.name, places)
+    :rank(names) => state.rankings.submit(caller, names, state.schedule)
     :start(plan) => state.schedule.start(plan, state.roster, online)
     :end_round(round) => state.schedule.end_round(round, state.roster, online)
   }

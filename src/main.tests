@@ -90,10 +90,10 @@ test "only the chair sees who has joined, and who is here" {
     expect send("cy", "QUIT") == "OK\n"
 
     expect send("chair", "WHO") == """
-      - knuth adviser here places=2: logic, algorithms
-      - ada student here: logic, algorithms
-      - bob student away: logic, algorithms
-      - cy student away: logic, algorithms
+      - knuth adviser here interviews=0 places=2
+      - ada student here interviews=0
+      - bob student away interviews=0
+      - cy student away interviews=0
       OK
 
       """
@@ -113,7 +113,9 @@ test "a second login takes over from the first" {
 // ## Rounds
 
 const everyone: [Str; 6] = ["ada", "bob", "cy", "knuth", "liskov", "chair"]
-const ranking_notice = "* RANKING the rounds are over, and it's time to rank\n"
+
+const ranking_notice =
+  "* RANKING MET lists whom you've met, and RANK takes their names, best first\n"
 
 // Three students and two advisers dial in and join, and the chair dials in.
 fn gather() {
@@ -262,5 +264,76 @@ test "a flood is slowed, and a partner who never reads is dropped without holdin
     wait(1s)
     expect send("ada", "SAY liskov hello?").starts_with("ERR away:")
     expect receive("liskov").contains("* FROM ada: x")
+  })
+}
+
+// ## Ranking
+
+// Afterward, every student has met both advisers.
+fn finish_interviews() {
+  begin_first_round()
+  for round in 1..=3 { expect send("chair", "END {round}").starts_with("OK\n") }
+  skip_notices()
+}
+
+test "people rank only those they've met, and a list that's refused leaves the old one" {
+  with_server(() => {
+    begin_first_round()
+    expect send("ada", "MET") == "- liskov: types\nOK\n"
+    expect send("ada", "RANK liskov") == "OK\n"
+    expect send("ada", "RANK liskov {each("knuth", "bob", "ada", "nobody")}")
+      .starts_with("ERR not_met:")
+    expect send("ada", "RANK liskov liskov").starts_with("ERR repeated:")
+    expect send("ada", "RANK") == "- liskov\nOK\n"
+    expect send("ada", "UNRANK") == "OK\n"
+    expect send("ada", "RANK") == "OK\n"
+  })
+}
+
+test "the chair sees whose ranking is due, until it's sent and again after a new interview" {
+  with_server(() => {
+    begin_first_round()
+    expect send("chair", "WHO").contains("- ada student here interviews=1 ranking=due\n")
+    _ = send("ada", "RANK liskov")
+    expect send("chair", "WHO").contains("- ada student here interviews=1\n")
+    _ = send("chair", "END 1")
+    expect send("chair", "WHO").contains("- ada student here interviews=2 ranking=due\n")
+  })
+}
+
+// Everything that the others can get the relay to say, once `owner` has sent `line`.
+fn seen_by_others(owner: Str, line: Str) -> Text {
+  expect send(owner, line) == "OK\n"
+  var seen = ""
+  for name in everyone {
+    if name == owner { continue }
+    seen.add(send(name, "STATUS\nMET\nWHO\nRANK\nRANK {owner}\nRANK\nUNRANK\nMET {owner}"))
+  }
+
+  seen
+}
+
+test "whatever my list says, everyone else is told the same" {
+  (owner, first, second) = each(("ada", "knuth", "liskov"), ("knuth", "ada", "bob"))
+  with_server(() => {
+    finish_interviews()
+    _ = seen_by_others(owner, "UNRANK")  // This leaves the others' lists as each later call will.
+    seen = seen_by_others(owner, "RANK {first} {second}")
+    for line in ["RANK {second} {first}", "RANK {first}", "UNRANK"] {
+      expect seen_by_others(owner, line) == seen
+    }
+  })
+}
+
+test "whatever fails, a ranking is the old one or the new one, and a confirmed one is kept" {
+  with_server(() => {
+    finish_interviews()
+    _ = send("ada", "RANK knuth")
+    reply = simulate(() => send("ada", "RANK liskov knuth"))
+
+    _ = send("laptop", "LOGIN token-of-the-person-ada")
+    list = send("laptop", "RANK")
+    expect list == "- liskov\n- knuth\nOK\n"
+      or (list == "- knuth\nOK\n" and not reply.contains("OK"))
   })
 }

@@ -5,16 +5,22 @@ import ./refusal { Refusal }
 import ./rooms { Message, Room }
 import ./schedule { Minutes, Plan, RoundCount }
 
-pub const max_line_size = 2_048
+// This has room for an adviser to rank every student.
+pub const max_line_size = 64 + people.max_students * (people.max_name_size + 2)
 
 // A command changes what's saved.
-pub type Command = join(Interests) | set_places(Places) | start(Plan) | end_round(Int)
+pub type Command =
+  | join(Interests)
+  | set_places(Places)
+  | rank(List<Name>)
+  | start(Plan)
+  | end_round(Int)
 
-pub type Request = command(Command) | say(Room, Message) | status | who | quit
+pub type Request = command(Command) | say(Room, Message) | status | met | own_list | who | quit
 
 pub fn Request.is_open_to(self, role: Role) -> Bool {
   match self {
-    :command(:join(_)) | :say(..) => role is not :chair
+    :command(:join(_) | :rank(_)) | :say(..) | :met | :own_list => role is not :chair
     :command(:set_places(_)) => role is :adviser
     :command(:start(_) | :end_round(_)) | :who => role is :chair
     :status | :quit => true
@@ -32,6 +38,9 @@ pub fn parse(line: [u8]) -> Request fails Refusal {
   match verb.upper_ascii() {
     "JOIN" => :command(:join(parse_interests(rest) else fail Refusal.interests))
     "PLACES" => :command(:set_places(parse_places(rest) else fail Refusal.places))
+    "RANK" if rest.is_empty() => :own_list
+    "RANK" => :command(:rank(parse_names(rest) else fail Refusal.not_met))
+    "UNRANK" => alone(:command(:rank([])), rest)
     "START" => :command(:start(parse_plan(rest) else fail Refusal.plan))
     "END" => :command(:end_round(rest.to_int() else fail Refusal.round))
     "SAY" => {
@@ -40,6 +49,7 @@ pub fn parse(line: [u8]) -> Request fails Refusal {
       :say(parse_room(room) else fail Refusal.room, message)
     }
     "STATUS" => alone(:status, rest)
+    "MET" => alone(:met, rest)
     "WHO" => alone(:who, rest)
     "QUIT" => alone(:quit, rest)
     else => fail Refusal.unknown
@@ -61,6 +71,12 @@ fn parse_plan(text: Str) -> Plan? {
 }
 
 fn parse_name(word: Str) -> Name? { Name.of(word.lower_ascii()) }
+
+fn parse_names(text: Str) -> List<Name>? {
+  var names = List<Name>()
+  for word in text.replace(",", " ").words() { names.push(try parse_name(word)) }
+  if names.is_empty() { none } else { names }
+}
 
 fn parse_room(word: Str) -> Room? { :interview(try parse_name(word)) }
 

@@ -27,3 +27,9 @@ test "a message can't be empty, too long, or able to pass for the relay's own li
   text = each("", "x".repeat(1001), "hi\r* RANKING", "\u{1b}[1A", "\u{202e}olleh")
   expect parse("SAY ada {text}") fails :message
 }
+
+expect parse("RANK Knuth, liskov") == :command(:rank(["knuth", "liskov"]))
+
+// Only UNRANK empties a list, so that a slip can't.
+expect parse("RANK") == :own_list
+expect parse("RANK ,") fails :not_met

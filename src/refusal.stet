@@ -17,6 +17,8 @@ pub table Refusal | explanation: Str {
   room            | "you aren't in that room"
   message         | "give the room, and then up to 1000 bytes of printable text"
   away            | "nobody else in that room is here now, so that wasn't sent"
+  not_met         | "you can only rank people whom you've met, and MET lists them"
+  repeated        | "a name is in that list twice"
   full            | "the department is full"
 }
 

@@ -41,6 +41,11 @@ pub fn Schedule.partner(self, name: Name) -> Name? {
 
 pub fn Schedule.interview_count(self, name: Name) -> Size { @interviews.count_under(name) }
 
+pub fn Schedule.latest_round_of(self, name: Name) -> Int? {
+  [(_, round)] = @interviews.all().under(name).reversed().limit(1).keys() else return none
+  round
+}
+
 // Everyone whom this person has met, or is meeting now, in the order of their first interviews.
 pub fn Schedule.met(self, name: Name) -> Set<Name> {
   Set.of(@interviews.all().under(name).values().map(interview => interview.partner))

@@ -1,10 +1,15 @@
 // All that's saved, and the rules that every change to it has to follow.
 import server/saved_state
 import server/store
+import ./rankings { Rankings }
 import ./roster { Roster }
 import ./schedule { Schedule }
 
-pub data State { roster: Roster = Roster(), schedule: Schedule = Schedule() }
+pub data State {
+  roster: Roster = Roster(),
+  schedule: Schedule = Schedule(),
+  rankings: Rankings = Rankings(),
+}
 
 pub State is store.Tables
 

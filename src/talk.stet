@@ -18,7 +18,10 @@ const max_login_size = 512
 // disk.
 const pace = rate.Rate { name: "commands", n: 5, burst: 50 }
 
-pub const options: listener.Options = listener.Options { shutdown_timeout: 4s }
+pub const options: listener.Options = listener.Options {
+  shutdown_timeout: 4s,
+  memory_per_connection: 256 << 10,
+}
 
 pub fn handle_connection(edit connection: listener.Connection, directory: Directory) {
   connection.mark_idle()
@@ -92,6 +95,8 @@ fn run(caller: Caller, request: Request) -> Text {
     }
     :say(room, message) => "OK {hub.say(caller, room, message).join(" ")}\n"
     :status => hub.status(caller) + "OK\n"
+    :met => views.met(database.state(), caller)
+    :own_list => views.own_list(database.state(), caller)
     :who => views.who(database.state(), hub.online())
     :quit => "OK\n"
   }
