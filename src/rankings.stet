@@ -2,8 +2,10 @@
 // returns is all that can ever be shown.
 import server/store
 import ./directory { Caller }
-import ./people { Name }
+import ./matching { Market, Match, Opening }
+import ./people { Name, Role }
 import ./refusal { Refusal }
+import ./roster { Roster }
 import ./schedule { Schedule }
 
 data Ranking {
@@ -35,3 +37,44 @@ pub fn Rankings.is_up_to_date(self, name: Name, schedule: Schedule) -> Bool {
 }
 
 fn Rankings.list_of(self, name: Name) -> List<Name> { @lists.get(name)?.names else [] }
+
+// Matches the students who have no adviser to the places that are left. `roles` is the people file
+// as it is now, so that nobody is matched with someone who has left the department.
+pub fn Rankings.new_matches(self, roster: Roster, roles: Map<Name, Role>) -> List<Match> {
+  // **Consent,** in terms of the saved lists.
+  claim every pair in result {
+    @list_of(pair.student).has(pair.adviser) and @list_of(pair.adviser).has(pair.student)
+  }
+
+  matching.deferred_acceptance(@market(roster, roles))
+}
+
+fn Rankings.market(self, roster: Roster, roles: Map<Name, Role>) -> Market {
+  // Everyone who should take part does, with the list that they sent, and nobody else.
+  claim every name: Name {
+    result.students.has(name)
+      == (roster.students.has(name)
+        and roles.get(name) == :student
+        and not roster.placements.has(name))
+  }
+
+  claim every name: Name {
+    result.advisers.has(name) == (roster.advisers.has(name) and roles.get(name) == :adviser)
+  }
+
+  claim every name, list in result.students { list == @list_of(name) }
+  claim every name, opening in result.advisers {
+    opening.ranking == @list_of(name) and opening.places == roster.free_places(name)
+  }
+
+  var market = Market { students: Map(), advisers: Map() }
+  for name, role in roles {
+    if role is :student and roster.students.has(name) and not roster.placements.has(name) {
+      market.students[name] = @list_of(name)
+    } else if role is :adviser and roster.advisers.has(name) {
+      market.advisers[name] = Opening { places: roster.free_places(name), ranking: @list_of(name) }
+    }
+  }
+
+  market
+}

@@ -19,6 +19,7 @@ pub table Refusal | explanation: Str {
   away            | "nobody else in that room is here now, so that wasn't sent"
   not_met         | "you can only rank people whom you've met, and MET lists them"
   repeated        | "a name is in that list twice"
+  taken           | "you already have more students than that"
   full            | "the department is full"
 }
 

@@ -1,5 +1,6 @@
-// The students and advisers who have joined.
+// The students and advisers who have joined, and who is matched with whom.
 import server/store
+import ./matching { Match }
 import ./people { Interests, Name, Places, Role }
 import ./refusal { Refusal }
 
@@ -10,9 +11,20 @@ pub data Student {
 
 pub data Adviser { interests: Interests, places: Places = 1 }
 
+pub data Placement { adviser: Name }
+pub data PlacementIndexes { adviser: store.Index<Name> }
+
+pub PlacementIndexes is store.Indexes<Name, Placement> {
+  fn add_keys(edit self, _student: Name, placement: Placement) { @adviser.add(placement.adviser) }
+}
+
 pub type Roster {
   pub readonly students: store.Table<Name, Student> = store.Table(),
   pub readonly advisers: store.Table<Name, Adviser> = store.Table(),
+
+  // The matches, by student.
+  pub readonly placements: store.Table<Name, Placement, store.InMemory, PlacementIndexes> =
+    store.Table(),
 }
 
 pub Roster is store.Tables
@@ -43,10 +55,33 @@ pub fn Roster.join(edit self, name: Name, role: Role, interests: Interests) fail
 }
 
 pub fn Roster.set_places(edit self, name: Name, places: Places) fails Refusal {
+  if places < @places_taken(name) { fail Refusal.taken }
   if not @advisers.update(name, adviser => { adviser.places = places }) { fail Refusal.not_joined }
 }
 
 // This is for someone who is known to have joined.
 pub fn Roster.interests(self, name: Name) -> Interests {
   @students.get(name)?.interests else @advisers.get(name)?.interests else panic("not in the roster")
+}
+
+// ## Matches
+
+pub fn Roster.places_taken(self, adviser: Name) -> Int {
+  @placements.count_by(it => it.adviser, adviser)
+}
+
+// This is 0 for anyone who isn't an adviser.
+pub fn Roster.free_places(self, name: Name) -> Size {
+  adviser = @advisers.get(name) else return 0
+  adviser.places - @places_taken(name)
+}
+
+// Whether this is a student with no adviser, or an adviser with a free place.
+pub fn Roster.is_looking(self, name: Name) -> Bool {
+  if @students.has(name) { not @placements.has(name) } else { @free_places(name) > 0 }
+}
+
+// Only deferred acceptance can make a Match, so nothing else can place a student.
+pub fn Roster.place(edit self, pair: Match) {
+  @placements.insert(pair.student, Placement { adviser: pair.adviser })
 }

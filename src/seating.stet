@@ -126,6 +126,8 @@ fn find_seat(
 
     if not tried.add(adviser) { continue }
     moved = replace(edit seats[adviser], student)
+
+    // allow(may-not-terminate): each level tries another adviser, so it's no deeper than their number.
     if find_seat(seekers, edit seats, edit tried, moved) { return true }
     seats[adviser] = moved
   }

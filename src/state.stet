@@ -1,6 +1,7 @@
 // All that's saved, and the rules that every change to it has to follow.
 import server/saved_state
 import server/store
+import ./people { Name }
 import ./rankings { Rankings }
 import ./roster { Roster }
 import ./schedule { Schedule }
@@ -16,5 +17,23 @@ pub State is store.Tables
 pub const database = saved_state.Database<State>.new()
 
 pub State is saved_state.Stored {
-  fn rules(_before: State, _after: State, edit _tx: saved_state.Tx) {}
+  // This runs after every change, and nothing is saved if a rule is broken.
+  fn rules(before: State, after: State, edit tx: saved_state.Tx) {
+    tx.guard_rule("a match is never changed or undone", keeps_matches(before.roster, after.roster))
+    tx.guard_rule("no adviser exceeds their places", keeps_places(before.roster, after.roster))
+  }
+}
+
+fn keeps_matches(before: Roster, after: Roster) -> Bool {
+  after.placements.all_old_rows(before.placements, _ => false)
+}
+
+// The rule can be broken by adding a student, or by taking a place away.
+fn keeps_places(before: Roster, after: Roster) -> Bool {
+  after.placements.all_new_values(before.placements, it => it.adviser, name => fits(after, name))
+    and after.advisers.all_changes(before.advisers, (name, _, _) => fits(after, name))
+}
+
+fn fits(roster: Roster, adviser: Name) -> Bool {
+  roster.places_taken(adviser) <= (roster.advisers.get(adviser)?.places else 0)
 }

@@ -1,0 +1,51 @@
+// These tests try to break each rule in `State.rules`, which the commands never do.
+import ./helpers { roster_of }
+import ./matching { Market, Opening }
+
+// Places a student as if the adviser had room, whether or not they do.
+fn force(edit roster: Roster, student: Name, adviser: Name) {
+  market = Market {
+    students: Map.of_pairs([(student, [adviser])]),
+    advisers: Map.of_pairs([(adviser, Opening { places: 1, ranking: [student] })]),
+  }
+
+  for pair in matching.deferred_acceptance(market) { roster.place(pair) }
+}
+
+// Student a has adviser x's only place.
+fn matched_roster() -> Roster {
+  var roster = roster_of(["a", "b"], ["x", "y"])
+  force(edit roster, "a", "x")
+  roster
+}
+
+fn is_allowed(before: Roster, after: Roster) -> Bool {
+  var tx = saved_state.fake_tx("", Moment.epoch())
+  saved_state.run_rules(State { roster: copy before }, State { roster: copy after }, edit tx)
+  tx.broken_rule is none
+}
+
+test "a student can only be added where there's a free place" {
+  (adviser, has_room) = each(("y", true), ("x", false), ("stranger", false))
+  before = matched_roster()
+  var after = copy before
+  force(edit after, "b", helpers.name_of(adviser))
+  expect is_allowed(before, after) == has_room
+}
+
+test "a place that's taken can't be withdrawn" {
+  var roster = matched_roster()
+  expect roster.set_places("x", 0) fails :taken
+
+  var other = roster_of(["a", "b"], ["x", "y"])
+  other.set_places("x", 0)
+  force(edit other, "a", "x")
+  expect not is_allowed(roster, other)
+}
+
+test "a match can't be undone or moved" {
+  var other = roster_of(["a", "b"], ["x", "y"])
+  expect not is_allowed(matched_roster(), other)
+  force(edit other, "a", "y")
+  expect not is_allowed(matched_roster(), other)
+}
