@@ -5,7 +5,7 @@ import server/config
 import ./people { Name, Role }
 import ./refusal { Refusal }
 
-pub type Directory { tokens: config.Tokens, roles: Map<Name, Role> }
+pub type Directory { tokens: config.Tokens, pub readonly roles: Map<Name, Role> }
 
 // Someone who has shown their token. Only this module can make one.
 pub type Caller { pub readonly name: Name, pub readonly role: Role }

@@ -50,6 +50,7 @@ fn Hub.tell(edit self, edit tx: Tx, name: Name, text: Str) {
 fn Hub.catch_up(edit self, edit tx: Tx, state: State) {
   stage = state.schedule.stage()
   if @announced == stage { return }
+  is_new_matching = @announced?.matchings != stage.matchings
   @announced = stage
   @round_ends = match stage.phase {
     :interviewing(plan, _) => Clock.monotonic() + 1m * plan.minutes
@@ -57,7 +58,9 @@ fn Hub.catch_up(edit self, edit tx: Tx, state: State) {
   }
 
   for name in @lines.keys() {
-    @tell(edit tx, name, views.stage_notice(state, @lines.at(name).caller, @time_left()))
+    caller = @lines.at(name).caller
+    outcome = if is_new_matching { views.outcome_notice(state, caller) } else { "" }
+    @tell(edit tx, name, outcome + views.stage_notice(state, caller, @time_left()))
   }
 }
 
@@ -77,7 +80,8 @@ pub fn announce() -> (Stage, Duration) {
 // The notices that say where one person stands.
 pub fn status(caller: Caller) -> Text {
   (_, time_left) = announce()
-  views.stage_notice(database.state(), caller, time_left)
+  state = database.state()
+  views.outcome_notice(state, caller) + views.stage_notice(state, caller, time_left)
 }
 
 // ## Talking

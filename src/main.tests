@@ -90,7 +90,7 @@ test "only the chair sees who has joined, and who is here" {
     expect send("cy", "QUIT") == "OK\n"
 
     expect send("chair", "WHO") == """
-      - knuth adviser here interviews=0 places=2
+      - knuth adviser here interviews=0 places=2 free=2
       - ada student here interviews=0
       - bob student away interviews=0
       - cy student away interviews=0
@@ -335,5 +335,105 @@ test "whatever fails, a ranking is the old one or the new one, and a confirmed o
     list = send("laptop", "RANK")
     expect list == "- liskov\n- knuth\nOK\n"
       or (list == "- knuth\nOK\n" and not reply.contains("OK"))
+  })
+}
+
+// ## Matching
+
+// Knuth has two places, and Liskov one. She prefers ada to cy, and Knuth has left cy off his list.
+fn send_rankings() {
+  for (name, line) in [
+    ("knuth", "PLACES 2"),
+    ("ada", "RANK liskov knuth"),
+    ("bob", "RANK knuth"),
+    ("cy", "RANK liskov knuth"),
+    ("knuth", "RANK ada bob"),
+    ("liskov", "RANK ada cy bob"),
+  ] {
+    expect send(name, line) == "OK\n"
+  }
+}
+
+test "everyone hears their outcome, and whoever is unmatched gets more interviews" {
+  with_server(() => {
+    finish_interviews()
+    send_rankings()
+    expect send("knuth", "MATCH").starts_with("ERR role:")
+    expect send("chair", "MATCH")
+      == "OK\n* TOTALS matched=2 unmatched=1 free_places=1\n* ROUND 4 600s\n"
+    for name in ["ada", "liskov"] { expect receive(name) == "* MATCHED #liskov: ada\n" }
+    expect receive("bob") == "* MATCHED #knuth: bob\n"
+    expect receive("knuth") == "* MATCHED #knuth: bob\n* INTERVIEW 4 600s cy: types\n"
+    expect receive("cy")
+      == "* UNMATCHED you have no match so far\n* INTERVIEW 4 600s knuth: algorithms\n"
+
+    // The earlier matches stand, whatever anyone's list says now.
+    expect send("knuth", "RANK cy ada") == "OK\n"
+    expect send("ada", "RANK knuth") == "OK\n"
+    _ = send("chair", "END 4")
+    expect send("chair", "MATCH").contains("* TOTALS matched=3 unmatched=0 free_places=0\n")
+    expect receive("cy") == "{ranking_notice}* MATCHED #knuth: bob cy\n"
+    expect receive("ada") == "* MATCHED #liskov: ada\n"
+    expect send("chair", "WHO").contains("- cy student here interviews=3 adviser=knuth\n")
+  })
+}
+
+test "there's no matching before the interviews, or during them" {
+  with_server(() => {
+    gather()
+    expect send("chair", "MATCH").starts_with("ERR not_started:")
+    _ = send("chair", "START 1 10")
+    _ = send("ada", "RANK liskov")
+    _ = send("liskov", "RANK ada")
+    expect send("chair", "MATCH").starts_with("ERR interviewing:")
+    expect not send("chair", "WHO").contains("adviser=")
+  })
+}
+
+test "someone who was away is matched, and gets their interviews when they're back" {
+  with_server(() => {
+    finish_interviews()
+    send_rankings()
+    for name in ["ada", "cy"] {
+      _ = send(name, "QUIT")
+      close(name)
+    }
+
+    expect send("chair", "MATCH").contains("* RANKING")
+    expect log_in("ada") == "OK ada student\n* MATCHED #liskov: ada\n"
+    expect log_in("cy").contains("* UNMATCHED")
+    expect send("chair", "START 1 5") == "OK\n* ROUND 4 300s\n"
+    expect receive("cy") == "* INTERVIEW 4 300s knuth: algorithms\n"
+  })
+}
+
+test "a change that races with the matching counts in full, or comes too late" {
+  with_server(() => {
+    finish_interviews()
+    send_rankings()
+    replies = simulate(
+      only: [],
+      () => tasks.map(
+        [("liskov", "PLACES 0"), ("chair", "MATCH"), ("bob", "UNRANK")],
+        ((name, line)) => send(name, line),
+      ),
+    )
+
+    adviser = if replies[0].contains("ERR taken:") { "liskov" } else { "knuth" }
+    expect send("ada", "STATUS").contains("* MATCHED #{adviser}: ada")
+  })
+}
+
+test "whatever fails, a matching happens whole or not at all, and one that was announced is kept" {
+  with_server(() => {
+    finish_interviews()
+    send_rankings()
+    heard = simulate(() => send("chair", "MATCH") + receive("ada"))
+
+    _ = send("laptop", "LOGIN token-of-the-person-chair")
+    who = send("laptop", "WHO")
+    was_saved = who.count("adviser=liskov") == 1 and who.count("adviser=knuth") == 1
+    was_dropped = not who.contains("adviser=")
+    expect was_saved or (was_dropped and not heard.contains("OK") and not heard.contains("MATCHED"))
   })
 }

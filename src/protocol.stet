@@ -15,6 +15,7 @@ pub type Command =
   | rank(List<Name>)
   | start(Plan)
   | end_round(Int)
+  | run_matching
 
 pub type Request = command(Command) | say(Room, Message) | status | met | own_list | who | quit
 
@@ -22,7 +23,7 @@ pub fn Request.is_open_to(self, role: Role) -> Bool {
   match self {
     :command(:join(_) | :rank(_)) | :say(..) | :met | :own_list => role is not :chair
     :command(:set_places(_)) => role is :adviser
-    :command(:start(_) | :end_round(_)) | :who => role is :chair
+    :command(:start(_) | :end_round(_) | :run_matching) | :who => role is :chair
     :status | :quit => true
   }
 }
@@ -43,6 +44,7 @@ pub fn parse(line: [u8]) -> Request fails Refusal {
     "UNRANK" => alone(:command(:rank([])), rest)
     "START" => :command(:start(parse_plan(rest) else fail Refusal.plan))
     "END" => :command(:end_round(rest.to_int() else fail Refusal.round))
+    "MATCH" => alone(:command(:run_matching), rest)
     "SAY" => {
       (room, text) = first_word(rest)
       message = Message.of(text) else fail Refusal.message

@@ -12,6 +12,7 @@ pub table Refusal | explanation: Str {
   arguments       | "that command takes no arguments"
   plan            | "give the number of rounds, up to 1000, and the minutes in each, up to 1440"
   interviewing    | "wait until the rounds are over"
+  not_started     | "there haven't been any interviews yet"
   nobody          | "no student and adviser who are here need an interview with each other"
   round           | "that isn't the round that's on"
   room            | "you aren't in that room"

@@ -70,6 +70,10 @@ pub fn Roster.places_taken(self, adviser: Name) -> Int {
   @placements.count_by(it => it.adviser, adviser)
 }
 
+pub fn Roster.students_of(self, adviser: Name) -> List<Name> {
+  @placements.all_with_key(it => it.adviser, adviser).keys()
+}
+
 // This is 0 for anyone who isn't an adviser.
 pub fn Roster.free_places(self, name: Name) -> Size {
   adviser = @advisers.get(name) else return 0

@@ -14,13 +14,15 @@ pub data Plan { rounds: RoundCount, minutes: Minutes }
 pub type Phase = not_started | interviewing(plan: Plan, last_round: Size) | ranking(plan: Plan)
 
 // Everyone is told where they stand whenever this changes.
-pub data Stage { round: Size, phase: Phase }
+pub data Stage { round: Size, phase: Phase, matchings: Size }
 
 data Interview { partner: Name }
 
 pub type Schedule {
   pub readonly phase: Phase = :not_started,
   pub readonly round: Size = 0,  // The latest one. Rounds count from 1, all year.
+  pub readonly matchings: Size = 0,
+  round_at_matching: Size = 0,  // The latest round before the latest matching.
 
   // Each interview is here twice, under each person's name and the round.
   interviews: store.Table<(Name, Int), Interview> = store.Table(),
@@ -30,7 +32,9 @@ pub Schedule is store.Tables
 
 pub fn Schedule.new() -> Schedule { Schedule {} }
 
-pub fn Schedule.stage(self) -> Stage { Stage { round: @round, phase: @phase } }
+pub fn Schedule.stage(self) -> Stage {
+  Stage { round: @round, phase: @phase, matchings: @matchings }
+}
 
 // ## Who has met whom
 
@@ -55,9 +59,21 @@ pub fn Schedule.met(self, name: Name) -> Set<Name> {
 
 pub fn Schedule.start(edit self, plan: Plan, roster: Roster, online: Set<Name>) fails Refusal {
   if @phase is :interviewing(..) { fail Refusal.interviewing }
-  last_round = @round + plan.rounds
-  if not @begin_round(roster, online) { fail Refusal.nobody }
-  @phase = :interviewing(plan, last_round)
+  if not @begin_series(plan, roster, online) { fail Refusal.nobody }
+}
+
+// Records a matching, whose results are in `roster`. Those who are still looking get another series
+// like the last one. If they aren't online, the chair can start it later.
+pub fn Schedule.follow_matching(edit self, roster: Roster, online: Set<Name>) fails Refusal {
+  plan = match @phase {
+    :not_started => fail Refusal.not_started
+    :interviewing(..) => fail Refusal.interviewing
+    :ranking(latest) => latest
+  }
+
+  @matchings += 1
+  @round_at_matching = @round
+  _ = @begin_series(plan, roster, online)
 }
 
 // The round is named so that if the clock and the chair both end it, the next one isn't skipped.
@@ -65,6 +81,13 @@ pub fn Schedule.end_round(edit self, round: Int, roster: Roster, online: Set<Nam
   :interviewing(plan, last_round) = @phase else fail Refusal.round
   if round != @round { fail Refusal.round }
   if round == last_round or not @begin_round(roster, online) { @phase = :ranking(plan) }
+}
+
+fn Schedule.begin_series(edit self, plan: Plan, roster: Roster, online: Set<Name>) -> Bool {
+  last_round = @round + plan.rounds
+  has_begun = @begin_round(roster, online)
+  if has_begun { @phase = :interviewing(plan, last_round) }
+  has_begun
 }
 
 // Returns false, and changes nothing, if no two people who are online can be paired.
@@ -87,13 +110,13 @@ data Host { name: Name, interests: Interests, interviews: Size }
 fn Schedule.seekers(self, roster: Roster, online: Set<Name>) -> Map<Name, Seeker> {
   var hosts = List<Host>()
   for (name, adviser) in roster.advisers.all().to_list() {
-    if not online.has(name) or adviser.places == 0 { continue }
+    if not online.has(name) or not roster.is_looking(name) { continue }
     hosts.push(Host { name, interests: adviser.interests, interviews: @interview_count(name) })
   }
 
   var seekers = Map<Name, Seeker>()
   for (name, student) in roster.students.all().to_list() {
-    if not online.has(name) { continue }
+    if not online.has(name) or not roster.is_looking(name) { continue }
     seekers[name] = Seeker {
       interviews: @interview_count(name),
       arrival: student.arrival,
@@ -104,17 +127,21 @@ fn Schedule.seekers(self, roster: Roster, online: Set<Name>) -> Map<Name, Seeker
   seekers
 }
 
-// The advisers whom a student hasn't met, with the most shared topics first, and then the least
-// busy.
+// The advisers whom a student hasn't met since the latest matching. New faces come first, then
+// those with the most shared topics, and then the least busy.
 fn Schedule.options(self, student: Name, interests: Interests, hosts: [Host]) -> List<Name> {
-  met = @met(student)
-  topics = Set.of(interests)
-  var scored = List<(Int, Size, Name)>()
-  for host in hosts {
-    if met.has(host.name) { continue }
-    shared_topics = host.interests.count(topic => topics.has(topic))
-    scored.push((-shared_topics, host.interviews, host.name))
+  var last_met = Map<Name, Int>()
+  for ((_, round), interview) in @interviews.all().under(student).to_list() {
+    last_met[interview.partner] = round
   }
 
-  scored.sorted().map(((_, _, name)) => name)
+  topics = Set.of(interests)
+  var scored = List<(Bool, Int, Size, Name)>()
+  for host in hosts {
+    if last_met.get(host.name) is some(round) and round > @round_at_matching { continue }
+    shared_topics = host.interests.count(topic => topics.has(topic))
+    scored.push((last_met.has(host.name), -shared_topics, host.interviews, host.name))
+  }
+
+  scored.sorted().map(((_, _, _, name)) => name)
 }

@@ -51,3 +51,17 @@ test "a round can't be ended twice, or a series started during one" {
   expect schedule.end_round(1, roster, here) fails :round
   expect schedule.start(plan_of(3), roster, here) fails :interviewing
 }
+
+test "after a matching, people may meet again, but new faces come first" {
+  roster = roster_of(["a logic"], ["x logic", "y art"])
+  here = Set.of(names("a x y"))
+  var schedule = Schedule()
+  schedule.start(plan_of(2), roster, Set.of(names("a x")))
+  schedule.end_round(1, roster, Set.of(names("a x")))
+  expect schedule.phase is :ranking(_)
+
+  schedule.follow_matching(roster, here)
+  expect schedule.partner("a") == name_of("y")
+  schedule.end_round(2, roster, here)
+  expect schedule.partner("a") == name_of("x")
+}

@@ -52,7 +52,7 @@ pub fn handle_connection(edit connection: listener.Connection, directory: Direct
       continue
     }
 
-    connection.send(reply_to(caller, request))
+    connection.send(reply_to(caller, request, directory))
     if request is :quit { return }
   }
 }
@@ -66,8 +66,8 @@ fn log_in(socket: net.Conn, line: [u8], directory: Directory) -> Caller fails Re
   caller
 }
 
-fn reply_to(caller: Caller, request: Request) -> Text {
-  run(caller, request) catch e {
+fn reply_to(caller: Caller, request: Request, directory: Directory) -> Text {
+  run(caller, request, directory) catch e {
     match e {
       Refusal(refusal) => refusal.line()
       error.Error(failure) => {
@@ -79,7 +79,7 @@ fn reply_to(caller: Caller, request: Request) -> Text {
   }
 }
 
-fn run(caller: Caller, request: Request) -> Text {
+fn run(caller: Caller, request: Request, directory: Directory) -> Text {
   if not request.is_open_to(caller.role) { fail Refusal.role }
   is_paced = caller.role is not :chair and request is not :quit
   if is_paced and not rate.spend(pace, caller.name, 1) { fail Refusal.busy }
@@ -89,7 +89,7 @@ fn run(caller: Caller, request: Request) -> Text {
       online = hub.online()
       database.change(
         rules.no_caller(),
-        (state, _) => commands.run(edit state, caller, command, online),
+        (state, _) => commands.run(edit state, caller, command, online, directory.roles),
       )
       "OK\n"
     }

@@ -3,20 +3,44 @@ import ./directory { Caller }
 import ./people { Name }
 import ./state { State }
 
+// The notice that says how the matchings so far have turned out for a person.
+pub fn outcome_notice(state: State, caller: Caller) -> Text {
+  if state.schedule.matchings == 0 { return "" }
+  if caller.role is :chair { return totals_notice(state) }
+  if state.roster.role_of(caller.name) is none { return "" }
+
+  adviser = state.roster.placements.get(caller.name)?.adviser else caller.name
+  students = state.roster.students_of(adviser)
+  if students.is_empty() { return "* UNMATCHED you have no match so far\n" }
+  "* MATCHED #{adviser}: {students.join(" ")}\n"
+}
+
+fn totals_notice(state: State) -> Text {
+  matched = state.roster.placements.size()
+  unmatched = state.roster.students.size() - matched
+  free_places = state.roster.advisers.all().keys().sum(name => state.roster.free_places(name))
+  "* TOTALS matched={matched} unmatched={unmatched} free_places={free_places}\n"
+}
+
 // The notice that says what a person can do now. `time_left` is for the round, if one is on.
 pub fn stage_notice(state: State, caller: Caller, time_left: Duration) -> Text {
   if caller.role is not :chair and state.roster.role_of(caller.name) is none {
     return "* WELCOME JOIN with your research interests\n"
   }
 
+  partner = state.schedule.partner(caller.name)
+  is_done = caller.role is not :chair and not state.roster.is_looking(caller.name)
+  if is_done and partner is none and state.schedule.matchings > 0 { return "" }
+
   match state.schedule.phase {
     :not_started => "* WAITING the interviews haven't started\n"
-    :ranking(_) if caller.role is :chair => "* RANKING WHO shows whose ranking is due\n"
+    :ranking(_) if caller.role is :chair =>
+      "* RANKING WHO shows whose ranking is due, and MATCH runs the matching\n"
     :ranking(_) => "* RANKING MET lists whom you've met, and RANK takes their names, best first\n"
     :interviewing(..) => {
       round = "{state.schedule.round} {time_left.ms().ceil_div(1000)}s"
-      partner = state.schedule.partner(caller.name) else return "* ROUND {round}\n"
-      "* INTERVIEW {round} {partner}: {topics(state, partner)}\n"
+      other = partner else return "* ROUND {round}\n"
+      "* INTERVIEW {round} {other}: {topics(state, other)}\n"
     }
   }
 }
@@ -33,11 +57,13 @@ pub fn own_list(state: State, caller: Caller) -> Text {
 pub fn who(state: State, online: Set<Name>) -> Text {
   var lines = List<Text>()
   for (name, adviser) in state.roster.advisers.all().to_list() {
-    lines.push("{name} adviser {progress(state, online, name)} places={adviser.places}")
+    places = "places={adviser.places} free={state.roster.free_places(name)}"
+    lines.push("{name} adviser {progress(state, online, name)} {places}")
   }
 
   for name in state.roster.students.all().keys() {
-    lines.push("{name} student {progress(state, online, name)}")
+    placed = state.roster.placements.get(name).map(it => " adviser={it.adviser}") else ""
+    lines.push("{name} student {progress(state, online, name)}{placed}")
   }
 
   listing(lines)
@@ -45,7 +71,8 @@ pub fn who(state: State, online: Set<Name>) -> Text {
 
 fn progress(state: State, online: Set<Name>, name: Name) -> Text {
   presence = if online.has(name) { "here" } else { "away" }
-  ranking = if state.rankings.is_up_to_date(name, state.schedule) { "" } else { " ranking=due" }
+  is_due = state.roster.is_looking(name) and not state.rankings.is_up_to_date(name, state.schedule)
+  ranking = if is_due { " ranking=due" } else { "" }
   "{presence} interviews={state.schedule.interview_count(name)}{ranking}"
 }
 
