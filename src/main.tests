@@ -437,3 +437,52 @@ test "whatever fails, a matching happens whole or not at all, and one that was a
     expect was_saved or (was_dropped and not heard.contains("OK") and not heard.contains("MATCHED"))
   })
 }
+
+// ## Final rooms
+
+test "a final room holds an adviser and their students, apart from any interview" {
+  with_server(() => {
+    finish_interviews()
+    send_rankings()
+    expect send("knuth", "SAY #knuth anyone?").starts_with("ERR room:")
+    _ = send("chair", "MATCH")
+    skip_notices()
+
+    // Knuth has bob in his final room, and is interviewing cy.
+    expect send("knuth", "SAY #knuth Welcome") == "OK bob\n"
+    expect send("knuth", "SAY cy Tell me more") == "OK cy\n"
+    expect receive("bob") == "* ROOM #knuth knuth: Welcome\n"
+    expect receive("cy") == "* FROM knuth: Tell me more\n"
+    for (name, room) in [
+      ("cy", "#knuth"),
+      ("ada", "#knuth"),
+      ("liskov", "#knuth"),
+      ("bob", "#bob"),
+    ] {
+      expect send(name, "SAY {room} psst").starts_with("ERR room:")
+    }
+
+    for name in everyone { expect receive(name) == "" }
+
+    _ = send("knuth", "RANK cy")
+    _ = send("chair", "END 4\nMATCH")
+    skip_notices()
+    expect send("cy", "SAY #knuth Hello") == "OK bob knuth\n"
+    expect receive("bob") == "* ROOM #knuth cy: Hello\n"
+  })
+}
+
+test "people who talk at once are all heard, in the same order by everyone" {
+  with_server(() => {
+    finish_interviews()
+    _ = send("knuth", "PLACES 3\nRANK ada bob cy")
+    for name in ["ada", "bob", "cy"] { _ = send(name, "RANK knuth") }
+    _ = send("chair", "MATCH")
+    skip_notices()
+
+    _ = simulate(only: [], () => tasks.map(["ada", "bob"], name => send(name, "SAY #knuth hi")))
+    heard = receive("knuth")
+    expect heard.trim().lines().sorted() == ["* ROOM #knuth ada: hi", "* ROOM #knuth bob: hi"]
+    expect receive("cy") == heard
+  })
+}

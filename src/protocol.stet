@@ -80,7 +80,10 @@ fn parse_names(text: Str) -> List<Name>? {
   if names.is_empty() { none } else { names }
 }
 
-fn parse_room(word: Str) -> Room? { :interview(try parse_name(word)) }
+fn parse_room(word: Str) -> Room? {
+  if word.strip_prefix("#") is some(adviser) { return :final(try parse_name(adviser)) }
+  :interview(try parse_name(word))
+}
 
 fn first_word(text: Str) -> (Str, Str) {
   (word, rest) = text.trim().cut(' ')

@@ -4,8 +4,9 @@ import ./people { Name }
 import ./refusal { Refusal }
 import ./state { State }
 
-// An interview is named after the other person in it.
-pub type Room = interview(partner: Name)
+// An interview is named after the other person in it. A final room is named after its adviser, and
+// holds them and all of their students.
+pub type Room = interview(partner: Name) | final(adviser: Name)
 
 pub type Message = Text where 1 <= it.size <= 1_000 and people.is_printable(it)
 
@@ -16,6 +17,12 @@ pub fn audience(state: State, speaker: Name, room: Room) -> List<Name> fails Ref
       if state.schedule.partner(speaker) != partner { fail Refusal.room }
       [partner]
     }
+    :final(adviser) => {
+      students = state.roster.students_of(adviser)
+      members = students + [adviser]
+      if students.is_empty() or not members.has(speaker) { fail Refusal.room }
+      members.filter(member => member != speaker)
+    }
   }
 }
 
@@ -23,5 +30,6 @@ pub fn audience(state: State, speaker: Name, room: Room) -> List<Name> fails Ref
 pub fn notice(speaker: Name, room: Room, message: Message) -> Text {
   match room {
     :interview(_) => "* FROM {speaker}: {message}\n"
+    :final(adviser) => "* ROOM #{adviser} {speaker}: {message}\n"
   }
 }
