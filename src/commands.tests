@@ -1,0 +1,164 @@
+// Plays random years through the commands, and checks the rules in NOTES.md against a diary of what
+// was asked for. The proofs cover the algorithms, and this covers the code around them.
+import random
+import ./directory
+import ./people { Places }
+import ./schedule { Plan }
+
+const students: List<Name> = ["a", "b", "c", "d", "e"]
+const advisers: List<Name> = ["x", "y", "z"]
+
+data Diary {
+  joined: Set<Name> = Set(),
+  places: Map<Name, Int> = Map(),
+  lists: Map<Name, List<Name>> = Map(),
+  interviews: List<(Name, Name)> = [],  // Each is a student and an adviser.
+  recent: Set<(Name, Name)> = Set(),    // The ones since the latest matching.
+  matches: Map<Name, Name> = Map(),
+}
+
+fn Diary.free_places(self, adviser: Name) -> Int {
+  (@places.get(adviser) else 1) - @matches.count((_, matched) => matched == adviser)
+}
+
+fn Diary.interview_count(self, student: Name) -> Int {
+  @interviews.count(pair => pair.0 == student)
+}
+
+// Where `name` is in `owner`'s list. Having nobody is better than having someone who isn't in it.
+fn Diary.position(self, owner: Name, name: Name?) -> Int {
+  other = name else return 50
+  (@lists.get(owner) else []).find(other) else 99
+}
+
+fn check_matching(edit diary: Diary, state: State, roles: Map<Name, Role>) {
+  var fresh = Map<Name, Name>()
+  for student in students {
+    adviser = state.roster.placements.get(student)?.adviser
+    if diary.matches.has(student) {
+      expect adviser == diary.matches.get(student)
+    } else if adviser is some(name) {
+      expect roles.has(student) and roles.has(name)
+      expect diary.position(student, name) < 50 and diary.position(name, student) < 50
+      fresh[student] = name
+    }
+  }
+
+  for adviser in advisers {
+    taken = students.filter(student => fresh.get(student) == adviser)
+    expect taken.size <= diary.free_places(adviser)
+    has_room = taken.size < diary.free_places(adviser)
+    for student in students {
+      if diary.matches.has(student) or not roles.has(student) or not roles.has(adviser) { continue }
+      rank = diary.position(adviser, student)
+      is_wanted =
+        (has_room and rank < 50) or taken.any(other => rank < diary.position(adviser, other))
+      would_switch = diary.position(student, adviser) < diary.position(student, fresh.get(student))
+      expect not (is_wanted and would_switch)
+    }
+  }
+
+  for student, adviser in fresh { diary.matches[student] = adviser }
+  diary.recent = Set()
+}
+
+fn could_meet(diary: Diary, online: Set<Name>, student: Name, adviser: Name) -> Bool {
+  [student, adviser].all(name => online.has(name) and diary.joined.has(name))
+    and not diary.matches.has(student)
+    and diary.free_places(adviser) > 0
+    and not diary.recent.has((student, adviser))
+}
+
+// With no round on, this checks that none was possible.
+fn check_round(edit diary: Diary, state: State, online: Set<Name>) {
+  var pairs = List<(Name, Name)>()
+  for student in students {
+    if state.schedule.partner(student) is some(adviser) {
+      expect could_meet(diary, online, student, adviser)
+        and state.schedule.partner(adviser) == student
+      pairs.push((student, adviser))
+      continue
+    }
+
+    for adviser in advisers.filter(name => could_meet(diary, online, student, name)) {
+      expect state.schedule.partner(adviser) is some(other)
+        and diary.interview_count(other) <= diary.interview_count(student)
+    }
+  }
+
+  diary.interviews.extend(pairs)
+  diary.recent.extend(pairs)
+}
+
+fn role_of(name: Name) -> Role {
+  if students.has(name) { :student } else if advisers.has(name) { :adviser } else { :chair }
+}
+
+fn random_step(edit rng: random.Rng, diary: Diary, state: State) -> (Name, Command) {
+  person = rng.choice(students + advisers) else panic("there are people")
+  match rng.below(12) {
+    0 | 1 => (person, :join([if rng.below(2) == 0 { "logic" } else { "art" }]))
+    2 => (advisers[rng.below(3)], :set_places(Places.of(rng.below(4)) else panic("it's in range")))
+    3 => ("chair", :start(Plan { rounds: 1 + rng.below(3), minutes: 1 }))
+    4 | 5 => ("chair", :end_round(state.schedule.round))
+    6 => ("chair", :run_matching)
+    else => {
+      var list = (students + advisers).filter(other => {
+        diary.interviews.has((person, other)) or diary.interviews.has((other, person))
+      })
+
+      rng.shuffle(edit list)
+      if rng.below(4) == 0 { _ = list.pop() }
+      (person, :rank(list))
+    }
+  }
+}
+
+// Returns the number of students who end up matched.
+fn play_year(seed: u64) -> Int {
+  var rng = random.new(seed), state = State {}, diary = Diary {}
+  for _ in 0..200 {
+    var online = Set<Name>(), roles = Map<Name, Role>()
+    for name in students + advisers {
+      if rng.below(5) > 0 { online.add(name) }
+      if rng.below(12) > 0 { roles[name] = role_of(name) }
+    }
+
+    (name, command) = random_step(edit rng, diary, state)
+    var draft = copy state
+    run(
+      edit draft,
+      directory.caller_for_test(name, role_of(name)),
+      command,
+      online,
+      roles,
+    ) catch e {
+      expect command is not :rank(_) and command is not :join(_)
+      if e is :nobody { check_round(edit diary, state, online) }
+      continue
+    }
+
+    is_new_round = draft.schedule.round > state.schedule.round
+    state = draft
+    match command {
+      :join(_) => _ = diary.joined.add(name)
+      :set_places(places) => diary.places[name] = places
+      :rank(list) => diary.lists[name] = list
+      :run_matching => check_matching(edit diary, state, roles)
+      :start(_) | :end_round(_) => {}
+    }
+
+    if is_new_round or command is :run_matching { check_round(edit diary, state, online) }
+    expect advisers.all(adviser => diary.free_places(adviser) >= 0)
+  }
+
+  diary.matches.size
+}
+
+test "every round is fair, and every matching is stable, within places and by consent" (seed: u64) {
+  _ = play_year(seed)
+}
+
+test "the random years get far enough to match people" {
+  expect List.filled_by(20, seed => play_year(u64(seed))).sum() >= 40
+}
