@@ -1,0 +1,149 @@
+#!/usr/bin/env python3
+"""Takes the built relay through a year with the most people it allows, all online at once.
+
+Names and topics are as long as they may be. The relay is killed between the ranking and the
+matching. PROGRAM and PORT come from the test runner, and the one argument is the number of rounds.
+"""
+import os
+import random
+import resource
+import socket
+import subprocess
+import sys
+import time
+
+PORT = int(os.environ["PORT"])
+ROUNDS = int(sys.argv[1]) if len(sys.argv) > 1 else 20
+STUDENTS = [f"{n:s>32}" for n in range(1000)]
+ADVISERS = [f"{n:a>32}" for n in range(200)]
+ONE_TOO_MANY = {"late-student": 1, "late-adviser": 2}
+ROLES = {**dict.fromkeys(STUDENTS, 1), **dict.fromkeys(ADVISERS, 2), **ONE_TOO_MANY, "chair": 3}
+TOPICS = [f"{n:t>60}" for n in range(40)]
+PLACES = 4
+rng = random.Random(1)
+
+
+class Client:
+    def __init__(self, name, expected="OK"):
+        self.socket = socket.create_connection(("127.0.0.1", PORT), timeout=60)
+        self.input = self.socket.makefile()
+        self.notices = []
+        self.ask(f"LOGIN token-of-the-person-{name}", expected)
+
+    def ask(self, command, expected="OK"):
+        """Returns the items of the reply, and keeps any notices that came before its end."""
+        self.socket.sendall(f"{command}\n".encode())
+        items = []
+        for line in self.input:
+            if line.startswith("* "):
+                self.notices.append(line[2:-1])
+            elif line.startswith("- "):
+                items.append(line[2:-1])
+            else:
+                assert line.startswith(expected), f"{command[:40]} gave {line}"
+                return items
+        raise AssertionError(f"{command[:40]} got no reply")
+
+    def status(self):
+        self.ask("STATUS")
+        notices, self.notices = self.notices, []
+        return notices
+
+
+def start(roles):
+    with open("people", "w") as file:
+        file.writelines(f"{name} {role} token-of-the-person-{name}\n" for name, role in roles.items())
+    flags = ["--listen", f"127.0.0.1:{PORT}", "--people", "people", "--data", "data"]
+    relay = subprocess.Popen([os.environ["PROGRAM"], *flags], stdout=subprocess.PIPE)
+    relays.append(relay)
+    assert relay.stdout.readline().startswith(b"listening"), "the relay didn't start"
+
+
+def timed(client, command):
+    began = time.monotonic()
+    items = client.ask(command)
+    verb = command.split()[0]
+    slowest[verb] = max(slowest.get(verb, 0), round(time.monotonic() - began, 3))
+    return items
+
+
+def interview(clients):
+    for name in STUDENTS + ADVISERS:
+        clients[name].ask("JOIN " + ", ".join(rng.sample(TOPICS, 10)))
+    for name in ONE_TOO_MANY:
+        clients[name].ask("JOIN logic", "ERR full")
+    for name in ADVISERS:
+        clients[name].ask(f"PLACES {PLACES}")
+
+    timed(clients["chair"], f"START {ROUNDS} 60")
+    for name in ADVISERS:
+        partner = clients[name].status()[-1].split()[3].rstrip(":")
+        clients[name].ask(f"SAY {partner} {'x' * 1000}")
+        assert f"FROM {name}: {'x' * 1000}" in clients[partner].status()
+
+    for number in range(1, ROUNDS + 1):
+        timed(clients["chair"], f"END {number}")
+        if number % 50 == 0:  # Someone who never read their notices would be dropped.
+            for client in clients.values():
+                client.status()
+
+
+def rank(clients):
+    """The students all agree, and each is liked more than the last, which is the most work."""
+    lists = {}
+    for name in STUDENTS + ADVISERS:
+        met = [item.split(":")[0] for item in timed(clients[name], "MET")]
+        assert len(met) == (ROUNDS if ROLES[name] == 2 else ROUNDS // 5), "the turns weren't even"
+        lists[name] = sorted(met, key=order.get, reverse=True)
+        timed(clients[name], "RANK " + " ".join(lists[name]))
+    return lists
+
+
+def check_matching(clients, lists):
+    """Those with no client have left the department."""
+    timed(clients["chair"], "MATCH")
+    adviser_of, taken = {}, {name: [] for name in ADVISERS}
+    for line in timed(clients["chair"], "WHO"):
+        if "adviser=" in line:
+            student, adviser = line.split()[0], line.split("adviser=")[1]
+            assert student in clients and adviser in clients
+            assert adviser in lists[student] and student in lists[adviser]
+            assert any(notice.startswith(f"MATCHED #{adviser}:") for notice in clients[student].status())
+            adviser_of[student] = adviser
+            taken[adviser].append(student)
+
+    assert all(len(students) <= PLACES for students in taken.values())
+    for student in filter(clients.get, STUDENTS):
+        for adviser in filter(clients.get, lists[student]):
+            if adviser == adviser_of.get(student):
+                break
+            position = lists[adviser].index
+            assert len(taken[adviser]) == PLACES, "an adviser with room refused a listed student"
+            assert max(map(position, taken[adviser])) < position(student), "it isn't stable"
+
+
+order = {name: at for at, name in enumerate(ROLES)}
+relays, slowest = [], {}
+_, max_files = resource.getrlimit(resource.RLIMIT_NOFILE)
+resource.setrlimit(resource.RLIMIT_NOFILE, (min(max_files, 8192), max_files))
+try:
+    start(ROLES)
+    everyone = {name: Client(name) for name in ROLES}
+    interview(everyone)
+    rankings = rank(everyone)
+    relays[-1].kill()
+    relays[-1].wait()
+
+    # The most wanted adviser leaves, and the most wanted student is now listed as an adviser.
+    staying = {name: role for name, role in ROLES.items() if name not in (STUDENTS[-1], ADVISERS[-1])}
+    start({**staying, STUDENTS[-1]: 2})
+    Client(ADVISERS[-1], "ERR token")
+    Client(STUDENTS[-1], "ERR changed_role")
+    everyone = {name: Client(name) for name in staying}
+    check_matching(everyone, rankings)
+    relays[-1].terminate()
+    assert relays[-1].wait(20) == 0, "the relay didn't stop cleanly"
+    print("slowest, in seconds:", slowest)
+finally:
+    for each in relays:
+        each.kill()
