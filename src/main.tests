@@ -32,8 +32,10 @@ fn log_in(name: Str) -> Text { send(name, "LOGIN token-of-the-person-{name}") }
 
 test "students and advisers log in and join, but the chair can't join" {
   with_server(() => {
-    expect log_in("ada") == "OK ada student\n* WELCOME JOIN with your research interests\n"
-    expect log_in("knuth") == "OK knuth adviser\n* WELCOME JOIN with your research interests\n"
+    expect log_in("ada")
+      == "OK ada student\n* WELCOME JOIN with your research interests, or ask for HELP\n"
+    expect log_in("knuth")
+      == "OK knuth adviser\n* WELCOME JOIN with your research interests, or ask for HELP\n"
     expect log_in("chair") == "OK chair chair\n* WAITING the interviews haven't started\n"
     for name in ["ada", "knuth"] { expect send(name, "JOIN algorithms") == "OK\n" }
     expect send("chair", "JOIN budgets").starts_with("ERR role:")

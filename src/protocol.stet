@@ -17,15 +17,48 @@ pub type Command =
   | end_round(Int)
   | run_matching
 
-pub type Request = command(Command) | say(Room, Message) | status | met | own_list | who | quit
+pub type Request =
+  | command(Command)
+  | say(Room, Message)
+  | status
+  | met
+  | own_list
+  | who
+  | help
+  | quit
 
 pub fn Request.is_open_to(self, role: Role) -> Bool {
   match self {
     :command(:join(_) | :rank(_)) | :say(..) | :met | :own_list => role is not :chair
     :command(:set_places(_)) => role is :adviser
     :command(:start(_) | :end_round(_) | :run_matching) | :who => role is :chair
-    :status | :quit => true
+    :status | :help | :quit => true
   }
+}
+
+// Each line of HELP begins with an example, and goes to those who may send that.
+const usage: List<(Text, Text)> = [
+  ("JOIN logic, type theory", "gives your research interests"),
+  ("PLACES 3", "says how many students you can take in all"),
+  ("SAY name Hello", "talks to your interview partner"),
+  ("SAY #adviser Hello", "talks in your final room"),
+  ("MET", "lists whom you've met"),
+  ("RANK best next last", "replaces your private list, and you can't get anyone you leave off"),
+  ("RANK", "shows your list"),
+  ("UNRANK", "empties your list"),
+  ("START 4 10", "starts 4 rounds of 10 minutes"),
+  ("END 2", "ends round 2 early"),
+  ("WHO", "lists everyone who has joined"),
+  ("MATCH", "runs a matching, which can't be undone"),
+  ("STATUS", "says where you stand"),
+  ("QUIT", "hangs up"),
+]
+
+pub fn help(role: Role) -> List<Text> {
+  usage.filter_map(((example, meaning)) => {
+    request = parse(example) catch _ { panic("an example in HELP isn't a command") }
+    if request.is_open_to(role) { "{example.pad_end(25)}{meaning}" } else { none }
+  })
 }
 
 // Returns the token, if this is a LOGIN line.
@@ -53,6 +86,7 @@ pub fn parse(line: [u8]) -> Request fails Refusal {
     "STATUS" => alone(:status, rest)
     "MET" => alone(:met, rest)
     "WHO" => alone(:who, rest)
+    "HELP" => alone(:help, rest)
     "QUIT" => alone(:quit, rest)
     else => fail Refusal.unknown
   }

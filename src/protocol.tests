@@ -33,3 +33,17 @@ expect parse("RANK Knuth, liskov") == :command(:rank(["knuth", "liskov"]))
 // Only UNRANK empties a list, so that a slip can't.
 expect parse("RANK") == :own_list
 expect parse("RANK ,") fails :not_met
+
+test "HELP lists just the commands for each role" {
+  (role, verbs) = each(
+    (Role.student, "JOIN SAY SAY MET RANK RANK UNRANK STATUS QUIT"),
+    (Role.adviser, "JOIN PLACES SAY SAY MET RANK RANK UNRANK STATUS QUIT"),
+    (Role.chair, "START END WHO MATCH STATUS QUIT"),
+  )
+  expect help(role).map(line => "{first_word(line).0}").join(" ") == verbs
+}
+
+test "no line makes the parser panic" (verb: u8, rest: [u8]) {
+  example = usage[Int(verb) % usage.size].0
+  _ = parse(concat([first_word(example).0, " ", rest])) catch _ { return }
+}

@@ -1,6 +1,6 @@
 // Why a command was refused. The client gets "ERR", the case's name and its explanation.
 pub table Refusal | explanation: Str {
-  unknown         | "that isn't a command"
+  unknown         | "that isn't a command, and HELP lists them"
   login           | "begin with LOGIN and your token"
   token           | "that token isn't known"
   busy            | "you're going too fast, so wait a moment"

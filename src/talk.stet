@@ -98,6 +98,7 @@ fn run(caller: Caller, request: Request, directory: Directory) -> Text {
     :met => views.met(database.state(), caller)
     :own_list => views.own_list(database.state(), caller)
     :who => views.who(database.state(), hub.online())
+    :help => views.listing(protocol.help(caller.role))
     :quit => "OK\n"
   }
 }

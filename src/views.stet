@@ -25,7 +25,7 @@ fn totals_notice(state: State) -> Text {
 // The notice that says what a person can do now. `time_left` is for the round, if one is on.
 pub fn stage_notice(state: State, caller: Caller, time_left: Duration) -> Text {
   if caller.role is not :chair and state.roster.role_of(caller.name) is none {
-    return "* WELCOME JOIN with your research interests\n"
+    return "* WELCOME JOIN with your research interests, or ask for HELP\n"
   }
 
   partner = state.schedule.partner(caller.name)
@@ -78,4 +78,4 @@ fn progress(state: State, online: Set<Name>, name: Name) -> Text {
 
 fn topics(state: State, name: Name) -> Text { state.roster.interests(name).join(", ") }
 
-fn listing(lines: [Text]) -> Text { lines.map(line => "- {line}\n").join("") + "OK\n" }
+pub fn listing(lines: [Text]) -> Text { lines.map(line => "- {line}\n").join("") + "OK\n" }
