@@ -13,3 +13,20 @@
 5. **Private rooms.** What I say reaches only the people in the room that I said it to.
 6. **Fair turns.** I never sit out a round while an adviser I could have seen interviews a student who has had more interviews than I have.
 7. **Nothing confirmed is lost.** A ranking that was confirmed survives a crash, and a match never changes.
+
+## Other rules
+- A round pairs only people who are online when it begins. An interview counts from then, even if one side drops, and they can log in again and go on.
+- Between students with equally few interviews, whoever joined first goes first.
+- A student gets an adviser they've never met if one is free, then one with the most shared topics, and then the one who has given the fewest interviews. They may be moved to another so that one more student gets an interview.
+- Topics are shared if they're the same apart from case and spacing.
+- Two people meet at most once between matchings. After a matching, those who are still looking may meet again.
+- A series ends early when no pair is left among those online. If that's so right after a matching, the chair has to START the further interviews. Otherwise they start at once, with the rounds and minutes of the last START.
+- A round that a restart interrupts keeps its partners, and gets its full time again.
+- People can rank at any time, including someone they're meeting now. A list stands for later matchings until it's replaced. Someone who sent none isn't matched, and MATCH doesn't wait for them.
+- Being offline doesn't keep anyone from being matched. Being taken out of the people file does, but it doesn't undo a match.
+- Someone who has joined can't log in under another role.
+- An adviser can't set fewer places than they've filled, and gets no interviews while they have none free.
+- Talk is never saved, and isn't kept for someone who's away.
+- A second login ends the first. A client that falls 128 KB behind is disconnected.
+- Students and advisers may send 50 commands at once, and then 5 a second.
+- A name is 1 to 32 lower-case letters, digits, dots, dashes or underscores. A message may have 1,000 bytes, and a person 10 topics of 60 bytes, with no control characters.

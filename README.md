@@ -1,3 +1,75 @@
 # Finding a Thesis Adviser
 
-A relay that runs rounds of short interviews between students and faculty, and then makes a stable match from their private rankings. SPEC.md describes it.
+A relay that pairs a department's thesis students with advisers. Everyone dials in over TCP with their research interests, and the relay runs rounds of short private interviews, in which the students who have had the fewest go first. Both sides then rank the people they met. The relay runs deferred acceptance, opens a final room for each adviser and their students, and starts more interviews for anyone who's unmatched.
+
+## Running it
+Build it with `stet release`, which writes out/main. List the department in a file, with a name, a role (1 student, 2 adviser, 3 chair) and a token on each line, and give each person their token:
+
+    for person in 'ada 1' 'bob 1' 'knuth 2' 'chair 3'; do echo "$person $(openssl rand -hex 16)"; done > people
+    out/main --listen 127.0.0.1:7000 --people people --data data
+
+People connect with any line client, such as `nc 127.0.0.1 7000`. The relay doesn't encrypt, so have those on other machines come through SSH or a TLS tunnel. Restart it after editing the people file, and use a new data folder each fall.
+
+Here is ada's side, where `>` marks what she types. The chair sends `START 2 10` once all have joined, and `MATCH` once all have ranked.
+
+    > LOGIN her-token
+    OK ada student
+    * WELCOME JOIN with your research interests, or ask for HELP
+    > JOIN algorithms, type theory
+    OK
+    * INTERVIEW 1 600s knuth: algorithms, typesetting
+    > SAY knuth I'd like to work on sorting networks.
+    OK knuth
+    * FROM knuth: Which ones have you tried?
+    * ROUND 2 600s
+    * RANKING MET lists whom you've met, and RANK takes their names, best first
+    > RANK knuth
+    OK
+    * MATCHED #knuth: ada
+    > SAY #knuth When do we start?
+    OK knuth
+
+## The protocol
+A command is one line of UTF-8. Its reply is any number of items, which begin with `- `, and then `OK …` or `ERR word: explanation`. A line that begins with `* ` is a notice, and can come at any time.
+
+| Who | Command | What it does |
+|-|-|-|
+| Everyone | `LOGIN token` | Has to be the first line |
+| | `STATUS`, `HELP`, `QUIT` | Repeats the notices that apply to you, lists your commands, hangs up |
+| Students and advisers | `JOIN topic, topic…` | Joins, or replaces your interests |
+| | `SAY name text` | Talks to your interview partner. The reply names those it was sent to |
+| | `SAY #adviser text` | Talks in your final room |
+| | `MET` | Lists whom you've met |
+| | `RANK name name…` | Replaces your list, best first. `RANK` alone shows it, and `UNRANK` empties it |
+| Advisers | `PLACES n` | Sets how many students you can take in all. It starts at 1 |
+| The chair | `START rounds minutes` | Starts a series of rounds, which then run by the clock |
+| | `END round` | Ends that round early |
+| | `WHO` | Lists everyone, with their interviews, their match, and whether a ranking is due |
+| | `MATCH` | Runs a matching, which can't be undone |
+
+| Notice | Meaning |
+|-|-|
+| `WELCOME`, `WAITING`, `RANKING` | You haven't joined, the rounds haven't begun, or they're over |
+| `INTERVIEW round time-left name: topics` | You're in an interview |
+| `ROUND round time-left` | A round is on, and you have no interview in it |
+| `FROM name: text`, `ROOM #adviser name: text` | Someone spoke in your interview, or in your final room |
+| `MATCHED #adviser: students`, `UNMATCHED`, `TOTALS …` | How the matchings have turned out. The totals go to the chair |
+| `BYE reason` | The relay is hanging up |
+
+There's room for 1,000 students and 200 advisers. If all of them meet and rank each other, planning a round takes about 0.1 s, a matching 0.5 s, and the relay 180 MB.
+
+## What's proved
+- **Each matching is stable.** No student and adviser who listed each other would both prefer each other to what they got in it. It gives no adviser more students than the free places it was told of, gives no student two advisers, and always finishes.
+- **Nobody is matched with someone who isn't on their saved list.** A matching takes in exactly the unmatched students and the advisers who have joined and are in the people file, each with their saved list.
+- **Turns are fair.** Given each student's count of interviews and the advisers they could see, a student sits out only if all of those advisers are busy with students who have had no more. Nobody is booked twice in a round.
+
+Two rules are checked on every save, and nothing is saved if one is broken: no adviser exceeds their places over all matchings together, and a match never changes.
+
+The rest is only tested. That includes counting the free places and the interviews, finding whom a student could see, saving and announcing the matches, that a round has as many interviews as possible, that talk stays in its room, and that confirmed rankings and matches survive crashes and power failures. That rankings stay private is tested too, and only src/rankings.stet can read their table. Whoever can read the data folder can read them, though.
+
+## The code
+- **matching** and **seating** are the two algorithms, with their proofs.
+- **roster**, **schedule** and **rankings** are the saved data, which **state** puts together and **commands** changes.
+- **talk** handles a connection, with **directory** for logins, **protocol** for parsing, and **views** and **rooms** for who is told what.
+- **hub** holds who is online and their outboxes, and **timekeeper** ends the rounds.
+- test/full_department.py drives the built relay with 1,200 people, and slow/everyone_meets.sh does so for 1,000 rounds.
