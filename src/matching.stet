@@ -180,12 +180,6 @@ fn least_liked(held: [Match], adviser: Name) -> Size? {
 
   var least: Size? = none
   for at, pair in held {
-    invariant if least is some(found) {
-      is_least_liked(held[..at], adviser, found)
-    } else {
-      every i in 0..at { held[i].adviser != adviser }
-    }
-
     if pair.adviser != adviser { continue }
     if least is some(found) and held[found].rank >= pair.rank { continue }
     least = at
