@@ -1,5 +1,7 @@
 // Deferred acceptance. Students apply in the order of their lists, and each adviser keeps the best
 // applicants so far.
+part proofs/matching
+
 import ./people { Name }
 
 // An adviser's free places, and the students whom they would take, best first.
@@ -73,6 +75,28 @@ spec fn has_one_adviser_each(matches: [Match]) -> Bool {
   }
 }
 
+spec fn is_by_consent(market: Market, matches: [Match]) -> Bool {
+  every pair in matches { listed_each_other(market, pair.student, pair.adviser) }
+}
+
+spec fn is_stable_matching(market: Market, matches: [Match]) -> Bool {
+  is_stable(market, matches)
+    and fits_places(market, matches)
+    and has_one_adviser_each(matches)
+    and is_by_consent(market, matches)
+}
+
+// No student would switch to an adviser whom any stable matching gives them.
+spec fn is_best_for_students(market: Market, matches: [Match]) -> Bool {
+  every rival: List<Match> {
+    if is_stable_matching(market, rival) {
+      every pair in rival {
+        not student_would_switch(market, matches, pair.student, pair.adviser)
+      }
+    }
+  }
+}
+
 // ## Finding one
 
 pub fn deferred_acceptance(market: Market) -> List<Match> {
@@ -83,7 +107,10 @@ pub fn deferred_acceptance(market: Market) -> List<Match> {
   claim fits_places(market, result) and has_one_adviser_each(result)
 
   // **Consent.** Nobody is matched with someone they left off their list.
-  claim every pair in result { listed_each_other(market, pair.student, pair.adviser) }
+  claim is_by_consent(market, result)
+
+  // **Students apply.** Each gets the best adviser that any stable matching would give them.
+  claim is_best_for_students(market, result)
   claim terminates
 
   var held = List<Match>()
@@ -96,6 +123,7 @@ pub fn deferred_acceptance(market: Market) -> List<Match> {
     admit(market, edit held, student)
   }
 
+  proof settled_is_best(market, held)
   held
 }
 
@@ -135,13 +163,17 @@ fn admit(market: Market, edit held: List<Match>, newcomer: Name) {
       + held.sum(pair => choices_left(market, pair.student, pair.choice))
 
     match answer(market, held, student, adviser) {
-      :refuse => choice += 1
+      :refuse => {
+        proof refusal_is_final(market, held, student, adviser)
+        choice += 1
+      }
       :accept(rank) => {
         held.push(Match { student, adviser, choice, rank })
         return
       }
       :replace(at, rank) => {
         dropped = replace(edit held[at], Match { student, adviser, choice, rank })
+        proof refusal_is_final(market, held, dropped.student, adviser)
         student = dropped.student
         choice = dropped.choice + 1
       }
@@ -186,49 +218,4 @@ fn least_liked(held: [Match], adviser: Name) -> Size? {
   }
 
   least
-}
-
-// ## Why it works
-
-spec fn is_held(held: [Match], student: Name) -> Bool {
-  any pair in held { pair.student == student }
-}
-
-spec fn has_rank(market: Market, student: Name, adviser: Name, rank: Int) -> Bool {
-  market.advisers.get(adviser) is some(opening)
-    and opening.ranking.has(student)
-    and position(opening.ranking, student) == rank
-}
-
-spec fn is_least_liked(held: [Match], adviser: Name, at: Int) -> Bool {
-  0 <= at < held.size
-    and held[at].adviser == adviser
-    and every pair in held { pair.adviser != adviser or pair.rank <= held[at].rank }
-}
-
-spec fn choices_left(market: Market, student: Name, choice: Int) -> Int {
-  if market.students.get(student) is some(list) { max(list.size - choice, 0) } else { 0 }
-}
-
-// None of the first advisers in the student's list would take them now. An adviser's students only
-// get better, so once that's true it stays true.
-spec fn was_refused_by_first(market: Market, held: [Match], student: Name, count: Int) -> Bool {
-  market.students.get(student) is some(list)
-    and 0 <= count <= list.size
-    and every i in 0..count { not adviser_would_take(market, held, student, list[i]) }
-}
-
-spec fn is_settled(market: Market, held: [Match], student: Name) -> Bool {
-  is_held(held, student)
-    or (market.students.get(student) is some(list)
-      and was_refused_by_first(market, held, student, list.size))
-}
-
-spec fn is_sound(market: Market, held: [Match]) -> Bool {
-  fits_places(market, held) and has_one_adviser_each(held) and every pair in held {
-    market.students.get(pair.student) is some(list)
-      and list.get(pair.choice) == pair.adviser
-      and has_rank(market, pair.student, pair.adviser, pair.rank)
-      and was_refused_by_first(market, held, pair.student, pair.choice)
-  }
 }
