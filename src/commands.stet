@@ -12,6 +12,18 @@ pub fn run(
   online: Set<Name>,
   roles: Map<Name, Role>,
 ) fails Refusal {
+  // MATCH saves that matching, whole, and no other command places anyone.
+  claim if command is :run_matching {
+    if succeeds {
+      state.roster.adds_just(
+        old state.roster,
+        (old state).rankings.new_matches(old state.roster, roles),
+      )
+    }
+  } else {
+    identical(state.roster.placements, old state.roster.placements)
+  }
+
   match command {
     :join(interests) => state.roster.join(caller.name, caller.role, interests)
     :set_places(places) => state.roster.set_places(caller.name, places)
@@ -19,7 +31,7 @@ pub fn run(
     :start(plan) => state.schedule.start(plan, state.roster, online)
     :end_round(round) => state.schedule.end_round(round, state.roster, online)
     :run_matching => {
-      for pair in state.rankings.new_matches(state.roster, roles) { state.roster.place(pair) }
+      state.roster.place(state.rankings.new_matches(state.roster, roles))
       state.schedule.follow_matching(state.roster, online)
     }
   }

@@ -21,9 +21,9 @@ pub type Match {
 // ## What a good matching is
 
 // Someone who isn't in a list comes after all who are.
-spec fn position(list: [Name], name: Name) -> Int { list.find(name) else list.size }
+pub spec fn position(list: [Name], name: Name) -> Int { list.find(name) else list.size }
 
-spec fn load(matches: [Match], adviser: Name) -> Int {
+pub spec fn load(matches: [Match], adviser: Name) -> Int {
   matches.count(pair => pair.adviser == adviser)
 }
 
@@ -79,7 +79,7 @@ spec fn is_by_consent(market: Market, matches: [Match]) -> Bool {
   every pair in matches { listed_each_other(market, pair.student, pair.adviser) }
 }
 
-spec fn is_stable_matching(market: Market, matches: [Match]) -> Bool {
+pub spec fn is_stable_matching(market: Market, matches: [Match]) -> Bool {
   is_stable(market, matches)
     and fits_places(market, matches)
     and has_one_adviser_each(matches)
@@ -87,7 +87,7 @@ spec fn is_stable_matching(market: Market, matches: [Match]) -> Bool {
 }
 
 // No student would switch to an adviser whom any stable matching gives them.
-spec fn is_best_for_students(market: Market, matches: [Match]) -> Bool {
+pub spec fn is_best_for_students(market: Market, matches: [Match]) -> Bool {
   every rival: List<Match> {
     if is_stable_matching(market, rival) {
       every pair in rival {

@@ -46,6 +46,16 @@ pub fn Rankings.new_matches(self, roster: Roster, roles: Map<Name, Role>) -> Lis
     @list_of(pair.student).has(pair.adviser) and @list_of(pair.adviser).has(pair.student)
   }
 
+  // It's the stable matching of the saved lists that's best for the students.
+  claim matching.is_stable_matching(@market(roster, roles), result)
+  claim matching.is_best_for_students(@market(roster, roles), result)
+
+  // **Places,** in terms of the saved matches.
+  claim every name: Name {
+    matching.load(result, name) == 0
+      or roster.load(name) + matching.load(result, name) <= roster.places_offered(name)
+  }
+
   matching.deferred_acceptance(@market(roster, roles))
 }
 

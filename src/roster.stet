@@ -55,6 +55,9 @@ pub fn Roster.join(edit self, name: Name, role: Role, interests: Interests) fail
 }
 
 pub fn Roster.set_places(edit self, name: Name, places: Places) fails Refusal {
+  claim succeeds == (old @advisers.has(name) and places >= old @load(name))
+  claim if succeeds { @places_offered(name) == places }
+
   if places < @places_taken(name) { fail Refusal.taken }
   if not @advisers.update(name, adviser => { adviser.places = places }) { fail Refusal.not_joined }
 }
@@ -66,16 +69,35 @@ pub fn Roster.interests(self, name: Name) -> Interests {
 
 // ## Matches
 
+pub spec fn Roster.adviser_of(self, student: Name) -> Name? { @placements.row(student)?.adviser }
+
+pub spec fn Roster.places_offered(self, adviser: Name) -> Int {
+  @advisers.row(adviser)?.places else 0
+}
+
+spec fn Roster.placed_with(self, adviser: Name) -> SpecMap<Name, Placement> {
+  @placements.contents().filter((_, placement) => placement.adviser == adviser)
+}
+
+// How many students an adviser has, over all matchings. This counts the rows, and not the index.
+pub spec fn Roster.load(self, adviser: Name) -> Int { @placed_with(adviser).size() }
+
 pub fn Roster.places_taken(self, adviser: Name) -> Int {
+  claim result == min(@load(adviser), 1 << 50)  // The store's counts stop there.
+
   @placements.count_by(it => it.adviser, adviser)
 }
 
 pub fn Roster.students_of(self, adviser: Name) -> List<Name> {
+  claim every name: Name { result.has(name) == (@adviser_of(name) == adviser) }
+
   @placements.all_with_key(it => it.adviser, adviser).keys()
 }
 
 // This is 0 for anyone who isn't an adviser.
 pub fn Roster.free_places(self, name: Name) -> Size {
+  claim result == if @advisers.has(name) { @places_offered(name) - @load(name) } else { 0 }
+
   adviser = @advisers.get(name) else return 0
   adviser.places - @places_taken(name)
 }
@@ -85,7 +107,54 @@ pub fn Roster.is_looking(self, name: Name) -> Bool {
   if @students.has(name) { not @placements.has(name) } else { @free_places(name) > 0 }
 }
 
+// This roster is `before` with these matches added, and nothing else changed.
+pub spec fn Roster.adds_just(self, before: Roster, matches: [Match]) -> Bool {
+  identical(self, Roster { ..before, placements: @placements })
+    and every pair in matches {
+      before.adviser_of(pair.student) is none and @adviser_of(pair.student) == pair.adviser
+    }
+    and every name: Name {
+      matches.any(pair => pair.student == name)
+        or identical(@placements.row(name), before.placements.row(name))
+    }
+    and every adviser: Name {
+      @load(adviser) == before.load(adviser) + matching.load(matches, adviser)
+    }
+}
+
 // Only deferred acceptance can make a Match, so nothing else can place a student.
-pub fn Roster.place(edit self, pair: Match) {
-  @placements.insert(pair.student, Placement { adviser: pair.adviser })
+pub fn Roster.place(edit self, matches: [Match]) {
+  claim @adds_just(old self, matches)
+
+  for at, pair in matches {
+    invariant @adds_just(old self, matches[..at])
+
+    @add_placement(pair.student, Placement { adviser: pair.adviser })
+  }
+}
+
+fn Roster.add_placement(edit self, student: Name, placement: Placement) {
+  claim every name: Name {
+    @load(name) == (old self).load(name) + Int(name == placement.adviser)
+  }
+
+  spec before = self
+  @placements.insert(student, placement)
+  prove every name: Name {
+    @load(name) == before.load(name) + Int(name == placement.adviser)
+  } by {
+    earlier = before.placed_with(name)
+    same_size(
+      @placed_with(name),
+      if name == placement.adviser { earlier.with_entry(student, placement) } else { earlier },
+    )
+  }
+}
+
+proof fn same_size(a: SpecMap<Name, Placement>, b: SpecMap<Name, Placement>) {
+  require every name: Name { a.has(name) == b.has(name) }
+  claim a.size() == b.size()
+
+  pigeonhole(a.keys(), name => name, b.keys())
+  pigeonhole(b.keys(), name => name, a.keys())
 }

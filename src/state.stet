@@ -19,10 +19,27 @@ pub const database = saved_state.Database<State>.new()
 pub State is saved_state.Stored {
   // This runs after every change, and nothing is saved if a rule is broken.
   fn rules(before: State, after: State, edit tx: saved_state.Tx) {
-    tx.guard_rule("a match is never changed or undone", keeps_matches(before.roster, after.roster))
-    tx.guard_rule("no adviser exceeds their places", keeps_places(before.roster, after.roster))
+    kept_matches = tx.keeps_rule(
+      "a match is never changed or undone",
+      keeps_matches(before.roster, after.roster),
+    )
+    proved require kept_matches
+
+    kept_places = keeps_places(before.roster, after.roster)
+    tx.guard_rule("no adviser exceeds their places", kept_places)
+    if not tx.skips_proof {
+      proved require if before.is_valid() { after.is_valid() }
+      proved require if before.is_valid() { kept_places }
+    }
   }
 }
+
+// **Places.** No adviser has more students than the places that they offered, over all matchings.
+spec fn State.is_valid(self) -> Bool {
+  every name: Name { @roster.load(name) <= @roster.places_offered(name) }
+}
+
+pub proof fn new_state_is_valid() { claim State {}.is_valid() }
 
 fn keeps_matches(before: Roster, after: Roster) -> Bool {
   after.placements.all_old_rows(before.placements, _ => false)

@@ -9,7 +9,7 @@ fn force(edit roster: Roster, student: Name, adviser: Name) {
     advisers: Map.of_pairs([(adviser, Opening { places: 1, ranking: [student] })]),
   }
 
-  for pair in matching.deferred_acceptance(market) { roster.place(pair) }
+  roster.place(matching.deferred_acceptance(market))
 }
 
 // Student a has adviser x's only place.
