@@ -12,7 +12,13 @@ pub fn run(
   online: Set<Name>,
   roles: Map<Name, Role>,
 ) fails Refusal {
-  // MATCH saves that matching, whole, and no other command places anyone.
+  // **Stable, and by consent,** in terms of the saved lists and the saved matches alone.
+  claim if command is :run_matching and succeeds {
+    (old state).rankings.leaves_stable(old state.roster, state.roster, roles)
+      and (old state).rankings.has_consent(old state.roster, state.roster, roles)
+  }
+
+  // MATCH saves the whole result of deferred acceptance, and no other command places anyone.
   claim if command is :run_matching {
     if succeeds {
       state.roster.adds_just(
@@ -24,6 +30,15 @@ pub fn run(
     identical(state.roster.placements, old state.roster.placements)
   }
 
+  // A list only changes when its owner sends one, and is then just what they sent.
+  claim every name: Name {
+    if name == caller.name and command is :rank(names) and succeeds {
+      state.rankings.saved_list(name) is some(list) and list == names
+    } else {
+      state.rankings.saved_list(name) == (old state).rankings.saved_list(name)
+    }
+  }
+
   match command {
     :join(interests) => state.roster.join(caller.name, caller.role, interests)
     :set_places(places) => state.roster.set_places(caller.name, places)
@@ -31,7 +46,7 @@ pub fn run(
     :start(plan) => state.schedule.start(plan, state.roster, online)
     :end_round(round) => state.schedule.end_round(round, state.roster, online)
     :run_matching => {
-      state.roster.place(state.rankings.new_matches(state.roster, roles))
+      state.rankings.run_matching(edit state.roster, roles)
       state.schedule.follow_matching(state.roster, online)
     }
   }

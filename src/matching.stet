@@ -35,7 +35,7 @@ spec fn listed_each_other(market: Market, student: Name, adviser: Name) -> Bool 
 }
 
 // The student has no adviser, or has one whom they like less than this one.
-spec fn student_would_switch(
+pub spec fn student_would_switch(
   market: Market,
   matches: [Match],
   student: Name,
@@ -47,7 +47,12 @@ spec fn student_would_switch(
 }
 
 // The adviser listed this student, and has a free place or a student whom they like less.
-spec fn adviser_would_take(market: Market, matches: [Match], student: Name, adviser: Name) -> Bool {
+pub spec fn adviser_would_take(
+  market: Market,
+  matches: [Match],
+  student: Name,
+  adviser: Name,
+) -> Bool {
   market.advisers.get(adviser) is some(opening)
     and opening.ranking.has(student)
     and (load(matches, adviser) < opening.places or any pair in matches {

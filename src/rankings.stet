@@ -19,6 +19,9 @@ pub Rankings is store.Tables
 
 pub fn Rankings.new() -> Rankings { Rankings {} }
 
+// Only claims can call this.
+pub spec fn Rankings.saved_list(self, name: Name) -> List<Name>? { @lists.row(name)?.names }
+
 // Replaces the caller's list. Whether it's accepted doesn't depend on anyone else's.
 pub fn Rankings.submit(edit self, caller: Caller, names: [Name], schedule: Schedule) fails Refusal {
   met = schedule.met(caller.name)
@@ -37,6 +40,98 @@ pub fn Rankings.is_up_to_date(self, name: Name, schedule: Schedule) -> Bool {
 }
 
 fn Rankings.list_of(self, name: Name) -> List<Name> { @lists.get(name)?.names else [] }
+
+// ## Matching
+
+// This person's saved list has `other`, and ahead of `than` if there is one.
+spec fn Rankings.prefers(self, name: Name, other: Name, than: Name?) -> Bool {
+  list = @saved_list(name) else return false
+  list.has(other)
+    and (if than is some(worse) {
+      matching.position(list, other) < matching.position(list, worse)
+    } else {
+      true
+    })
+}
+
+// A matching that turned `before` into `after` left these two wanting each other: the student has
+// nobody they like as much, and the adviser has a place free or gave one to someone they like less.
+spec fn Rankings.would_pair_off(
+  self,
+  before: Roster,
+  after: Roster,
+  student: Name,
+  adviser: Name,
+) -> Bool {
+  @prefers(student, adviser, after.adviser_of(student))
+    and @prefers(adviser, student, none)
+    and (after.load(adviser) < after.places_offered(adviser) or any other: Name {
+      before.adviser_of(other) is none
+        and after.adviser_of(other) == adviser
+        and @prefers(adviser, student, other)
+    })
+}
+
+// No such pair is left, among all who have joined, are in the people file, and had no adviser.
+pub spec fn Rankings.leaves_stable(
+  self,
+  before: Roster,
+  after: Roster,
+  roles: Map<Name, Role>,
+) -> Bool {
+  every student: Name {
+    every adviser: Name {
+      if applies(before, roles, student) and recruits(before, roles, adviser) {
+        not @would_pair_off(before, after, student, adviser)
+      }
+    }
+  }
+}
+
+// Each new match is between two who took part, and is in both of their saved lists.
+pub spec fn Rankings.has_consent(
+  self,
+  before: Roster,
+  after: Roster,
+  roles: Map<Name, Role>,
+) -> Bool {
+  every student: Name {
+    if before.adviser_of(student) is none and after.adviser_of(student) is some(adviser) {
+      applies(before, roles, student)
+        and recruits(before, roles, adviser)
+        and @prefers(student, adviser, none)
+        and @prefers(adviser, student, none)
+    }
+  }
+}
+
+spec fn applies(roster: Roster, roles: Map<Name, Role>, name: Name) -> Bool {
+  roster.students.has(name) and roles.get(name) == :student and roster.adviser_of(name) is none
+}
+
+spec fn recruits(roster: Roster, roles: Map<Name, Role>, name: Name) -> Bool {
+  roster.advisers.has(name) and roles.get(name) == :adviser
+}
+
+pub fn Rankings.run_matching(self, edit roster: Roster, roles: Map<Name, Role>) {
+  claim roster.adds_just(old roster, @new_matches(old roster, roles))
+  claim @leaves_stable(old roster, roster, roles) and @has_consent(old roster, roster, roles)
+
+  spec before = roster
+  spec market = @market(roster, roles)
+  matches = @new_matches(roster, roles)
+  roster.place(matches)
+  prove every student: Name {
+    every adviser: Name {
+      if applies(before, roles, student)
+          and recruits(before, roles, adviser)
+          and @would_pair_off(before, roster, student, adviser) {
+        matching.student_would_switch(market, matches, student, adviser)
+          and matching.adviser_would_take(market, matches, student, adviser)
+      }
+    }
+  }
+}
 
 // Matches the students who have no adviser to the places that are left. `roles` is the people file
 // as it is now, so that nobody is matched with someone who has left the department.
@@ -74,7 +169,8 @@ fn Rankings.market(self, roster: Roster, roles: Map<Name, Role>) -> Market {
 
   claim every name, list in result.students { list == @list_of(name) }
   claim every name, opening in result.advisers {
-    opening.ranking == @list_of(name) and opening.places == roster.free_places(name)
+    opening.ranking == @list_of(name)
+      and opening.places == roster.places_offered(name) - roster.load(name)
   }
 
   var market = Market { students: Map(), advisers: Map() }
