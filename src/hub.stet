@@ -2,6 +2,7 @@
 // own task writes to their socket, so a slow reader holds up nobody else.
 import shared_state { SharedState, Table, Tx, Visitor }
 import tasks
+import server/saved_state
 import ./directory { Caller }
 import ./people { Name }
 import ./refusal { Refusal }
@@ -88,23 +89,43 @@ pub fn status(caller: Caller) -> Text {
 
 // Returns the names of those who were sent the message. Nothing is kept for anyone who's away.
 pub fn say(speaker: Caller, room: Room, message: Message) -> List<Name> fails Refusal {
+  // **Private rooms.** The message goes to the audience of this room, in the latest saved state.
+  claim before Hub.deliver(_, _, names, _) {
+    last rooms.audience(seen, from, to) returned allowed
+      and from == speaker.name
+      and to == room
+      and names == allowed
+      and (last saved_state.Database<State>.state(_) returned latest
+        and identical(seen, latest.value))
+  }
+
+  claim never uses Hub.tell except [Hub.catch_up, Hub.deliver]
+
   state = database.state()
   audience = rooms.audience(state, speaker.name, room)
   notice = rooms.notice(speaker.name, room, message)
   hearers = shared_state.change(Lines, (hub, tx) => {
     hub.catch_up(edit tx, state)  // People learn of a room before they hear anything in it.
-    var reached = List<Name>()
-    for name in audience {
-      if not hub.lines.has(name) { continue }
-      hub.tell(edit tx, name, notice)
-      if not hub.lines.at(name).outbox.is_last { reached.push(name) }
-    }
-
-    reached
+    hub.deliver(edit tx, audience, notice)
   })
 
   if hearers.is_empty() { fail Refusal.away }
   hearers
+}
+
+fn Hub.deliver(edit self, edit tx: Tx, audience: [Name], notice: Str) -> List<Name> {
+  claim every name: Name {
+    audience.has(name) or identical(@lines.get(name), (old @lines).get(name))
+  }
+
+  var reached = List<Name>()
+  for name in audience {
+    if not @lines.has(name) { continue }
+    @tell(edit tx, name, notice)
+    if not @lines.at(name).outbox.is_last { reached.push(name) }
+  }
+
+  reached
 }
 
 // ## Sessions

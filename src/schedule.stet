@@ -38,6 +38,14 @@ pub fn Schedule.stage(self) -> Stage {
 
 // ## Who has met whom
 
+pub spec fn Schedule.partner_in(self, name: Name, round: Int) -> Name? {
+  @interviews.row((name, round))?.partner
+}
+
+pub spec fn Schedule.is_meeting(self, name: Name, other: Name) -> Bool {
+  @phase is :interviewing(..) and @partner_in(name, @round) == other
+}
+
 // Returns whom this person is in an interview with now.
 pub fn Schedule.partner(self, name: Name) -> Name? {
   if @phase is :interviewing(..) { @interviews.get((name, @round))?.partner } else { none }
