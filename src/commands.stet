@@ -39,6 +39,17 @@ pub fn run(
     }
   }
 
+  // **Fair turns.** Whichever command begins a round, it's a fair one for the roster that's saved.
+  claim if succeeds and state.schedule.round != old state.schedule.round {
+    before = if command is :run_matching {
+      (old state).schedule.with_fresh_start()
+    } else {
+      old state.schedule
+    }
+
+    state.schedule.is_next_round(before, state.roster, online)
+  }
+
   match command {
     :join(interests) => state.roster.join(caller.name, caller.role, interests)
     :set_places(places) => state.roster.set_places(caller.name, places)

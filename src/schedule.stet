@@ -1,9 +1,11 @@
 // The rounds of interviews: which one is on, and who has met whom.
+part fair_turns
+
 import server/store
 import ./people { Interests, Name }
 import ./refusal { Refusal }
 import ./roster { Roster }
-import ./seating { Seeker }
+import ./seating { Seats, Seeker }
 
 pub type RoundCount = Int where 1 <= it <= 1_000
 pub type Minutes = Int where 1 <= it <= 24 * 60
@@ -66,6 +68,9 @@ pub fn Schedule.met(self, name: Name) -> Set<Name> {
 // ## Rounds
 
 pub fn Schedule.start(edit self, plan: Plan, roster: Roster, online: Set<Name>) fails Refusal {
+  claim succeeds == (old @phase is not :interviewing(..) and (old self).has_a_pair(roster, online))
+  claim if succeeds { @is_next_round(old self, roster, online) }
+
   if @phase is :interviewing(..) { fail Refusal.interviewing }
   if not @begin_series(plan, roster, online) { fail Refusal.nobody }
 }
@@ -73,6 +78,9 @@ pub fn Schedule.start(edit self, plan: Plan, roster: Roster, online: Set<Name>) 
 // Records a matching, whose results are in `roster`. Those who are still looking get another series
 // like the last one. If they aren't online, the chair can start it later.
 pub fn Schedule.follow_matching(edit self, roster: Roster, online: Set<Name>) fails Refusal {
+  claim succeeds == (old @phase is :ranking(_))
+  claim if succeeds { @goes_on_from((old self).with_fresh_start(), roster, online) }
+
   plan = match @phase {
     :not_started => fail Refusal.not_started
     :interviewing(..) => fail Refusal.interviewing
@@ -86,6 +94,11 @@ pub fn Schedule.follow_matching(edit self, roster: Roster, online: Set<Name>) fa
 
 // The round is named so that if the clock and the chair both end it, the next one isn't skipped.
 pub fn Schedule.end_round(edit self, round: Int, roster: Roster, online: Set<Name>) fails Refusal {
+  claim succeeds == (old @phase is :interviewing(..) and round == old @round)
+  claim if succeeds and old @phase is :interviewing(_, last) {
+    if round == last { @has_stopped_at(old self) } else { @goes_on_from(old self, roster, online) }
+  }
+
   :interviewing(plan, last_round) = @phase else fail Refusal.round
   if round != @round { fail Refusal.round }
   if round == last_round or not @begin_round(roster, online) { @phase = :ranking(plan) }
@@ -100,28 +113,95 @@ fn Schedule.begin_series(edit self, plan: Plan, roster: Roster, online: Set<Name
 
 // Returns false, and changes nothing, if no two people who are online can be paired.
 fn Schedule.begin_round(edit self, roster: Roster, online: Set<Name>) -> Bool {
+  claim result == (old self).has_a_pair(roster, online)
+  claim if result { @is_next_round(old self, roster, online) } else { identical(self, old self) }
+
   seats = seating.seat_students(@seekers(roster, online))
+  prove every adviser, student in seats { @could_meet(roster, online, student, adviser) }
+  prove every student: Name {
+    every adviser: Name {
+      if @could_meet(roster, online, student, adviser) {
+        seating.is_seated(seats, student)
+          or (seats.get(adviser) is some(other) and @turns(other) <= @turns(student))
+      }
+    }
+  }
+
   if seats.is_empty() { return false }
+  prove seats.entry_list().first() is some(seat)
+    and @could_meet(roster, online, seat.value, seat.key)
 
   @round += 1
+  @record(seats)
+  true
+}
+
+fn Schedule.record(edit self, seats: Seats) {
+  claim every adviser, student in seats {
+    @partner_in(adviser, @round) == student
+      and @partner_in(student, @round) == adviser
+      and (old self).partner_in(adviser, @round) is none
+      and (old self).partner_in(student, @round) is none
+  }
+
+  claim every name: Name {
+    every round: Int {
+      @partner_in(name, round) == (old self).partner_in(name, round)
+        or (round == @round and (seats.has(name) or seating.is_seated(seats, name)))
+    }
+  }
+
   for adviser, student in seats {
+    invariant every host, guest in seats {
+      _rest.has(host)
+        or (@partner_in(host, @round) == guest
+          and @partner_in(guest, @round) == host
+          and (old self).partner_in(host, @round) is none
+          and (old self).partner_in(guest, @round) is none)
+    }
+
+    invariant every name: Name {
+      every round: Int {
+        @partner_in(name, round) == (old self).partner_in(name, round)
+          or (round == @round
+            and (old self).partner_in(name, round) is none
+            and (seats.has(name) or seating.is_seated(seats, name)))
+      }
+    }
+
     @interviews.insert((student, @round), Interview { partner: adviser })
     @interviews.insert((adviser, @round), Interview { partner: student })
   }
-
-  true
 }
 
 // An adviser who can give an interview in this round.
 data Host { name: Name, interests: Interests, interviews: Size }
 
-fn Schedule.seekers(self, roster: Roster, online: Set<Name>) -> Map<Name, Seeker> {
+spec fn has_host(hosts: [Host], name: Name) -> Bool {
+  any host in hosts { host.name == name }
+}
+
+fn Schedule.hosts(self, roster: Roster, online: Set<Name>) -> List<Host> {
+  claim every name: Name { has_host(result, name) == is_hosting(roster, online, name) }
+
   var hosts = List<Host>()
   for (name, adviser) in roster.advisers.all().to_list() {
-    if not online.has(name) or not roster.is_looking(name) { continue }
+    if not online.has(name) or roster.free_places(name) == 0 { continue }
     hosts.push(Host { name, interests: adviser.interests, interviews: @interview_count(name) })
   }
 
+  hosts
+}
+
+fn Schedule.seekers(self, roster: Roster, online: Set<Name>) -> Map<Name, Seeker> {
+  claim every name: Name { result.has(name) == is_seeking(roster, online, name) }
+  claim every student, seeker in result {
+    seeker.interviews == @turns(student) and every adviser: Name {
+      seeker.options.has(adviser) == @could_meet(roster, online, student, adviser)
+    }
+  }
+
+  hosts = @hosts(roster, online)
   var seekers = Map<Name, Seeker>()
   for (name, student) in roster.students.all().to_list() {
     if not online.has(name) or not roster.is_looking(name) { continue }
@@ -138,18 +218,53 @@ fn Schedule.seekers(self, roster: Roster, online: Set<Name>) -> Map<Name, Seeker
 // The advisers whom a student hasn't met since the latest matching. New faces come first, then
 // those with the most shared topics, and then the least busy.
 fn Schedule.options(self, student: Name, interests: Interests, hosts: [Host]) -> List<Name> {
-  var last_met = Map<Name, Int>()
-  for ((_, round), interview) in @interviews.all().under(student).to_list() {
-    last_met[interview.partner] = round
+  claim every name: Name {
+    result.has(name) == (has_host(hosts, name) and not @has_met_since_matching(student, name))
   }
 
+  last_met = @latest_meetings(student)
   topics = Set.of(interests)
   var scored = List<(Bool, Int, Size, Name)>()
-  for host in hosts {
+  for at, host in hosts {
+    invariant every name: Name {
+      (any score in scored { score.3 == name })
+        == (has_host(hosts[..at], name) and not @has_met_since_matching(student, name))
+    }
+
     if last_met.get(host.name) is some(round) and round > @round_at_matching { continue }
     shared_topics = host.interests.count(topic => topics.has(topic))
     scored.push((last_met.has(host.name), -shared_topics, host.interviews, host.name))
   }
 
   scored.sorted().map(((_, _, _, name)) => name)
+}
+
+// The round in which a student last met each adviser.
+fn Schedule.latest_meetings(self, student: Name) -> Map<Name, Int> {
+  claim every name, round in result { @partner_in(student, round) == name }
+  claim every round: Int {
+    if @partner_in(student, round) is some(name) {
+      result.get(name) is some(latest) and round <= latest
+    }
+  }
+
+  var last_met = Map<Name, Int>()
+  rows = @interviews.all().under(student).to_list()
+  prove every round: Int {
+    if @interviews.row((student, round)) is not none {
+      rows.map(row => row.0).has((student, round))
+    }
+  }
+
+  for at, ((_, round), interview) in rows {
+    invariant every name, earlier in last_met { @partner_in(student, earlier) == name }
+    invariant every i in 0..at {
+      last_met.get(rows[i].1.partner) is some(known) and rows[i].0.1 <= known
+    }
+
+    edit latest = last_met.get_or_insert(interview.partner, round)
+    latest = max(latest, round)
+  }
+
+  last_met
 }

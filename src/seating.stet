@@ -12,7 +12,7 @@ pub data Seeker {
 // Each busy adviser's student.
 pub type Seats = Map<Name, Name>
 
-spec fn is_seated(seats: Seats, student: Name) -> Bool {
+pub spec fn is_seated(seats: Seats, student: Name) -> Bool {
   any _, seated in seats { seated == student }
 }
 

@@ -35,8 +35,9 @@ pub State is saved_state.Stored {
 }
 
 // **Places.** No adviser has more students than the places that they offered, over all matchings.
+// And an interview has just two people, who agree on whom they're with.
 spec fn State.is_valid(self) -> Bool {
-  every name: Name { @roster.load(name) <= @roster.places_offered(name) }
+  every name: Name { @roster.load(name) <= @roster.places_offered(name) } and @schedule.is_mutual()
 }
 
 pub proof fn new_state_is_valid() { claim State {}.is_valid() }

@@ -80,6 +80,14 @@ fn reply_to(caller: Caller, request: Request, directory: Directory) -> Text {
 }
 
 fn run(caller: Caller, request: Request, directory: Directory) -> Text {
+  // A command is run as it was sent, for its sender, with those whom the hub says are online.
+  claim before commands.run(_, sender, sent, here, roles) {
+    sender == caller
+      and request == :command(sent)
+      and identical(roles, directory.roles)
+      and (any hub.online() returned names { identical(here, names) })
+  }
+
   if not request.is_open_to(caller.role) { fail Refusal.role }
   is_paced = caller.role is not :chair and request is not :quit
   if is_paced and not rate.spend(pace, caller.name, 1) { fail Refusal.busy }

@@ -5,6 +5,7 @@ import server/listener
 import server/rules
 import ./hub
 import ./refusal { Refusal }
+import ./schedule { Schedule }
 import ./state { database }
 
 const retry_delay = 5s
@@ -23,6 +24,10 @@ pub fn run() {
 
 // Returns when the stage has changed.
 fn keep_time() fails error.Error {
+  claim before Schedule.end_round(_, _, _, here) {
+    any hub.online() returned names { identical(here, names) }
+  }
+
   (stage, time_left) = hub.announce()
   news = database.watch(state => state.schedule.stage() != stage)
   if news.key.wait_until(time_left, () => news.is_due()) or should_stop() { return }

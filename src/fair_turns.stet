@@ -1,0 +1,115 @@
+// What a fair round is, in terms of the saved interviews, the roster and who is online. These are
+// the terms of the schedule's claims, so they don't call the code that plans a round.
+part of schedule
+
+spec fn Schedule.turns(self, name: Name) -> Int { @interviews.count_in(:under(name)) }
+
+spec fn is_seeking(roster: Roster, online: Set<Name>, name: Name) -> Bool {
+  online.has(name) and roster.students.has(name) and roster.adviser_of(name) is none
+}
+
+spec fn is_hosting(roster: Roster, online: Set<Name>, name: Name) -> Bool {
+  online.has(name) and roster.load(name) < roster.places_offered(name)
+}
+
+spec fn Schedule.has_met_since_matching(self, student: Name, adviser: Name) -> Bool {
+  any round: Int {
+    round > @round_at_matching and @partner_in(student, round) == adviser
+  }
+}
+
+spec fn Schedule.could_meet(
+  self,
+  roster: Roster,
+  online: Set<Name>,
+  student: Name,
+  adviser: Name,
+) -> Bool {
+  is_seeking(roster, online, student)
+    and is_hosting(roster, online, adviser)
+    and not @has_met_since_matching(student, adviser)
+}
+
+// Nobody sits out this round while an adviser whom they could have seen is free, or is with a
+// student who had had more interviews. `before` is the schedule just before the round began.
+spec fn Schedule.has_fair_turns(self, before: Schedule, roster: Roster, online: Set<Name>) -> Bool {
+  every student: Name {
+    every adviser: Name {
+      if before.could_meet(roster, online, student, adviser)
+          and @partner_in(student, @round) is none {
+        @partner_in(adviser, @round) is some(other) and before.turns(other) <= before.turns(student)
+      }
+    }
+  }
+}
+
+// Each interview that was added is in this round, is saved for both sides, and is between two who
+// could meet. None was changed or lost.
+spec fn Schedule.adds_only_pairs(
+  self,
+  before: Schedule,
+  roster: Roster,
+  online: Set<Name>,
+) -> Bool {
+  every name: Name {
+    every round: Int {
+      @partner_in(name, round) == before.partner_in(name, round)
+        or (round == @round
+          and before.partner_in(name, round) is none
+          and @partner_in(name, round) is some(other)
+          and @partner_in(other, round) == name
+          and before.partner_in(other, round) is none
+          and (before.could_meet(roster, online, name, other)
+            or before.could_meet(roster, online, other, name)))
+    }
+  }
+}
+
+pub spec fn Schedule.is_next_round(
+  self,
+  before: Schedule,
+  roster: Roster,
+  online: Set<Name>,
+) -> Bool {
+  @round == before.round + 1
+    and @has_fair_turns(before, roster, online)
+    and @adds_only_pairs(before, roster, online)
+}
+
+pub spec fn Schedule.has_a_pair(self, roster: Roster, online: Set<Name>) -> Bool {
+  any student: Name {
+    any adviser: Name { @could_meet(roster, online, student, adviser) }
+  }
+}
+
+pub spec fn Schedule.has_stopped_at(self, before: Schedule) -> Bool {
+  @phase is :ranking(_) and @round == before.round and identical(@interviews, before.interviews)
+}
+
+// There's a new round if any two could meet, and otherwise it's time to rank.
+pub spec fn Schedule.goes_on_from(
+  self,
+  before: Schedule,
+  roster: Roster,
+  online: Set<Name>,
+) -> Bool {
+  if before.has_a_pair(roster, online) {
+    @phase is :interviewing(..) and @is_next_round(before, roster, online)
+  } else {
+    @has_stopped_at(before)
+  }
+}
+
+// After a matching, those who have met may meet again.
+pub spec fn Schedule.with_fresh_start(self) -> Schedule {
+  Schedule { ..self, round_at_matching: @round }
+}
+
+// Whoever I'm interviewing is interviewing me, in every round.
+pub spec fn Schedule.is_mutual(self) -> Bool {
+  every name: Name {
+    every round: Int {
+      if @partner_in(name, round) is some(other) { @partner_in(other, round) == name }
+    }
+  }
+}
