@@ -440,6 +440,89 @@ test "whatever fails, a matching happens whole or not at all, and one that was a
   })
 }
 
+// ## Privacy after a matching
+
+// Every list that can be made of these names, from the empty one up.
+fn all_lists(names: [Text]) -> List<Text> {
+  var lists: List<Text> = [""]
+  for first in names {
+    for rest in all_lists(names.filter(name => name != first)) { lists.push(" {first}{rest}") }
+  }
+
+  lists
+}
+
+// All that the others are sent, in order, once each has tried every way to ask or to talk.
+fn probe(owner: Str) -> Text {
+  others = everyone.filter(name => name != owner)
+  var seen = ""
+  for name in others { seen.add("{name}: {receive(name)}") }
+  for name in others {
+    talk = ["#knuth", "#liskov", owner].map(room => "SAY {room} hello").join("\n")
+    seen.add("{name}: {send(name, "STATUS\nMET\nWHO\nRANK\nEND 0\n{talk}")}")
+  }
+
+  seen
+}
+
+// The saved matches, such as "ada adviser=liskov", and nothing else that WHO shows.
+fn saved_matches() -> Text {
+  lines = send("chair", "WHO").lines().filter(line => line.contains("adviser="))
+  lines
+    .map(line => "{line.words().list()[1]} {line.words().list().last() else ""}")
+    .sorted()
+    .join(", ")
+}
+
+// Plays two matchings and a restart, with the owner's list replaced. Returns each matching's
+// result, and all that everyone else was sent.
+fn year_with(others_lists: [(Str, Str)], owner: Str, list: Str) -> (Text, Text) {
+  var matches = "", seen = ""
+  with_server(() => {
+    finish_interviews()
+    for (name, line) in others_lists { expect not send(name, line).contains("ERR") }
+    expect send(owner, if list == "" { "UNRANK" } else { "RANK{list}" }) == "OK\n"
+    for command in ["MATCH", "END 4\nEND 5\nEND 6\nMATCH"] {
+      seen.add(send("chair", command) + probe(owner))
+      matches.add("{saved_matches()}\n")
+    }
+
+    power_loss()
+    for name in everyone { close(name) }
+    start([])
+    for name in everyone.filter(name => name != owner) { seen.add(log_in(name)) }
+    seen.add(probe(owner))
+  })
+
+  (matches, seen)
+}
+
+test "two lists that give the same matches give everyone else the same lines, in the same order" {
+  set_time_limit(120s)
+  owner = each("ada", "cy", "knuth", "liskov")
+
+  // Ada loses Liskov to cy partway through, so the lists change the order in which pairs are found.
+  // With one place, somebody is also left over for more interviews.
+  others_lists = [
+    ("knuth", each("PLACES 2", "PLACES 1")),
+    ("ada", "RANK liskov knuth"),
+    ("bob", "RANK knuth liskov"),
+    ("cy", "RANK liskov knuth"),
+    ("knuth", "RANK ada cy bob"),
+    ("liskov", "RANK cy ada"),
+  ]
+
+  lists = all_lists(if owner is "ada" | "cy" { ["knuth", "liskov"] } else { ["ada", "bob", "cy"] })
+  var seen_by_matches = Map<Text, Text>()
+  for list in lists {
+    (matches, seen) = year_with(others_lists, owner, list)
+    expect seen == seen_by_matches.get_or_insert(matches, seen)
+  }
+
+  // The list matters, and yet some lists were compared.
+  expect 1 < seen_by_matches.size < lists.size
+}
+
 // ## Final rooms
 
 test "a final room holds an adviser and their students, apart from any interview" {
