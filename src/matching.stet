@@ -10,13 +10,8 @@ pub data Opening { places: Size, ranking: List<Name> }
 // Those who take part in one matching. A list may name people who don't, and they're passed over.
 pub data Market { students: Map<Name, List<Name>>, advisers: Map<Name, Opening> }
 
-// The positions are private, since they would give away part of each ranking.
-pub type Match {
-  pub readonly student: Name,
-  pub readonly adviser: Name,
-  choice: Size,  // Where the adviser is in the student's list.
-  rank: Size,    // Where the student is in the adviser's list.
-}
+// Only this module can make one.
+pub type Match { pub readonly student: Name, pub readonly adviser: Name }
 
 // ## What a good matching is
 
@@ -102,7 +97,20 @@ pub spec fn is_best_for_students(market: Market, matches: [Match]) -> Bool {
   }
 }
 
+pub spec fn is_in_name_order(matches: [Match]) -> Bool {
+  matches.strictly_sorted((a, b) => a.student < b.student)
+}
+
 // ## Finding one
+
+// An application that's been accepted so far. The positions would give away part of each ranking,
+// so they never leave this module.
+data Hold {
+  student: Name,
+  adviser: Name,
+  choice: Size,  // Where the adviser is in the student's list.
+  rank: Size,    // Where the student is in the adviser's list.
+}
 
 pub fn deferred_acceptance(market: Market) -> List<Match> {
   // **Stable.** No student and adviser would both rather have each other than what they got.
@@ -116,9 +124,12 @@ pub fn deferred_acceptance(market: Market) -> List<Match> {
 
   // **Students apply.** Each gets the best adviser that any stable matching would give them.
   claim is_best_for_students(market, result)
+
+  // The order in which the pairs were found would give away part of the rankings too.
+  claim is_in_name_order(result)
   claim terminates
 
-  var held = List<Match>()
+  var held = List<Hold>()
   students = market.students.keys()
   for at, student in students {
     invariant is_sound(market, held)
@@ -128,13 +139,16 @@ pub fn deferred_acceptance(market: Market) -> List<Match> {
     admit(market, edit held, student)
   }
 
-  proof settled_is_best(market, held)
-  held
+  matches = held
+    .map(hold => Match { student: hold.student, adviser: hold.adviser })
+    .sorted_by(pair => pair.student)
+  proof settled_is_best(market, held, matches)
+  matches
 }
 
 // Lets a new student apply, and then anyone who loses their place as a result, until each of them
 // is held or has run out of advisers.
-fn admit(market: Market, edit held: List<Match>, newcomer: Name) {
+fn admit(market: Market, edit held: List<Hold>, newcomer: Name) {
   proved require is_sound(market, held)
   proved require market.students.has(newcomer) and not is_held(held, newcomer)
   claim is_sound(market, held)
@@ -173,11 +187,11 @@ fn admit(market: Market, edit held: List<Match>, newcomer: Name) {
         choice += 1
       }
       :accept(rank) => {
-        held.push(Match { student, adviser, choice, rank })
+        held.push(Hold { student, adviser, choice, rank })
         return
       }
       :replace(at, rank) => {
-        dropped = replace(edit held[at], Match { student, adviser, choice, rank })
+        dropped = replace(edit held[at], Hold { student, adviser, choice, rank })
         proof refusal_is_final(market, held, dropped.student, adviser)
         student = dropped.student
         choice = dropped.choice + 1
@@ -189,14 +203,14 @@ fn admit(market: Market, edit held: List<Match>, newcomer: Name) {
 // What an adviser does with an application. `at` is the match that has to make way for it.
 type Answer = refuse | accept(rank: Size) | replace(at: Size, rank: Size)
 
-fn answer(market: Market, held: [Match], student: Name, adviser: Name) -> Answer {
+fn answer(market: Market, held: [Hold], student: Name, adviser: Name) -> Answer {
   proved require is_sound(market, held)
   claim match result {
-    :refuse => not adviser_would_take(market, held, student, adviser)
+    :refuse => not would_hold(market, held, student, adviser)
     :accept(rank) => has_rank(market, student, adviser, rank)
-      and load(held, adviser) < market.advisers[adviser].places
+      and held_count(held, adviser) < market.advisers[adviser].places
     :replace(at, rank) => has_rank(market, student, adviser, rank)
-      and load(held, adviser) >= market.advisers[adviser].places
+      and held_count(held, adviser) >= market.advisers[adviser].places
       and is_least_liked(held, adviser, at)
       and rank < held[at].rank
   }
@@ -208,7 +222,7 @@ fn answer(market: Market, held: [Match], student: Name, adviser: Name) -> Answer
   if rank < held[at].rank { :replace(at, rank) } else { :refuse }
 }
 
-fn least_liked(held: [Match], adviser: Name) -> Size? {
+fn least_liked(held: [Hold], adviser: Name) -> Size? {
   claim if result is some(at) {
     is_least_liked(held, adviser, at)
   } else {

@@ -11,7 +11,7 @@ fn market_of(students: [(Name, Str)], advisers: [(Name, Size, Str)]) -> Market {
 }
 
 fn outcome(market: Market) -> Text {
-  deferred_acceptance(market).map(pair => "{pair.student}:{pair.adviser}").sorted().join(" ")
+  deferred_acceptance(market).map(pair => "{pair.student}:{pair.adviser}").join(" ")
 }
 
 expect outcome(market_of([], [])) == ""
