@@ -8,11 +8,22 @@ import system
 import tasks
 import server/listener
 import server/saved_state
+import ./commands
 import ./directory { Directory }
 import ./hub
+import ./matching
+import ./privacy
+import ./rankings
 import ./state { database }
 import ./talk
 import ./timekeeper
+import ./views
+
+// privacy.stet proves that the views and the commands hide the lists. These rule out the ways round
+// it: showing a list outside its owner's connection, and trying a matching that isn't MATCH's.
+claim never uses rankings.Rankings.own_list except [views.own_list]
+claim never uses views.own_list except [talk.run]
+claim never uses matching.deferred_acceptance except [commands.run]
 
 data Options is cli.Cli {
   listen: net.Address,  // where people dial in

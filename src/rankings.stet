@@ -22,6 +22,12 @@ pub fn Rankings.new() -> Rankings { Rankings {} }
 // Only claims can call this.
 pub spec fn Rankings.saved_list(self, name: Name) -> List<Name>? { @lists.row(name)?.names }
 
+// The viewer has the same list in both. Everyone else's may differ in all but when it was sent.
+pub spec fn Rankings.looks_like(self, other: Rankings, viewer: Name) -> Bool {
+  @saved_list(viewer) == other.saved_list(viewer)
+    and every name: Name { @lists.row(name)?.round == other.lists.row(name)?.round }
+}
+
 // Replaces the caller's list. Whether it's accepted doesn't depend on anyone else's.
 pub fn Rankings.submit(edit self, caller: Caller, names: [Name], schedule: Schedule) fails Refusal {
   met = schedule.met(caller.name)
@@ -31,13 +37,14 @@ pub fn Rankings.submit(edit self, caller: Caller, names: [Name], schedule: Sched
 }
 
 // This takes a Caller and not a name, so a list is only given to whoever showed its owner's token.
-pub fn Rankings.own_list(self, caller: Caller) -> List<Name> { @list_of(caller.name) }
+pub fn Rankings.own_list(self, caller: Caller) -> List<Name> {
+  claim result == (@saved_list(caller.name) else [])
 
-// Whether this person has sent a list, even an empty one, since their latest interview began.
-pub fn Rankings.is_up_to_date(self, name: Name, schedule: Schedule) -> Bool {
-  latest = schedule.latest_round_of(name) else return true
-  @lists.get(name) is some(ranking) and ranking.round >= latest
+  @list_of(caller.name)
 }
+
+// The latest round when this person sent their list, if they have.
+pub fn Rankings.round_sent(self, name: Name) -> Size? { @lists.get(name)?.round }
 
 fn Rankings.list_of(self, name: Name) -> List<Name> { @lists.get(name)?.names else [] }
 
@@ -144,6 +151,7 @@ pub fn Rankings.new_matches(self, roster: Roster, roles: Map<Name, Role>) -> Lis
   // It's the stable matching of the saved lists that's best for the students.
   claim matching.is_stable_matching(@market(roster, roles), result)
   claim matching.is_best_for_students(@market(roster, roles), result)
+  claim matching.is_in_name_order(result)
 
   // **Places,** in terms of the saved matches.
   claim every name: Name {

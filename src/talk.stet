@@ -88,6 +88,9 @@ fn run(caller: Caller, request: Request, directory: Directory) -> Text {
       and (any hub.online() returned names { identical(here, names) })
   }
 
+  // A list is only fetched for the person who asked.
+  claim before views.own_list(_, owner) { owner == caller }
+
   if not request.is_open_to(caller.role) { fail Refusal.role }
   is_paced = caller.role is not :chair and request is not :quit
   if is_paced and not rate.spend(pace, caller.name, 1) { fail Refusal.busy }

@@ -1,6 +1,8 @@
 // What people are shown of the saved state.
 import ./directory { Caller }
 import ./people { Name }
+import ./roster { Roster }
+import ./schedule { Schedule }
 import ./state { State }
 
 // The notice that says how the matchings so far have turned out for a person.
@@ -55,25 +57,46 @@ pub fn own_list(state: State, caller: Caller) -> Text {
 
 // The chair's list of all who have joined.
 pub fn who(state: State, online: Set<Name>) -> Text {
+  names = state.roster.advisers.all().keys() + state.roster.students.all().keys()
+  sent_in = names.map(name => (name, state.rankings.round_sent(name)))
+  roll(state.roster, state.schedule, online, Map.of_pairs(sent_in))
+}
+
+// This isn't given the rankings, so all that it can show of them is when each was sent.
+fn roll(roster: Roster, schedule: Schedule, online: Set<Name>, sent_in: Map<Name, Size?>) -> Text {
   var lines = List<Text>()
-  for (name, adviser) in state.roster.advisers.all().to_list() {
-    places = "places={adviser.places} free={state.roster.free_places(name)}"
-    lines.push("{name} adviser {progress(state, online, name)} {places}")
+  for (name, adviser) in roster.advisers.all().to_list() {
+    places = "places={adviser.places} free={roster.free_places(name)}"
+    status = progress(roster, schedule, online, name, sent_in[name])
+    lines.push("{name} adviser {status} {places}")
   }
 
-  for name in state.roster.students.all().keys() {
-    placed = state.roster.placements.get(name).map(it => " adviser={it.adviser}") else ""
-    lines.push("{name} student {progress(state, online, name)}{placed}")
+  for name in roster.students.all().keys() {
+    placed = roster.placements.get(name).map(it => " adviser={it.adviser}") else ""
+    status = progress(roster, schedule, online, name, sent_in[name])
+    lines.push("{name} student {status}{placed}")
   }
 
   listing(lines)
 }
 
-fn progress(state: State, online: Set<Name>, name: Name) -> Text {
+fn progress(
+  roster: Roster,
+  schedule: Schedule,
+  online: Set<Name>,
+  name: Name,
+  sent_in: Size?,
+) -> Text {
   presence = if online.has(name) { "here" } else { "away" }
-  is_due = state.roster.is_looking(name) and not state.rankings.is_up_to_date(name, state.schedule)
+  is_due = roster.is_looking(name) and not is_up_to_date(schedule, name, sent_in)
   ranking = if is_due { " ranking=due" } else { "" }
-  "{presence} interviews={state.schedule.interview_count(name)}{ranking}"
+  "{presence} interviews={schedule.interview_count(name)}{ranking}"
+}
+
+// Whether this person has sent a list, even an empty one, since their latest interview began.
+fn is_up_to_date(schedule: Schedule, name: Name, sent_in: Size?) -> Bool {
+  latest = schedule.latest_round_of(name) else return true
+  sent_in is some(round) and round >= latest
 }
 
 fn topics(state: State, name: Name) -> Text { state.roster.interests(name).join(", ") }

@@ -1,0 +1,103 @@
+// Proves that nobody's list shows in what anyone else is told. Nothing calls this code.
+//
+// Take two years that differ only in other people's lists. They look alike to me at the start,
+// every command keeps them alike unless a matching comes out differently, and while they're alike
+// I'm told the same in both. Add a claim here for each new view.
+import ./commands
+import ./directory { Caller }
+import ./people { Name, Role }
+import ./protocol { Command }
+import ./refusal { Refusal }
+import ./rooms
+import ./state { State }
+import ./views
+
+spec fn look_alike(a: State, b: State, viewer: Name) -> Bool {
+  identical(a, State { ..b, rankings: a.rankings }) and a.rankings.looks_like(b.rankings, viewer)
+}
+
+// ## Replies and notices
+
+pub proof fn notices_hide_lists(a: State, b: State, viewer: Caller, time_left: Duration) {
+  require look_alike(a, b, viewer.name)
+  claim views.outcome_notice(a, viewer) == views.outcome_notice(b, viewer)
+  claim views.stage_notice(a, viewer, time_left) == views.stage_notice(b, viewer, time_left)
+}
+
+pub proof fn replies_hide_lists(a: State, b: State, viewer: Caller, online: Set<Name>) {
+  require look_alike(a, b, viewer.name)
+  claim views.met(a, viewer) == views.met(b, viewer)
+  claim views.own_list(a, viewer) == views.own_list(b, viewer)
+  claim views.who(a, online) == views.who(b, online)
+}
+
+fn hearers(state: State, speaker: Name, room: rooms.Room) -> (List<Name>, Refusal?) {
+  (rooms.audience(state, speaker, room) catch refusal { return ([], refusal) }, none)
+}
+
+pub proof fn rooms_hide_lists(a: State, b: State, viewer: Name, speaker: Name, room: rooms.Room) {
+  require look_alike(a, b, viewer)
+  claim hearers(a, speaker, room) == hearers(b, speaker, room)
+}
+
+// ## Commands
+
+fn refusal_of(
+  edit state: State,
+  sender: Caller,
+  command: Command,
+  online: Set<Name>,
+  roles: Map<Name, Role>,
+) -> Refusal? {
+  commands.run(edit state, sender, command, online, roles) catch refusal { return refusal }
+  none
+}
+
+// Whoever sends a command, it gets the same answer in both years and leaves them alike. For MATCH,
+// that's as long as it pairs the same people.
+pub fn commands_hide_lists(
+  edit a: State,
+  edit b: State,
+  viewer: Name,
+  sender: Caller,
+  command: Command,
+  online: Set<Name>,
+  roles: Map<Name, Role>,
+) -> ProofOnly<Bool> fails nothing {
+  claim result
+
+  if command is :run_matching {
+    ours = a.rankings.new_matches(a.roster, roles)
+    theirs = b.rankings.new_matches(b.roster, roles)
+    if not ours.all(pair => theirs.has(pair)) or not theirs.all(pair => ours.has(pair)) {
+      return proof_only(true)
+    }
+
+    proof same_members_sorted(ours, theirs, (x, y) => x.student < y.student)
+  }
+
+  spec were_alike = look_alike(a, b, viewer)
+  first = refusal_of(edit a, sender, command, online, roles)
+  second = refusal_of(edit b, sender, command, online, roles)
+  proof_only(not were_alike or (first == second and look_alike(a, b, viewer)))
+}
+
+// The years also stay alike if someone else has one list accepted in the first, and another in the
+// second.
+pub fn sending_hides_list(
+  edit a: State,
+  edit b: State,
+  viewer: Name,
+  sender: Caller,
+  lists: (List<Name>, List<Name>),
+  online: Set<Name>,
+  roles: Map<Name, Role>,
+) -> ProofOnly<Bool> fails nothing {
+  claim result
+
+  spec were_alike = look_alike(a, b, viewer)
+  first = refusal_of(edit a, sender, :rank(lists.0), online, roles)
+  second = refusal_of(edit b, sender, :rank(lists.1), online, roles)
+  if sender.name == viewer or first is not none or second is not none { return proof_only(true) }
+  proof_only(not were_alike or look_alike(a, b, viewer))
+}
