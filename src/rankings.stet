@@ -30,6 +30,11 @@ pub spec fn Rankings.looks_like(self, other: Rankings, viewer: Name) -> Bool {
 
 // Replaces the caller's list. Whether it's accepted doesn't depend on anyone else's.
 pub fn Rankings.submit(edit self, caller: Caller, names: [Name], schedule: Schedule) fails Refusal {
+  // Any list of different people whom the caller has met is accepted, and no other.
+  claim succeeds
+    == (names.all_distinct(name => name)
+      and every name in names { schedule.has_met(caller.name, name) })
+
   met = schedule.met(caller.name)
   if not names.all(name => met.has(name)) { fail Refusal.not_met }
   if Set.of(names).size < names.size { fail Refusal.repeated }

@@ -48,6 +48,10 @@ pub spec fn Schedule.is_meeting(self, name: Name, other: Name) -> Bool {
   @phase is :interviewing(..) and @partner_in(name, @round) == other
 }
 
+pub spec fn Schedule.has_met(self, name: Name, other: Name) -> Bool {
+  any round: Int { @partner_in(name, round) == other }
+}
+
 // Returns whom this person is in an interview with now.
 pub fn Schedule.partner(self, name: Name) -> Name? {
   if @phase is :interviewing(..) { @interviews.get((name, @round))?.partner } else { none }
@@ -62,7 +66,15 @@ pub fn Schedule.latest_round_of(self, name: Name) -> Int? {
 
 // Everyone whom this person has met, or is meeting now, in the order of their first interviews.
 pub fn Schedule.met(self, name: Name) -> Set<Name> {
-  Set.of(@interviews.all().under(name).values().map(interview => interview.partner))
+  claim every other: Name { result.has(other) == @has_met(name, other) }
+
+  rows = @interviews.all().under(name).to_list()
+  prove every (key, interview) in rows { @partner_in(name, key.1) == interview.partner }
+  prove every round: Int {
+    if @interviews.row((name, round)) is not none { rows.map(row => row.0).has((name, round)) }
+  }
+
+  Set.of(rows.map(((_, interview)) => interview.partner))
 }
 
 // ## Rounds

@@ -4,6 +4,7 @@ import net
 import server/listener
 import server/rate
 import server/rules
+import server/saved_state
 import ./commands
 import ./directory { Caller, Directory }
 import ./hub
@@ -90,6 +91,14 @@ fn run(caller: Caller, request: Request, directory: Directory) -> Text {
 
   // A list is only fetched for the person who asked.
   claim before views.own_list(_, owner) { owner == caller }
+
+  // Only the chair starts or ends a round, or runs a matching.
+  claim before commands.run(_, _, sent, _, _) {
+    caller.role is :chair or sent is :join(_) | :set_places(_) | :rank(_)
+  }
+
+  // A command is only confirmed once the store has said that it's saved.
+  claim if succeeds and request is :command(_) { saved_state.Database.change returned _ }
 
   if not request.is_open_to(caller.role) { fail Refusal.role }
   is_paced = caller.role is not :chair and request is not :quit
