@@ -132,7 +132,10 @@ pub fn deferred_acceptance(market: Market) -> List<Match> {
   var held = List<Hold>()
   students = market.students.keys()
   for at, student in students {
+    // What's held is a matching, in which nobody has passed over an adviser who would take them.
     invariant is_sound(market, held)
+
+    // Each student so far is held, or has been refused by their whole list.
     invariant every i in 0..at { is_settled(market, held, students[i]) }
     invariant every i in at..students.size { not is_held(held, students[i]) }
 

@@ -154,7 +154,4 @@ fn Roster.add_placement(edit self, student: Name, placement: Placement) {
 proof fn same_size(a: SpecMap<Name, Placement>, b: SpecMap<Name, Placement>) {
   require every name: Name { a.has(name) == b.has(name) }
   claim a.size() == b.size()
-
-  pigeonhole(a.keys(), name => name, b.keys())
-  pigeonhole(b.keys(), name => name, a.keys())
 }

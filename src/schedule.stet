@@ -140,8 +140,6 @@ fn Schedule.begin_round(edit self, roster: Roster, online: Set<Name>) -> Bool {
   }
 
   if seats.is_empty() { return false }
-  prove seats.entry_list().first() is some(seat)
-    and @could_meet(roster, online, seat.value, seat.key)
 
   @round += 1
   @record(seats)

@@ -115,11 +115,9 @@ proof fn refused_pair_is_absent(
         any pair in rival { pair.student == kept.student and pair.adviser == adviser }
       }
     } by {
+      // The adviser likes them more than the refused student, so they mustn't want to switch.
       prove adviser_would_take(market, rival, kept.student, adviser)
       prove not student_would_switch(market, rival, kept.student, adviser)
-      prove every pair in rival {
-        if pair.student == kept.student { is_attainable(market, kept.student, pair.adviser) }
-      }
     }
 
     load_is_no_more(held + [Hold { student, adviser, choice: 0, rank: 0 }], rival, adviser)
@@ -157,19 +155,12 @@ proof fn settled_is_best(market: Market, held: [Hold], matches: [Match]) {
   claim is_stable_matching(market, matches)
   claim is_best_for_students(market, matches)
 
-  prove every pair in matches {
-    any hold in held {
-      hold.student == pair.student and hold.adviser == pair.adviser
-    }
-  }
-
   prove every hold in held {
     any pair in matches {
       hold.student == pair.student and hold.adviser == pair.adviser
     }
   }
 
-  prove every adviser: Name { load(matches, adviser) == held_count(held, adviser) }
   prove has_one_adviser_each(matches)
   prove every student: Name {
     every adviser: Name {
