@@ -39,6 +39,17 @@ pub fn run(
     }
   }
 
+  // Once an adviser has joined, their places only change by their own PLACES, to just that number.
+  claim every name: Name {
+    if name == caller.name and command is :set_places(places) and succeeds {
+      state.roster.places_offered(name) == places
+    } else if (old state).roster.advisers.has(name) {
+      state.roster.places_offered(name) == (old state).roster.places_offered(name)
+    } else {
+      state.roster.places_offered(name) <= 1
+    }
+  }
+
   // **Fair turns.** Whichever command begins a round, it's a fair one for the roster that's saved.
   claim if succeeds and state.schedule.round != old state.schedule.round {
     before = if command is :run_matching {

@@ -25,6 +25,9 @@ claim never uses rankings.Rankings.own_list except [views.own_list]
 claim never uses views.own_list except [talk.run]
 claim never uses matching.deferred_acceptance except [commands.run]
 
+// The claims on `commands.run` would miss a change that was saved some other way.
+claim never uses saved_state.Database.change except [talk.run, timekeeper.run]
+
 data Options is cli.Cli {
   listen: net.Address,  // where people dial in
   people: cli.File,     // a line for each person: name, role (1 student, 2 adviser, 3 chair), token
