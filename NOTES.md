@@ -9,10 +9,11 @@
 1. **Stable.** In each matching, no student and adviser who ranked each other would both rather have each other than what they got.
 2. **Places.** No adviser ever has more students than the places that they offered, over all matchings together.
 3. **Consent.** Nobody is matched with someone they left off their list.
-4. **Private rankings.** Nobody else, not even the chair, is shown my ranking.
+4. **Private rankings.** Nobody else, not even the chair, is shown my ranking. Two lists that give the same matches look the same to everyone else. The chair does see whether mine is due.
 5. **Private rooms.** What I say reaches only the people in the room that I said it to.
 6. **Fair turns.** I never sit out a round while an adviser I could have seen interviews a student who has had more interviews than I have.
 7. **Nothing confirmed is lost.** A ranking that was confirmed survives a crash, and a match never changes.
+8. **Students apply.** In each matching, a student gets the best adviser that any stable matching would give them.
 
 ## Other rules
 - A round pairs only people who are online when it begins. An interview counts from then, even if one side drops, and they can log in again and go on.

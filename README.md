@@ -59,17 +59,23 @@ A command is one line of UTF-8. Its reply is any number of items, which begin wi
 There's room for 1,000 students and 200 advisers. If all of them meet and rank each other, planning a round takes about 0.1 s, a matching 0.5 s, and the relay 180 MB.
 
 ## What's proved
-- **Each matching is stable.** No student and adviser who listed each other would both prefer each other to what they got in it. It gives no adviser more students than the free places it was told of, gives no student two advisers, and always finishes.
-- **Nobody is matched with someone who isn't on their saved list.** A matching takes in exactly the unmatched students and the advisers who have joined and are in the people file, each with their saved list.
-- **Turns are fair.** Given each student's count of interviews and the advisers they could see, a student sits out only if all of those advisers are busy with students who have had no more. Nobody is booked twice in a round.
+- **Each matching is stable,** from the saved lists to the saved matches. Among the unmatched students and the advisers who have joined and are in the people file, no two who listed each other would both prefer each other to what they got in it. An adviser's earlier matches aren't reopened.
+- **Each student gets the best adviser** that any stable matching of those people would give them. Deferred acceptance always finishes, MATCH saves all of its result, and no other command matches anyone.
+- **Nobody is matched with someone who isn't on their saved list.** A list only changes when its owner sends one, and is then just what they sent. A list is valid exactly when it names different people whom they've met.
+- **No adviser exceeds their places over all matchings, and a match never changes,** whichever command or timer saves a change. The proof for places starts from an empty data folder. Both rules are also checked on every save. Only an adviser changes their own places.
+- **Rankings stay private.** If two years differ only in what other people's lists say, I get the same text from STATUS, MET, RANK and WHO, and the same announcements. Every command has the same answer and every room the same audience. That goes on through any matching that pairs the same people. It leaves out who is matched, whether and in which round a list was sent, and how long a reply takes. Putting those texts on the wire, in order, is only tested.
+- **Rooms are private.** I can speak in just the interview or the final room that I'm in, and the message is put in no outbox but those of its members. Whoever I'm interviewing is interviewing me. That an outbox goes to its owner's connection, and that the message arrives, are only tested.
+- **Turns are fair,** from the saved interviews and the hub's list of who is online. An unmatched student sits out only if every adviser whom they could see is busy with a student who has had no more interviews. They could see one who is online, has a free place, and hasn't met them since the last matching. Nobody is booked twice in a round, and a series only ends early if no pair is left.
+- **Only the chair's commands** start rounds, end them early or run a matching, and a command gets its OK only after the store has accepted it.
 
-Two rules are checked on every save, and nothing is saved if one is broken: no adviser exceeds their places over all matchings together, and a match never changes.
+The proofs take the store's word for what its tables do, and don't cover a call that panics.
 
-The rest is only tested. That includes counting the free places and the interviews, finding whom a student could see, saving and announcing the matches, that a round has as many interviews as possible, that talk stays in its room, and that confirmed rankings and matches survive crashes and power failures. That rankings stay private is tested too, and only src/rankings.stet can read their table. Whoever can read the data folder can read them, though.
+The rest is only tested. That includes logging in, parsing commands, keeping track of who is online, the wording of replies and notices, the clock, the choice among equally fair rounds, that a round has as many interviews as possible, and that confirmed rankings and matches survive crashes and power failures. Whoever can read the data folder can read the rankings.
 
 ## The code
-- **matching** and **seating** are the two algorithms, with their proofs.
+- **matching** and **seating** are the two algorithms, with their claims. The lemmas for matching are in src/proofs/.
 - **roster**, **schedule** and **rankings** are the saved data, which **state** puts together and **commands** changes.
 - **talk** handles a connection, with **directory** for logins, **protocol** for parsing, and **views** and **rooms** for who is told what.
+- **fair_turns** says what a fair round is, and **privacy** proves that the views and commands hide the lists. Neither is run.
 - **hub** holds who is online and their outboxes, and **timekeeper** ends the rounds.
 - test/full_department.py drives the built relay with 1,200 people, and slow/everyone_meets.sh does so for 1,000 rounds.
