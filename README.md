@@ -65,8 +65,8 @@ There's room for 1,000 students and 200 advisers. If all of them meet and rank e
 - **No adviser exceeds their places over all matchings, and a match never changes,** whichever command or timer saves a change. The proof for places starts from an empty data folder. Both rules are also checked on every save. Only an adviser changes their own places.
 - **Rankings stay private.** If two years differ only in what other people's lists say, I get the same text from STATUS, MET, RANK and WHO, and the same announcements. Every command has the same answer and every room the same audience. That goes on through any matching that pairs the same people. It leaves out who is matched, whether and in which round a list was sent, and how long a reply takes. Putting those texts on the wire, in order, is only tested.
 - **Rooms are private.** I can speak in just the interview or the final room that I'm in, and the message is put in no outbox but those of its members. Whoever I'm interviewing is interviewing me. That an outbox goes to its owner's connection, and that the message arrives, are only tested.
-- **Turns are fair,** from the saved interviews and the hub's list of who is online. An unmatched student sits out only if every adviser whom they could see is busy with a student who has had no more interviews. They could see one who is online, has a free place, and hasn't met them since the last matching. Nobody is booked twice in a round, and a series only ends early if no pair is left.
-- **Only the chair's commands** start rounds, end them early or run a matching, and a command gets its OK only after the store has accepted it.
+- **Turns are fair,** from the saved interviews and the hub's list of who is online. An unmatched student sits out only if every adviser whom they could see is busy with a student who has had no more interviews. They could see one who is online, has a free place, and hasn't met them since the last matching. Nobody is booked twice in a round, and a round that's due takes place unless no pair is left.
+- **Only the chair's START, END and MATCH are run,** and a command gets its OK only after the store has accepted it.
 
 The proofs take the store's word for what its tables do, and don't cover a call that panics.
 
