@@ -251,6 +251,17 @@ test "a speaker is told if their partner is away, and can go on when they're bac
   })
 }
 
+// Ada sends Liskov 50 KB at a time, as fast as she may. Returns how many messages were confirmed.
+fn talk_at_liskov(bursts: Int) -> Int {
+  var confirmed = 0
+  for _ in 0..bursts {
+    confirmed += send("ada", "SAY liskov {"x".repeat(1000)}\n".repeat(50)).count("OK liskov")
+    wait(10s)
+  }
+
+  confirmed
+}
+
 test "a flood is slowed, and a partner who never reads is dropped without holding up the speaker" {
   with_server(() => {
     begin_first_round()
@@ -337,6 +348,19 @@ test "whatever fails, a ranking is the old one or the new one, and a confirmed o
     list = send("laptop", "RANK")
     expect list == "- liskov\n- knuth\nOK\n"
       or (list == "- knuth\nOK\n" and not reply.contains("OK"))
+  })
+}
+
+test "a line from a connection that's been replaced can't undo what the new one did" {
+  with_server(() => {
+    begin_first_round()
+    _ = talk_at_liskov(2)  // Her connection is now stuck partway through sending this.
+    _ = send("laptop", "LOGIN token-of-the-person-liskov")
+    expect send("laptop", "UNRANK") == "OK\n"
+
+    last_lines = simulate(only: [], () => send("liskov", "RANK ada"))
+    expect send("laptop", "RANK") == "OK\n"
+    expect last_lines.ends_with("x\n* BYE you logged in somewhere else\n")
   })
 }
 
