@@ -154,6 +154,11 @@ fn disconnect(name: Name, id: Int) {
 
 fn Hub.is_current(self, name: Name, id: Int) -> Bool { @lines.get(name)?.session == id }
 
+// This is false once the person has logged in somewhere else.
+pub fn Session.is_current(self) -> Bool {
+  shared_state.read(Lines, hub => hub.is_current(@name, @id))
+}
+
 // What to wait on until `has_output` is true.
 pub fn Session.signal(self) -> tasks.Notify { output_added.derive_from_text(@name) }
 

@@ -25,6 +25,11 @@ pub const options: listener.Options = listener.Options {
 }
 
 pub fn handle_connection(edit connection: listener.Connection, directory: Directory) {
+  // Nothing is done for a line unless, after it arrived, its session was still the person's own.
+  claim before run(_, _, _) {
+    after listener.Connection.read_line_or returned _ { hub.Session.is_current returned true }
+  }
+
   connection.mark_idle()
   first_line = connection.read_line(max_login_size)
 
