@@ -52,7 +52,9 @@ pub fn handle_connection(edit connection: listener.Connection, directory: Direct
       session.signal(),
       () => session.has_output(),
     ) else continue
-    if line.trim().is_empty() { continue }
+
+    // The person may have logged in somewhere else during the waits above.
+    if not session.is_current() or line.trim().is_empty() { continue }
     request = protocol.parse(line) catch refusal {
       connection.send(refusal.line())
       continue
