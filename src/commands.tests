@@ -162,3 +162,24 @@ test "every round is fair, and every matching is stable, within places and by co
 test "the random years get far enough to match people" {
   expect List.filled_by(20, seed => play_year(u64(seed))).sum() >= 40
 }
+
+test "a MATCH that comes too early is refused before anyone's list is tried" {
+  var state = State {}
+  online = Set.of(students + advisers)
+  roles = Map.of(students + advisers, name => (name, role_of(name)))
+  steps: List<(Name, Command)> = [
+    ("a", :join(["art"])),
+    ("x", :join(["art"])),
+    ("chair", :start(Plan { rounds: 1, minutes: 1 })),
+    ("a", :rank(["x"])),
+    ("x", :rank(["a"])),
+  ]
+
+  for (name, command) in steps {
+    run(edit state, directory.caller_for_test(name, role_of(name)), command, online, roles)
+  }
+
+  chair = directory.caller_for_test("chair", :chair)
+  expect run(edit state, chair, :run_matching, online, roles) fails :interviewing
+  expect state.roster.placements.size() == 0
+}
