@@ -2,6 +2,7 @@
 import ./directory { Caller }
 import ./people { Name, Role }
 import ./protocol { Command }
+import ./rankings { Rankings }
 import ./refusal { Refusal }
 import ./state { State }
 
@@ -29,6 +30,9 @@ pub fn run(
   } else {
     identical(state.roster.placements, old state.roster.placements)
   }
+
+  // A refusal leaves no trace, so it could be timed over and over to learn what the lists say.
+  claim if fails { Rankings.list_of never called }
 
   // A list only changes when its owner sends one, and is then just what they sent.
   claim every name: Name {
