@@ -72,6 +72,7 @@ pub fn run(
     :start(plan) => state.schedule.start(plan, state.roster, online)
     :end_round(round) => state.schedule.end_round(round, state.roster, online)
     :run_matching => {
+      _ = state.schedule.finished_series()  // Any refusal has to come before the lists are read.
       state.rankings.run_matching(edit state.roster, roles)
       state.schedule.follow_matching(state.roster, online)
     }

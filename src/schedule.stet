@@ -87,18 +87,22 @@ pub fn Schedule.start(edit self, plan: Plan, roster: Roster, online: Set<Name>) 
   if not @begin_series(plan, roster, online) { fail Refusal.nobody }
 }
 
+// A matching can only be run once a series is over.
+pub fn Schedule.finished_series(self) -> Plan fails Refusal {
+  match @phase {
+    :not_started => fail Refusal.not_started
+    :interviewing(..) => fail Refusal.interviewing
+    :ranking(plan) => plan
+  }
+}
+
 // Records a matching, whose results are in `roster`. Those who are still looking get another series
 // like the last one. If they aren't online, the chair can start it later.
 pub fn Schedule.follow_matching(edit self, roster: Roster, online: Set<Name>) fails Refusal {
   claim succeeds == (old @phase is :ranking(_))
   claim if succeeds { @goes_on_from((old self).with_fresh_start(), roster, online) }
 
-  plan = match @phase {
-    :not_started => fail Refusal.not_started
-    :interviewing(..) => fail Refusal.interviewing
-    :ranking(latest) => latest
-  }
-
+  plan = @finished_series()
   @matchings += 1
   @round_at_matching = @round
   _ = @begin_series(plan, roster, online)
