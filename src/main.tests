@@ -60,6 +60,15 @@ test "a bad name or role in the people file stops the relay" {
   })
 }
 
+test "two people with the same name stop the relay" {
+  file = "wei 1 token-of-the-first-wei\nwei 1 token-of-the-second-wei\n"
+  scenarios.run(main, autostart: false, settings: flags, files: [("people", file)], () => {
+    since = checkpoint()
+    start([])
+    expect since.exit_codes() == [2] and since.was_logged("wei")
+  })
+}
+
 test "a write that can't be saved says so" {
   with_server(() => {
     _ = log_in("ada")
