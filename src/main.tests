@@ -3,6 +3,7 @@ import tasks
 import server/scenarios {
   checkpoint, close, power_loss, send_sigterm, set_disk_fault, start, wait, write_bytes,
 }
+import ./people { Role }
 
 with scenarios
 
@@ -66,6 +67,24 @@ test "two people with the same name stop the relay" {
     since = checkpoint()
     start([])
     expect since.exit_codes() == [2] and since.was_logged("wei")
+  })
+}
+
+test "the relay starts just when each line is a different person, and a token gives its own line" {
+  lines = [
+    ("ada", Role.student, "first"),
+    ("bob", Role.adviser, "second"),
+    (each("ada", "bob", "cy"), each(Role.all), each("first", "third")),
+  ]
+
+  file = lines.map(((name, role, token)) => "{name} {role.code} token-of-the-person-{token}\n")
+  scenarios.run(main, autostart: false, settings: flags, files: [("people", file.join(""))], () => {
+    since = checkpoint()
+    start([])
+    are_different = lines[2] is ("cy", _, "third")
+    expect since.exit_codes().is_empty() == are_different
+    if not are_different { return }
+    for (name, role, token) in lines { expect log_in(token).starts_with("OK {name} {role.name}\n") }
   })
 }
 
