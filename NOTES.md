@@ -25,6 +25,7 @@
 - A round that a restart interrupts keeps its partners, and gets its full time again.
 - People can rank at any time, including someone they're meeting now. A list stands for later matchings until it's replaced. Someone who sent none isn't matched, and MATCH doesn't wait for them.
 - Being offline doesn't keep anyone from being matched. Being taken out of the people file does, but it doesn't undo a match.
+- The relay doesn't start if two people in the people file have the same name or the same token.
 - Someone who has joined can't log in under another role.
 - An adviser can't set fewer places than they've filled, and gets no interviews while they have none free.
 - Talk is never saved, and isn't kept for someone who's away.

@@ -20,6 +20,12 @@ pub fn load(file: Path) -> Directory {
     )
     [role] = Role.all.filter(role => tokens.names_with(role.code).has(listed))
       else fail config.exit_error(2, "{listed} needs one role: 1 student, 2 adviser or 3 chair")
+
+    // Two people with one name would share a ranking. A name is in this list once for each token.
+    if tokens.names_with(role.code).count(other => other == listed) > 1 {
+      fail config.exit_error(2, "{listed} is listed twice, and each person needs their own name")
+    }
+
     roles[name] = role
   }
 
