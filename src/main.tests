@@ -308,6 +308,16 @@ test "a flood is slowed, and a partner who never reads is dropped without holdin
   })
 }
 
+test "someone who was dropped for falling behind is away, and gets no interview" {
+  with_server(() => {
+    begin_first_round()
+    expect talk_at_liskov(4) < 200
+    expect send("chair", "WHO").contains("- liskov adviser away ")
+    _ = send("chair", "END 1")
+    expect receive("cy") == "* INTERVIEW 2 600s knuth: algorithms\n"
+  })
+}
+
 // ## Ranking
 
 // Afterward, every student has met both advisers.
