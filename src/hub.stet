@@ -34,7 +34,19 @@ fn Hub.visit_tables(edit self, edit visitor: Visitor) { @lines.visit(edit visito
 
 pub fn new() -> SharedState<Hub> { shared_state.new(Hub {}, Hub.visit_tables) }
 
-pub fn online() -> Set<Name> { Set.of(shared_state.read(Lines, hub => hub.lines.keys())) }
+// Someone who has been cut off is away, even while their last lines are still being sent.
+fn Hub.is_online(self, name: Name) -> Bool {
+  @lines.get(name) is some(line) and not line.outbox.is_last
+}
+
+fn Hub.online(self) -> Set<Name> {
+  // Interviews go to just those whom a message can reach.
+  claim every name: Name { result.has(name) == @is_online(name) }
+
+  Set.of(@lines.keys())
+}
+
+pub fn online() -> Set<Name> { shared_state.read(Lines, hub => hub.online()) }
 
 fn Hub.tell(edit self, edit tx: Tx, name: Name, text: Str) {
   edit outbox = @lines.at_to_edit(name).outbox
@@ -122,7 +134,7 @@ fn Hub.deliver(edit self, edit tx: Tx, audience: [Name], notice: Str) -> List<Na
   for name in audience {
     if not @lines.has(name) { continue }
     @tell(edit tx, name, notice)
-    if not @lines.at(name).outbox.is_last { reached.push(name) }
+    if @is_online(name) { reached.push(name) }
   }
 
   reached
@@ -170,11 +182,15 @@ pub fn Session.has_output(self) -> Bool {
 }
 
 pub fn Session.take_output(self) -> Outbox {
-  shared_state.change(Lines, (hub, _) => {
-    if not hub.is_current(@name, @id) {
-      return Outbox { text: "* BYE you logged in somewhere else\n", is_last: true }
-    }
+  shared_state.change(Lines, (hub, _) => hub.take_output(@name, @id))
+}
 
-    replace(edit hub.lines.at_to_edit(@name).outbox, Outbox {})
-  })
+fn Hub.take_output(edit self, name: Name, id: Int) -> Outbox {
+  claim every other: Name { @is_online(other) == (old self).is_online(other) }
+
+  if not @is_current(name, id) {
+    return Outbox { text: "* BYE you logged in somewhere else\n", is_last: true }
+  }
+
+  replace(edit @lines.at_to_edit(name).outbox, Outbox {})
 }
