@@ -40,10 +40,13 @@ fn Hub.is_online(self, name: Name) -> Bool {
 }
 
 fn Hub.online(self) -> Set<Name> {
-  // Interviews go to just those whom a message can reach.
-  claim every name: Name { result.has(name) == @is_online(name) }
+  // Interviews only go to those whom a message can reach.
+  claim every name in result { @is_online(name) }
 
-  Set.of(@lines.keys())
+  // Nobody is left out. The library doesn't claim that `keys` lists every key.
+  tested claim every name: Name { result.has(name) or not @is_online(name) }
+
+  Set.of(@lines.keys().filter(name => @is_online(name)))
 }
 
 pub fn online() -> Set<Name> { shared_state.read(Lines, hub => hub.online()) }
@@ -192,5 +195,6 @@ fn Hub.take_output(edit self, name: Name, id: Int) -> Outbox {
     return Outbox { text: "* BYE you logged in somewhere else\n", is_last: true }
   }
 
-  replace(edit @lines.at_to_edit(name).outbox, Outbox {})
+  edit outbox = @lines.at_to_edit(name).outbox
+  Outbox { text: replace(edit outbox.text, ""), is_last: outbox.is_last }
 }
