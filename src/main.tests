@@ -502,6 +502,30 @@ test "whatever fails, a matching happens whole or not at all, and one that was a
   })
 }
 
+test "a shutdown doesn't cost anyone their interviews, whatever the chair sends during it" {
+  (command, next_round) = each(("END 1", 2), ("MATCH", 4))
+  with_server(() => {
+    if command == "MATCH" { finish_interviews() } else { begin_first_round() }
+
+    // The end of the chair's line arrives once the shutdown has sent the advisers away.
+    _ = write_bytes("chair", command, 10ms)
+    (_, reply) = tasks.all(
+      () => send_sigterm(),
+      () => {
+        wait(100ms)
+        for name in ["knuth", "liskov"] { expect send(name, "MET").contains("* BYE") }
+        send("chair", "")
+      },
+    )
+    expect reply.starts_with("ERR stopping:")
+
+    for name in everyone { close(name) }
+    start([])
+    for name in everyone { _ = log_in(name) }
+    expect send("chair", command).ends_with("* ROUND {next_round} 600s\n")
+  })
+}
+
 // ## Privacy after a matching
 
 // Every list that can be made of these names, from the empty one up.
