@@ -104,6 +104,12 @@ fn run(caller: Caller, request: Request, directory: Directory) -> Text {
     caller.role is :chair or sent is :join(_) | :set_places(_) | :rank(_)
   }
 
+  // A shutdown sends people away, so a round that was planned then would leave them out.
+  claim before saved_state.Database.change {
+    request is :command(:join(_) | :set_places(_) | :rank(_))
+      or last listener.is_stopping returned false
+  }
+
   // A command is only confirmed once the store has said that it's saved.
   claim if succeeds and request is :command(_) { saved_state.Database.change returned _ }
 

@@ -3,6 +3,7 @@ import error
 import tasks
 import server/listener
 import server/rules
+import server/saved_state
 import ./hub
 import ./refusal { Refusal }
 import ./schedule { Schedule }
@@ -27,6 +28,8 @@ fn keep_time() fails error.Error {
   claim before Schedule.end_round(_, _, _, here) {
     any hub.online() returned names { identical(here, names) }
   }
+
+  claim before saved_state.Database.change { last listener.is_stopping returned false }
 
   (stage, time_left) = hub.announce()
   news = database.watch(state => state.schedule.stage() != stage)
