@@ -22,7 +22,7 @@
 - Topics are shared if they're the same apart from case and spacing.
 - Two people meet at most once between matchings. After a matching, those who are still looking may meet again.
 - A series ends early when no pair is left among those online. If that's so right after a matching, the chair has to START the further interviews. Otherwise they start at once, with the rounds and minutes of the last START.
-- A round that a restart interrupts keeps its partners, and gets its full time again.
+- A round that a restart interrupts keeps its partners, and gets its full time again. START, END and MATCH are refused while the relay is stopping.
 - People can rank at any time, including someone they're meeting now. A list stands for later matchings until it's replaced. Someone who sent none isn't matched, and MATCH doesn't wait for them.
 - Being offline doesn't keep anyone from being matched. Being taken out of the people file does, but it doesn't undo a match.
 - The relay doesn't start if two people in the people file have the same name or the same token.

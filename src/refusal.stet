@@ -22,6 +22,7 @@ pub table Refusal | explanation: Str {
   repeated        | "a name is in that list twice"
   taken           | "you already have more students than that"
   full            | "the department is full"
+  stopping        | "the relay is stopping, so send that again when it's back"
 }
 
 pub fn Refusal.line(self) -> Text { "ERR {@name}: {@explanation}\n" }

@@ -119,6 +119,7 @@ fn run(caller: Caller, request: Request, directory: Directory) -> Text {
 
   match request {
     :command(command) => {
+      if caller.role is :chair and listener.is_stopping() { fail Refusal.stopping }
       online = hub.online()
       database.change(
         rules.no_caller(),
