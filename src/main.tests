@@ -1,7 +1,7 @@
 // These tests run the real main on a simulated network, disk and clock.
 import tasks
 import server/scenarios {
-  checkpoint, close, power_loss, send_sigterm, set_disk_fault, start, wait, write_bytes,
+  checkpoint, close, power_loss, send_sigterm, set_disk_fault, start, wait, write_bytes, write_file,
 }
 import ./people { Role }
 
@@ -523,6 +523,38 @@ test "a shutdown doesn't cost anyone their interviews, whatever the chair sends 
     start([])
     for name in everyone { _ = log_in(name) }
     expect send("chair", command).ends_with("* ROUND {next_round} 600s\n")
+  })
+}
+
+// ## People who leave
+
+fn restart_with(file: Str) {
+  send_sigterm()
+  for name in everyone { close(name) }
+  write_file("people", file)
+  start([])
+  _ = log_in("chair")
+}
+
+fn people_without(names: [Str]) -> Text {
+  people_file.lines().filter(line => not names.has(line.cut(' ').0)).join("\n")
+}
+
+test "the chair isn't told to count on people who have left" {
+  with_server(() => {
+    finish_interviews()
+    _ = send("liskov", "PLACES 5")
+    restart_with(people_without(["ada", "liskov"]))
+    expect send("chair", "MATCH").contains("* TOTALS matched=0 unmatched=2 free_places=1\n")
+    expect send("chair", "WHO") == """
+      - knuth adviser away interviews=3 ranking=due places=1 free=1
+      - liskov adviser left interviews=3 places=5 free=0
+      - ada student left interviews=2
+      - bob student away interviews=2 ranking=due
+      - cy student away interviews=2 ranking=due
+      OK
+
+      """
   })
 }
 
