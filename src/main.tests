@@ -558,6 +558,31 @@ test "the chair isn't told to count on people who have left" {
   })
 }
 
+test "whoever leaves or changes role, the chair's counts are of those whom a matching takes in" {
+  gone = each("ada", "cy", "knuth", "liskov")
+  is_student = gone is "ada" | "cy"
+  new_line = each("", "\n{gone} {if is_student { 2 } else { 1 }} token-of-the-person-{gone}")
+  students = 3 - Int(is_student)
+  places = 2 * Int(gone != "knuth") + Int(gone != "liskov")
+  with_server(() => {
+    finish_interviews()
+    _ = send("knuth", "PLACES 2")
+    for name in ["ada", "bob", "cy", "knuth", "liskov"] {
+      list = if name is "knuth" | "liskov" { "ada bob cy" } else { "knuth liskov" }
+      if name != gone { expect send(name, "RANK {list}") == "OK\n" }
+    }
+
+    restart_with(people_without([gone]) + new_line)
+    expect not send("chair", "WHO").contains("due")
+
+    // Everyone who's left would take anyone, so only one side can have any left over.
+    matched = min(students, places)
+    totals = "matched={matched} unmatched={students - matched} free_places={places - matched}"
+    expect send("chair", "MATCH").contains("* TOTALS {totals}\n")
+    expect send("chair", "STATUS").contains("* TOTALS {totals}\n")
+  })
+}
+
 // ## Privacy after a matching
 
 // Every list that can be made of these names, from the empty one up.
