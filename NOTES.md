@@ -24,7 +24,7 @@
 - A series ends early when no pair is left among those online. If that's so right after a matching, the chair has to START the further interviews. Otherwise they start at once, with the rounds and minutes of the last START.
 - A round that a restart interrupts keeps its partners, and gets its full time again. START, END and MATCH are refused while the relay is stopping.
 - People can rank at any time, including someone they're meeting now. A list stands for later matchings until it's replaced. Someone who sent none isn't matched, and MATCH doesn't wait for them.
-- Being offline doesn't keep anyone from being matched. Being taken out of the people file does, but it doesn't undo a match.
+- Being offline doesn't keep anyone from being matched. Being taken out of the people file does, but it doesn't undo a match. WHO then shows them as `left`, with no ranking due, and TOTALS doesn't count them as unmatched or their places as free.
 - The relay doesn't start if two people in the people file have the same name or the same token.
 - Someone who has joined can't log in under another role.
 - An adviser can't set fewer places than they've filled, and gets no interviews while they have none free.

@@ -4,7 +4,7 @@ import shared_state { SharedState, Table, Tx, Visitor }
 import tasks
 import server/saved_state
 import ./directory { Caller }
-import ./people { Name }
+import ./people { Name, Role }
 import ./refusal { Refusal }
 import ./rooms { Message, Room }
 import ./schedule { Stage }
@@ -22,6 +22,7 @@ data Line { caller: Caller, session: Int, outbox: Outbox = Outbox {} }
 pub shared port Lines = SharedState<Hub>
 
 pub type Hub {
+  roles: Frozen<Map<Name, Role>>,  // From the people file.
   lines: Table<Name, Line> = Table(),
   sessions: Int = 0,
   announced: Stage? = none,
@@ -32,7 +33,9 @@ pub type Hub {
 
 fn Hub.visit_tables(edit self, edit visitor: Visitor) { @lines.visit(edit visitor) }
 
-pub fn new() -> SharedState<Hub> { shared_state.new(Hub {}, Hub.visit_tables) }
+pub fn new(roles: Map<Name, Role>) -> SharedState<Hub> {
+  shared_state.new(Hub { roles: Frozen.of(roles) }, Hub.visit_tables)
+}
 
 // Someone who has been cut off is away, even while their last lines are still being sent.
 fn Hub.is_online(self, name: Name) -> Bool {
@@ -75,7 +78,7 @@ fn Hub.catch_up(edit self, edit tx: Tx, state: State) {
 
   for name in @lines.keys() {
     caller = @lines.at(name).caller
-    outcome = if is_new_matching { views.outcome_notice(state, caller) } else { "" }
+    outcome = if is_new_matching { views.outcome_notice(state, caller, @roles) } else { "" }
     @tell(edit tx, name, outcome + views.stage_notice(state, caller, @time_left()))
   }
 }
@@ -97,7 +100,8 @@ pub fn announce() -> (Stage, Duration) {
 pub fn status(caller: Caller) -> Text {
   (_, time_left) = announce()
   state = database.state()
-  views.outcome_notice(state, caller) + views.stage_notice(state, caller, time_left)
+  roles = shared_state.read(Lines, hub => hub.roles)
+  views.outcome_notice(state, caller, roles) + views.stage_notice(state, caller, time_left)
 }
 
 // ## Talking

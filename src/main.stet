@@ -51,7 +51,8 @@ fn main() {
   system.private_file_modes()  // so that this machine's other users can't read the rankings
   options = cli.read<Options>("adviser")
   listed = directory.load(options.people.path())
-  with saved_state.Store = database.open_in(options.data.path()), hub.Lines = hub.new() {
+  with saved_state.Store = database.open_in(options.data.path()),
+      hub.Lines = hub.new(listed.roles) {
     database.upkeep().run(() => serve(options.listen, listed))
   }
 }

@@ -18,17 +18,29 @@ spec fn look_alike(a: State, b: State, viewer: Name) -> Bool {
 
 // ## Replies and notices
 
-pub proof fn notices_hide_lists(a: State, b: State, viewer: Caller, time_left: Duration) {
+pub proof fn notices_hide_lists(
+  a: State,
+  b: State,
+  viewer: Caller,
+  time_left: Duration,
+  roles: Map<Name, Role>,
+) {
   require look_alike(a, b, viewer.name)
-  claim views.outcome_notice(a, viewer) == views.outcome_notice(b, viewer)
+  claim views.outcome_notice(a, viewer, roles) == views.outcome_notice(b, viewer, roles)
   claim views.stage_notice(a, viewer, time_left) == views.stage_notice(b, viewer, time_left)
 }
 
-pub proof fn replies_hide_lists(a: State, b: State, viewer: Caller, online: Set<Name>) {
+pub proof fn replies_hide_lists(
+  a: State,
+  b: State,
+  viewer: Caller,
+  online: Set<Name>,
+  roles: Map<Name, Role>,
+) {
   require look_alike(a, b, viewer.name)
   claim views.met(a, viewer) == views.met(b, viewer)
   claim views.own_list(a, viewer) == views.own_list(b, viewer)
-  claim views.who(a, online) == views.who(b, online)
+  claim views.who(a, online, roles) == views.who(b, online, roles)
 }
 
 fn hearers(state: State, speaker: Name, room: rooms.Room) -> (List<Name>, Refusal?) {

@@ -36,6 +36,11 @@ pub fn Roster.role_of(self, name: Name) -> Role? {
   if @students.has(name) { :student } else if @advisers.has(name) { :adviser } else { none }
 }
 
+// Whether a person has joined, and the people file still has them in that role.
+pub fn Roster.is_listed(self, name: Name, roles: Map<Name, Role>) -> Bool {
+  @role_of(name) is some(role) and roles.get(name) == role
+}
+
 // Joining again only replaces the person's interests.
 pub fn Roster.join(edit self, name: Name, role: Role, interests: Interests) fails Refusal {
   if @role_of(name) is some(earlier) and earlier != role { fail Refusal.changed_role }

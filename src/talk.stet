@@ -131,7 +131,7 @@ fn run(caller: Caller, request: Request, directory: Directory) -> Text {
     :status => hub.status(caller) + "OK\n"
     :met => views.met(database.state(), caller)
     :own_list => views.own_list(database.state(), caller)
-    :who => views.who(database.state(), hub.online())
+    :who => views.who(database.state(), hub.online(), directory.roles)
     :help => views.listing(protocol.help(caller.role))
     :quit => "OK\n"
   }

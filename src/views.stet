@@ -1,14 +1,14 @@
 // What people are shown of the saved state.
 import ./directory { Caller }
-import ./people { Name }
+import ./people { Name, Role }
 import ./roster { Roster }
 import ./schedule { Schedule }
 import ./state { State }
 
 // The notice that says how the matchings so far have turned out for a person.
-pub fn outcome_notice(state: State, caller: Caller) -> Text {
+pub fn outcome_notice(state: State, caller: Caller, roles: Map<Name, Role>) -> Text {
   if state.schedule.matchings == 0 { return "" }
-  if caller.role is :chair { return totals_notice(state) }
+  if caller.role is :chair { return totals_notice(state.roster, roles) }
   if state.roster.role_of(caller.name) is none { return "" }
 
   adviser = state.roster.placements.get(caller.name)?.adviser else caller.name
@@ -17,10 +17,11 @@ pub fn outcome_notice(state: State, caller: Caller) -> Text {
   "* MATCHED #{adviser}: {students.join(" ")}\n"
 }
 
-fn totals_notice(state: State) -> Text {
-  matched = state.roster.placements.size()
-  unmatched = state.roster.students.size() - matched
-  free_places = state.roster.advisers.all().keys().sum(name => state.roster.free_places(name))
+fn totals_notice(roster: Roster, roles: Map<Name, Role>) -> Text {
+  matched = roster.placements.size()
+  looking = roles.keys().filter(name => roster.is_listed(name, roles) and roster.is_looking(name))
+  unmatched = looking.count(name => roster.students.has(name))
+  free_places = looking.sum(name => roster.free_places(name))
   "* TOTALS matched={matched} unmatched={unmatched} free_places={free_places}\n"
 }
 
@@ -56,41 +57,37 @@ pub fn own_list(state: State, caller: Caller) -> Text {
 }
 
 // The chair's list of all who have joined.
-pub fn who(state: State, online: Set<Name>) -> Text {
+pub fn who(state: State, online: Set<Name>, roles: Map<Name, Role>) -> Text {
   names = state.roster.advisers.all().keys() + state.roster.students.all().keys()
   sent_in = names.map(name => (name, state.rankings.round_sent(name)))
-  roll(state.roster, state.schedule, online, Map.of_pairs(sent_in))
+  roll(state.roster, state.schedule, online, roles, sent_in)
 }
 
 // This isn't given the rankings, so all that it can show of them is when each was sent.
-fn roll(roster: Roster, schedule: Schedule, online: Set<Name>, sent_in: Map<Name, Size?>) -> Text {
-  var lines = List<Text>()
-  for (name, adviser) in roster.advisers.all().to_list() {
-    places = "places={adviser.places} free={roster.free_places(name)}"
-    status = progress(roster, schedule, online, name, sent_in[name])
-    lines.push("{name} adviser {status} {places}")
-  }
-
-  for name in roster.students.all().keys() {
-    placed = roster.placements.get(name).map(it => " adviser={it.adviser}") else ""
-    status = progress(roster, schedule, online, name, sent_in[name])
-    lines.push("{name} student {status}{placed}")
-  }
-
-  listing(lines)
-}
-
-fn progress(
+fn roll(
   roster: Roster,
   schedule: Schedule,
   online: Set<Name>,
-  name: Name,
-  sent_in: Size?,
+  roles: Map<Name, Role>,
+  sent_in: [(Name, Size?)],
 ) -> Text {
-  presence = if online.has(name) { "here" } else { "away" }
-  is_due = roster.is_looking(name) and not is_up_to_date(schedule, name, sent_in)
-  ranking = if is_due { " ranking=due" } else { "" }
-  "{presence} interviews={schedule.interview_count(name)}{ranking}"
+  var lines = List<Text>()
+  for (name, round) in sent_in {
+    is_listed = roster.is_listed(name, roles)
+    presence = if not is_listed { "left" } else if online.has(name) { "here" } else { "away" }
+    is_due = is_listed and roster.is_looking(name) and not is_up_to_date(schedule, name, round)
+    ranking = if is_due { " ranking=due" } else { "" }
+    status = "{presence} interviews={schedule.interview_count(name)}{ranking}"
+    if roster.advisers.get(name) is some(adviser) {
+      free = if is_listed { roster.free_places(name) } else { 0 }
+      lines.push("{name} adviser {status} places={adviser.places} free={free}")
+    } else {
+      placed = roster.placements.get(name).map(it => " adviser={it.adviser}") else ""
+      lines.push("{name} student {status}{placed}")
+    }
+  }
+
+  listing(lines)
 }
 
 // Whether this person has sent a list, even an empty one, since their latest interview began.
