@@ -442,6 +442,18 @@ test "everyone hears their outcome, and whoever is unmatched gets more interview
   })
 }
 
+test "an adviser who withdraws their last place is still told when their interview ends" {
+  with_server(() => {
+    finish_interviews()
+    send_rankings()
+    _ = send("chair", "MATCH")
+    expect receive("knuth").contains("* INTERVIEW 4 ")
+    expect send("knuth", "PLACES 1") == "OK\n"
+    _ = send("chair", "END 4")
+    expect receive("knuth") == ranking_notice
+  })
+}
+
 test "there's no matching before the interviews, or during them" {
   with_server(() => {
     gather()
