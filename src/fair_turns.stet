@@ -12,9 +12,9 @@ spec fn is_hosting(roster: Roster, online: Set<Name>, name: Name) -> Bool {
   online.has(name) and roster.load(name) < roster.places_offered(name)
 }
 
-spec fn Schedule.has_met_since_matching(self, student: Name, adviser: Name) -> Bool {
+pub spec fn Schedule.has_met_since_matching(self, name: Name, other: Name) -> Bool {
   any round: Int {
-    round > @round_at_matching and @partner_in(student, round) == adviser
+    round > @round_at_matching and @partner_in(name, round) == other
   }
 }
 

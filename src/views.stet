@@ -27,6 +27,11 @@ fn totals_notice(roster: Roster, roles: Map<Name, Role>) -> Text {
 
 // The notice that says what a person can do now. `time_left` is for the round, if one is on.
 pub fn stage_notice(state: State, caller: Caller, time_left: Duration) -> Text {
+  // Whoever is given an interview hears of every stage from then until the next matching.
+  claim every other: Name {
+    if state.schedule.has_met_since_matching(caller.name, other) { result.size > 0 }
+  }
+
   if caller.role is not :chair and state.roster.role_of(caller.name) is none {
     return "* WELCOME JOIN with your research interests, or ask for HELP\n"
   }
