@@ -64,6 +64,10 @@ pub fn Schedule.latest_round_of(self, name: Name) -> Int? {
   round
 }
 
+pub fn Schedule.has_interview_since_matching(self, name: Name) -> Bool {
+  @latest_round_of(name) is some(round) and round > @round_at_matching
+}
+
 // Everyone whom this person has met, or is meeting now, in the order of their first interviews.
 pub fn Schedule.met(self, name: Name) -> Set<Name> {
   claim every other: Name { result.has(other) == @has_met(name, other) }

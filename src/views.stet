@@ -36,9 +36,10 @@ pub fn stage_notice(state: State, caller: Caller, time_left: Duration) -> Text {
     return "* WELCOME JOIN with your research interests, or ask for HELP\n"
   }
 
-  partner = state.schedule.partner(caller.name)
-  is_done = caller.role is not :chair and not state.roster.is_looking(caller.name)
-  if is_done and partner is none and state.schedule.matchings > 0 { return "" }
+  is_done = caller.role is not :chair
+    and not state.roster.is_looking(caller.name)
+    and not state.schedule.has_interview_since_matching(caller.name)
+  if is_done and state.schedule.matchings > 0 { return "" }
 
   match state.schedule.phase {
     :not_started => "* WAITING the interviews haven't started\n"
@@ -47,7 +48,7 @@ pub fn stage_notice(state: State, caller: Caller, time_left: Duration) -> Text {
     :ranking(_) => "* RANKING MET lists whom you've met, and RANK takes their names, best first\n"
     :interviewing(..) => {
       round = "{state.schedule.round} {time_left.ms().ceil_div(1000)}s"
-      other = partner else return "* ROUND {round}\n"
+      other = state.schedule.partner(caller.name) else return "* ROUND {round}\n"
       "* INTERVIEW {round} {other}: {topics(state, other)}\n"
     }
   }
