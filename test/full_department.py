@@ -20,6 +20,7 @@ ONE_TOO_MANY = {"late-student": 1, "late-adviser": 2}
 ROLES = {**dict.fromkeys(STUDENTS, 1), **dict.fromkeys(ADVISERS, 2), **ONE_TOO_MANY, "chair": 3}
 TOPICS = [f"{n:t>60}" for n in range(40)]
 PLACES = 4
+MAX_FILES = 2048  # The relay inherits this limit.
 rng = random.Random(1)
 
 
@@ -124,8 +125,7 @@ def check_matching(clients, lists):
 
 order = {name: at for at, name in enumerate(ROLES)}
 relays, slowest = [], {}
-_, max_files = resource.getrlimit(resource.RLIMIT_NOFILE)
-resource.setrlimit(resource.RLIMIT_NOFILE, (min(max_files, 8192), max_files))
+resource.setrlimit(resource.RLIMIT_NOFILE, (MAX_FILES, MAX_FILES))
 try:
     start(ROLES)
     everyone = {name: Client(name) for name in ROLES}
