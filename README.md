@@ -56,7 +56,7 @@ A command is one line of UTF-8. Its reply is any number of items, which begin wi
 | `MATCHED #adviser: students`, `UNMATCHED`, `TOTALS …` | How the matchings have turned out. The totals go to the chair |
 | `BYE reason` | The relay is hanging up |
 
-There's room for 1,000 students and 200 advisers. If all of them meet and rank each other, planning a round takes about 0.1 s, a matching 0.5 s, and the relay 180 MB.
+There's room for 1,000 students and 200 advisers. If all of them meet and rank each other, planning a round takes about 0.1 s, a matching 0.5 s, and the relay 180 MB. To let them all in at once, allow it 2,048 open files and 1 GB, since it keeps room for each to fall behind.
 
 ## What's proved
 - **Each matching is stable,** from the saved lists to the saved matches. Among the unmatched students and the advisers who have joined and are in the people file, no two who listed each other would both prefer each other to what they got in it. An adviser's earlier matches aren't reopened.

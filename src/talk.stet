@@ -21,6 +21,7 @@ const pace = rate.Rate { name: "commands", n: 5, burst: 50 }
 
 pub const options: listener.Options = listener.Options {
   shutdown_timeout: 4s,
+  files_per_connection: 0,
   memory_per_connection: 256 << 10,
 }
 

@@ -133,6 +133,7 @@ try:
     rankings = rank(everyone)
     relays[-1].kill()
     relays[-1].wait()
+    everyone.clear()  # This closes their sockets.
 
     # The most wanted adviser leaves, and the most wanted student is now listed as an adviser.
     staying = {name: role for name, role in ROLES.items() if name not in (STUDENTS[-1], ADVISERS[-1])}
