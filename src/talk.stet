@@ -111,6 +111,9 @@ fn run(caller: Caller, request: Request, directory: Directory) -> Text {
       or last listener.is_stopping returned false
   }
 
+  // The change below is the only one.
+  claim saved_state.Database.change.calls.size <= Int(request is :command(_))
+
   // A command is only confirmed once the store has said that it's saved.
   claim if succeeds and request is :command(_) { saved_state.Database.change returned _ }
 
@@ -122,10 +125,16 @@ fn run(caller: Caller, request: Request, directory: Directory) -> Text {
     :command(command) => {
       if caller.role is :chair and listener.is_stopping() { fail Refusal.stopping }
       online = hub.online()
-      database.change(
-        rules.no_caller(),
-        (state, _) => commands.run(edit state, caller, command, online, directory.roles),
-      )
+      database.change(rules.no_caller(), (state, _) => {
+        // What's saved is just what the command made of the state, and nothing if it's refused.
+        claim before commands.run(given, _, _, _, _) { identical(given, old state) }
+        claim if succeeds {
+          any commands.run(left, _, _, _, _) returned _ { identical(left, state) }
+        }
+
+        commands.run(edit state, caller, command, online, directory.roles)
+      })
+
       "OK\n"
     }
     :say(room, message) => "OK {hub.say(caller, room, message).join(" ")}\n"

@@ -7,7 +7,7 @@ import server/saved_state
 import ./hub
 import ./refusal { Refusal }
 import ./schedule { Schedule }
-import ./state { database }
+import ./state { database, State }
 
 const retry_delay = 5s
 
@@ -15,6 +15,8 @@ const retry_delay = 5s
 fn should_stop() -> Bool { tasks.is_canceled() or listener.is_stopping() }
 
 pub fn run() {
+  claim never uses saved_state.Database.change except [keep_time]
+
   while not should_stop() {
     tasks.isolated(keep_time) catch failure {
       Log.line("can't move on to the next round: {failure}")
@@ -30,14 +32,25 @@ fn keep_time() fails error.Error {
   }
 
   claim before saved_state.Database.change { last listener.is_stopping returned false }
+  claim saved_state.Database.change.calls.size <= 1
 
   (stage, time_left) = hub.announce()
   news = database.watch(state => state.schedule.stage() != stage)
   if news.key.wait_until(time_left, () => news.is_due()) or should_stop() { return }
 
   online = hub.online()
-  database.change(
-    rules.no_caller(),
-    (state, _) => state.schedule.end_round(stage.round, state.roster, online),
-  ) catch Refusal(_) {}  // The chair has just ended it.
+  database.change(rules.no_caller(), (state, _) => {
+    // The clock only ends the round, and leaves the lists, places and matches alone.
+    claim before Schedule.end_round(schedule, _, roster, _) {
+      identical(schedule, old state.schedule) and identical(roster, old state.roster)
+    }
+
+    claim if succeeds {
+      any Schedule.end_round(schedule, _, _, _) returned _ {
+        identical(state, State { ..old state, schedule })
+      }
+    }
+
+    state.schedule.end_round(stage.round, state.roster, online)
+  }) catch Refusal(_) {}  // The chair has just ended it.
 }
