@@ -65,6 +65,16 @@ pub fn run(
     state.schedule.is_next_round(before, state.roster, online)
   }
 
+  // START begins the series that was asked for, and MATCH another like it for those left unmatched.
+  claim if command is :start(plan) and succeeds { state.schedule.has_begun(plan) }
+  claim if command is :run_matching and succeeds and old state.schedule.phase is :ranking(plan) {
+    state.schedule.goes_on_from((old state).schedule.with_fresh_start(), state.roster, online)
+      and (state.schedule.phase is :ranking(_) or state.schedule.has_begun(plan))
+  }
+
+  // Once a series is over, MATCH is never refused.
+  claim if command is :run_matching { succeeds == (old state.schedule.phase is :ranking(_)) }
+
   match command {
     :join(interests) => state.roster.join(caller.name, caller.role, interests)
     :set_places(places) => state.roster.set_places(caller.name, places)

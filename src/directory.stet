@@ -33,6 +33,14 @@ pub fn load(file: Path) -> Directory {
 }
 
 pub fn Directory.log_in(self, socket: net.Conn, token: Str) -> Caller fails Refusal {
+  // The caller is this token's owner, in the role that they're listed in.
+  claim before auth_throttle.verify_token_text(_, tried, _) { tried == token }
+  claim if succeeds {
+    @roles.get(result.name) == result.role
+      and last auth_throttle.verify_token_text returned :valid(owner)
+      and owner == result.name
+  }
+
   match auth_throttle.verify_token_text(socket, token, @tokens) {
     :valid(listed) => {
       name = Name.of(listed) else panic("load checked every name")

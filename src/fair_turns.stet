@@ -100,6 +100,11 @@ pub spec fn Schedule.goes_on_from(
   }
 }
 
+// The series that's on has just begun, and is as long as the chair asked.
+pub spec fn Schedule.has_begun(self, plan: Plan) -> Bool {
+  @phase is :interviewing(current, last) and current == plan and last - @round + 1 == plan.rounds
+}
+
 // After a matching, those who have met may meet again.
 pub spec fn Schedule.with_fresh_start(self) -> Schedule {
   Schedule { ..self, round_at_matching: @round }

@@ -85,7 +85,9 @@ pub fn Schedule.met(self, name: Name) -> Set<Name> {
 
 pub fn Schedule.start(edit self, plan: Plan, roster: Roster, online: Set<Name>) fails Refusal {
   claim succeeds == (old @phase is not :interviewing(..) and (old self).has_a_pair(roster, online))
-  claim if succeeds { @is_next_round(old self, roster, online) }
+  claim if succeeds {
+    @is_next_round(old self, roster, online) and @has_begun(plan)
+  }
 
   if @phase is :interviewing(..) { fail Refusal.interviewing }
   if not @begin_series(plan, roster, online) { fail Refusal.nobody }
@@ -118,6 +120,8 @@ pub fn Schedule.end_round(edit self, round: Int, roster: Roster, online: Set<Nam
   claim if succeeds and old @phase is :interviewing(_, last) {
     if round == last { @has_stopped_at(old self) } else { @goes_on_from(old self, roster, online) }
   }
+
+  claim if @phase is :interviewing(..) { @phase == old @phase }
 
   :interviewing(plan, last_round) = @phase else fail Refusal.round
   if round != @round { fail Refusal.round }
