@@ -28,6 +28,9 @@ claim never uses matching.deferred_acceptance except [commands.run]
 // The claims on `commands.run` would miss a change that was saved some other way.
 claim never uses saved_state.Database.change except [talk.run, timekeeper.run]
 
+// The claims on `hub.say` would miss a message that was passed on some other way.
+claim never uses hub.Hub.tell except [hub.say, hub.Hub.catch_up]
+
 data Options is cli.Cli {
   listen: net.Address,  // where people dial in
   people: cli.File,     // a line for each person: name, role (1 student, 2 adviser, 3 chair), token

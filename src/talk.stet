@@ -97,6 +97,9 @@ fn run(caller: Caller, request: Request, directory: Directory) -> Text {
       and (any hub.online() returned names { identical(here, names) })
   }
 
+  // All that's said is what the caller sent, to the room that they named.
+  claim before hub.say(speaker, to, text) { speaker == caller and request == :say(to, text) }
+
   // A list is only fetched for the person who asked.
   claim before views.own_list(_, owner) { owner == caller }
 
