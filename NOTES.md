@@ -2,8 +2,11 @@
 
 ## Open questions
 - **Is a match final?** SPEC.md says "final rooms", and asks for stability "in each matching". So a match is never undone, and a later matching is among the unmatched students and the places that are left. An adviser who meets a better student afterward can't swap out an earlier one.
+- **What if a matched adviser leaves?** Their students stay matched to them, and get no more interviews. Likewise, a student who leaves still fills a place. The alternative is to let the chair release such a match.
+- **Should further interviews wait for people?** SPEC.md says that the relay "arranges more interviews for anyone unmatched". It does so for those who are online, and if no pair is, the chair has to START them later. The alternative is to start them when a pair dials in, which would favor whoever comes back first.
 - **Who says when?** SPEC.md doesn't say. Rounds run by the clock, but a person, the chair, starts the first ones and calls each matching, because a matching can't be undone and people may need days to rank.
 - **Who is who?** SPEC.md doesn't say. The department lists its people in a file and gives each a token, so that nobody can pose as an adviser or read another's ranking.
+- **Should short tokens be refused?** One under 16 bytes only gets a warning in the log. Guesses from local addresses and tunnels aren't limited, so a four-digit token can be found in a second. The alternative is not to start with one.
 
 ## Rules that must always hold
 1. **Stable.** In each matching, no student and adviser who ranked each other would both rather have each other than what they got.

@@ -44,7 +44,7 @@ A command is one line of UTF-8. Its reply is any number of items, which begin wi
 | Advisers | `PLACES n` | Sets how many students you can take in all. It starts at 1 |
 | The chair | `START rounds minutes` | Starts a series of rounds, which then run by the clock |
 | | `END round` | Ends that round early |
-| | `WHO` | Lists everyone, with their interviews, their match, and whether a ranking is due |
+| | `WHO` | Lists everyone as `here`, `away` or `left` (no longer in the people file), with their interviews, their match, and whether a ranking is due |
 | | `MATCH` | Runs a matching, which can't be undone |
 
 | Notice | Meaning |
@@ -61,16 +61,18 @@ There's room for 1,000 students and 200 advisers. If all of them meet and rank e
 ## What's proved
 - **Each matching is stable,** from the saved lists to the saved matches. Among the unmatched students and the advisers who have joined and are in the people file, no two who listed each other would both prefer each other to what they got in it. An adviser's earlier matches aren't reopened.
 - **Each student gets the best adviser** that any stable matching of those people would give them. Deferred acceptance always finishes, MATCH saves all of its result, and no other command matches anyone.
+- **The unmatched get more interviews.** Once a series is over, MATCH starts another of the same length, if any of them is online along with an adviser who has a free place.
 - **Nobody is matched with someone who isn't on their saved list.** A list only changes when its owner sends one, and is then just what they sent. A list is valid exactly when it names different people whom they've met.
 - **No adviser exceeds their places over all matchings, and a match never changes,** whichever command or timer saves a change. The proof for places starts from an empty data folder. Both rules are also checked on every save. Only an adviser changes their own places.
-- **Rankings stay private.** If two years differ only in what other people's lists say, I get the same text from STATUS, MET, RANK and WHO, and the same announcements. Every command has the same answer and every room the same audience. That goes on through any matching that pairs the same people. It leaves out who is matched, whether and in which round a list was sent, and how long a reply takes. Putting those texts on the wire, in order, is only tested.
-- **Rooms are private.** I can speak in just the interview or the final room that I'm in, and the message is put in no outbox but those of its members. Whoever I'm interviewing is interviewing me. That an outbox goes to its owner's connection, and that the message arrives, are only tested.
-- **Turns are fair,** from the saved interviews and the hub's list of who is online. An unmatched student sits out only if every adviser whom they could see is busy with a student who has had no more interviews. They could see one who is online, has a free place, and hasn't met them since the last matching. Nobody is booked twice in a round, and a round that's due takes place unless no pair is left.
+- **Rankings stay private.** If two years differ only in what other people's lists say, I get the same text from STATUS, MET, RANK and WHO, and the same announcements. Every command has the same answer and every room the same audience. That goes on through any matching that pairs the same people. It leaves out who is matched, whether and in which round a list was sent, and how long a reply takes, though a MATCH that's refused never tries the lists. Putting those texts on the wire, in order, is only tested. A new view isn't covered until it's added to src/privacy.stet.
+- **Rooms are private.** I can speak in just the interview or the final room that I'm in, and SAY hands the message to nobody but the members of the room that I named. Whoever I'm interviewing is interviewing me. That an outbox goes to its owner's connection, and that the message arrives, are only tested.
+- **Turns are fair,** from the saved interviews and the hub's list of who is online. An unmatched student sits out only if every adviser whom they could see is busy with a student who has had no more interviews. They could see one who is online, has a free place, and hasn't met them since the last matching. Nobody is booked twice in a round, and ending one begins the next, until the series has had its rounds or no pair is left. The hub's list has nobody who was cut off, and no round is planned from it during a shutdown.
 - **Only the chair's START, END and MATCH are run,** and a command gets its OK only after the store has accepted it.
+- **People act only as themselves.** A login gives the token's owner, in their role from the list that was loaded. A line isn't run if its connection had been replaced by the time it was read. A save holds just what its command did, and the clock only ends rounds.
 
 The proofs take the store's word for what its tables do, and don't cover a call that panics.
 
-The rest is only tested. That includes logging in, parsing commands, keeping track of who is online, the wording of replies and notices, the clock, the choice among equally fair rounds, that a round has as many interviews as possible, and that confirmed rankings and matches survive crashes and power failures. Whoever can read the data folder can read the rankings.
+The rest is only tested. That includes loading the people file, parsing commands, that everyone who's connected counts as online, the chair's counts, the wording of replies and notices, the clock, the choice among equally fair rounds, that a round has as many interviews as possible, and that confirmed rankings and matches survive crashes and power failures. Whoever can read the data folder can read the rankings.
 
 ## The code
 - **matching** and **seating** are the two algorithms, with their claims. The lemmas for matching are in src/proofs/.
