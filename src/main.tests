@@ -1,4 +1,6 @@
 // These tests run the real main on a simulated network, disk and clock.
+import codec
+import sha256
 import tasks
 import server/scenarios {
   checkpoint, close, power_loss, send_sigterm, set_disk_fault, start, wait, write_bytes, write_file,
@@ -85,6 +87,25 @@ test "the relay starts just when each line is a different person, and a token gi
     expect since.exit_codes().is_empty() == are_different
     if not are_different { return }
     for (name, role, token) in lines { expect log_in(token).starts_with("OK {name} {role.name}\n") }
+  })
+}
+
+test "a short token stops the relay, and the error names its owner but not the token" {
+  token = each("7391", "739173917391739")
+  file = "ada 1 {token}\n"
+  scenarios.run(main, autostart: false, settings: flags, files: [("people", file)], () => {
+    since = checkpoint()
+    start([])
+    expect since.exit_codes() == [2] and not since.output().contains("listening")
+    expect since.was_logged("ada") and not since.was_logged("7391")
+  })
+}
+
+test "a token of 16 bytes is accepted, and so is a hash, which can't be measured" {
+  (token, is_hashed) = each(("7391739173917391", false), ("7391".repeat(8), true), ("7391", true))
+  listed = if is_hashed { "sha256:{codec.hex(sha256.sha256(token))}" } else { token }
+  scenarios.run(main, settings: flags, files: [("people", "ada 1 {listed}\n")], () => {
+    expect send("ada", "LOGIN {token}").starts_with("OK ada student\n")
   })
 }
 
