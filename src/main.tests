@@ -109,6 +109,36 @@ test "a token of 16 bytes is accepted, and so is a hash, which can't be measured
   })
 }
 
+// Ways to write a people file. `gap` is between a line's words, and `end` follows each line.
+data Layout { top: Text = "", indent: Text = "", gap: Text = " ", end: Text = "\n" }
+
+const layouts: List<Layout> = [
+  Layout {},
+  Layout { top: "\u{feff}# the department\r\n", end: "\r\n" },
+  Layout { top: "\n  #cy 1 gone\n", indent: " \t", gap: "\t  ", end: " \u{c}\n\n" },
+]
+
+test "however the file is written, the relay starts just when every token has 16 bytes" {
+  layout = each(layouts)
+  sizes = [each(1, 15, 16), each(15, 16), each(4, 17)]
+  listed = ["ada", "knuth", "chair"]
+  tokens = ["Q".repeat(sizes[0]), "é".repeat(7) + "Q".repeat(sizes[1] - 14), "Z".repeat(sizes[2])]
+  lines = List.filled_by(3, i => [listed[i], "{i + 1}", tokens[i]].join(layout.gap))
+  file = layout.top + layout.indent + lines.join(layout.end + layout.indent) + each(layout.end, "")
+  scenarios.run(main, autostart: false, settings: flags, files: [("people", file)], () => {
+    since = checkpoint()
+    start([])
+    first_short = sizes.find_where(size => size < 16)
+    expect since.exit_codes() == if first_short is none { [] } else { [2] }
+    for i, name in listed {
+      expect since.was_logged(name) == (first_short == i) and not since.was_logged(tokens[i])
+      if first_short is none {
+        expect send(name, "LOGIN {tokens[i]}").starts_with("OK {name} ")
+      }
+    }
+  })
+}
+
 test "a write that can't be saved says so" {
   with_server(() => {
     _ = log_in("ada")
