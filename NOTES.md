@@ -6,7 +6,6 @@
 - **Should further interviews wait for people?** SPEC.md says that the relay "arranges more interviews for anyone unmatched". It does so for those who are online, and if no pair is, the chair has to START them later. The alternative is to start them when a pair dials in, which would favor whoever comes back first.
 - **Who says when?** SPEC.md doesn't say. Rounds run by the clock, but a person, the chair, starts the first ones and calls each matching, because a matching can't be undone and people may need days to rank.
 - **Who is who?** SPEC.md doesn't say. The department lists its people in a file and gives each a token, so that nobody can pose as an adviser or read another's ranking.
-- **Should short tokens be refused?** One under 16 bytes only gets a warning in the log. Guesses from local addresses and tunnels aren't limited, so a four-digit token can be found in a second. The alternative is not to start with one.
 
 ## Rules that must always hold
 1. **Stable.** In each matching, no student and adviser who ranked each other would both rather have each other than what they got.

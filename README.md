@@ -8,6 +8,8 @@ Build it with `stet release`, which writes out/main. List the department in a fi
     for person in 'ada 1' 'bob 1' 'knuth 2' 'chair 3'; do echo "$person $(openssl rand -hex 16)"; done > people
     out/main --listen 127.0.0.1:7000 --people people --data data
 
+A token needs at least 16 bytes. Otherwise the relay exits with status 2, and names the first person whose token is too short. In place of a token, a line can have `sha256:` and the token's hash in hex. The relay can't measure such a token, so it's accepted however short it is, and it's up to you to make it a long one.
+
 People connect with any line client, such as `nc 127.0.0.1 7000`. The relay doesn't encrypt, so have those on other machines come through SSH or a TLS tunnel. Restart it after editing the people file, and use a new data folder each fall.
 
 Here is ada's side, where `>` marks what she types. The chair sends `START 2 10` once all have joined, and `MATCH` once all have ranked.

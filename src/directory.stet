@@ -1,17 +1,54 @@
 // Who may dial in, and in which role. The department lists them in a file.
+import io
 import net
+import system
 import server/auth_throttle
 import server/config
 import ./people { Name, Role }
 import ./refusal { Refusal }
+
+const min_token_size = 16  // A shorter one can be guessed.
 
 pub type Directory { tokens: config.Tokens, pub readonly roles: Map<Name, Role> }
 
 // Someone who has shown their token. Only this module can make one.
 pub type Caller { pub readonly name: Name, pub readonly role: Role }
 
+// Answers a read with a file's contents as they were. A second read could find others, or in a
+// pipe, none.
+type AlreadyRead { contents: List<u8> }
+
+AlreadyRead is Fs {
+  fn read(self, _at: system.At, _max_bytes: Int) -> Fs.read { :ok(@contents) }
+  forward begin,
+    write,
+    list,
+    list_with_stat,
+    stat_path,
+    prefetch,
+    mkdir,
+    mkdir_above,
+    rename,
+    remove
+}
+
+// The library only warns of a short token, and keeps just its hash, so they're measured here first.
+// One that's given as `sha256:HEX` is always long enough.
+fn read_tokens(file: Path) -> config.Tokens {
+  contents = io.read(file) catch e { fail config.exit_error(2, "can't read the people file: {e}") }
+  for line in contents.utf8_lossy().lines() {
+    [name, role, token] = line.words().list() else continue
+    is_person = not name.starts_with("#") and role.to_int() is not none
+    if is_person and token.size < min_token_size {
+      fail config.exit_error(2, "{name} needs a token of at least {min_token_size} bytes")
+    }
+  }
+
+  with Fs = AlreadyRead { contents } { config.tokens_from_file(file) }
+}
+
 pub fn load(file: Path) -> Directory {
-  tokens = config.tokens_from_file(file)
+  tokens = read_tokens(file)
   var roles = Map<Name, Role>()
   for listed in tokens.names() {
     name = Name.of(listed) else fail config.exit_error(

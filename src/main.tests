@@ -63,6 +63,15 @@ test "a bad name or role in the people file stops the relay" {
   })
 }
 
+test "a line whose columns are out of order stops the relay, and its token isn't logged" {
+  file = each("7391739173917391 ada 1\n", "ada 7391739173917391 1\n", "ada 7391\n")
+  scenarios.run(main, autostart: false, settings: flags, files: [("people", file)], () => {
+    since = checkpoint()
+    start([])
+    expect since.exit_codes() == [2] and not since.was_logged("7391")
+  })
+}
+
 test "two people with the same name stop the relay" {
   file = "wei 1 token-of-the-first-wei\nwei 1 token-of-the-second-wei\n"
   scenarios.run(main, autostart: false, settings: flags, files: [("people", file)], () => {
