@@ -655,6 +655,30 @@ test "whoever leaves or changes role, the chair's counts are of those whom a mat
   })
 }
 
+// ## Releases
+
+// Afterward, ada and bob fill Knuth's two places, cy has Liskov's one, and the rounds are over.
+fn match_everyone() {
+  finish_interviews()
+  _ = send("knuth", "PLACES 2\nRANK ada bob cy")
+  _ = send("liskov", "RANK cy ada bob")
+  for name in ["ada", "bob", "cy"] { _ = send(name, "RANK liskov knuth") }
+  expect send("chair", "MATCH").contains("* TOTALS matched=3 ")
+}
+
+test "a student whose adviser has left can be released, and is interviewed again" {
+  with_server(() => {
+    match_everyone()
+    restart_with(people_without(["knuth"]))
+    for name in ["ada", "liskov"] { _ = log_in(name) }
+    expect send("liskov", "PLACES 2") == "OK\n"
+    expect send("chair", "START 1 10").starts_with("ERR nobody:")
+    expect send("chair", "RELEASE ada").starts_with("OK\n")
+    expect send("chair", "START 1 10").starts_with("OK\n")
+    expect receive("ada").ends_with("* INTERVIEW 4 600s liskov: types\n")
+  })
+}
+
 // ## Privacy after a matching
 
 // Every list that can be made of these names, from the empty one up.
