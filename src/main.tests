@@ -679,6 +679,36 @@ test "a student whose adviser has left can be released, and is interviewed again
   })
 }
 
+test "whoever leaves or changes role, the chair can undo all of their matches and no others" {
+  gone = ["ada", "cy", "knuth", "liskov"].filter(_ => each(false, true))
+  new_role = each(0, 3)
+  new_lines = gone.map(name => "\n{name} {new_role} token-of-the-person-{name}").join("")
+  with_server(() => {
+    match_everyone()
+    before = saved_matches()
+    restart_with(people_without(gone) + if new_role == 0 { "" } else { new_lines })
+    expect saved_matches() == before
+
+    var kept = List<Text>(), unmatched = 0, free_places = 0
+    for (student, adviser) in [("ada", "knuth"), ("bob", "knuth"), ("cy", "liskov")] {
+      reply = send("chair", "RELEASE {student}")
+      if gone.has(student) or gone.has(adviser) {
+        expect reply.starts_with("OK\n")
+        unmatched += Int(not gone.has(student))
+        free_places += Int(not gone.has(adviser))
+      } else {
+        expect reply.starts_with("ERR final:")
+        kept.push("{student} adviser={adviser}")
+      }
+    }
+
+    totals = "matched={kept.size} unmatched={unmatched} free_places={free_places}"
+    expect send("chair", "STATUS").contains("* TOTALS {totals}\n")
+    restart_with(people_file)
+    expect saved_matches() == kept.join(", ")
+  })
+}
+
 // ## Privacy after a matching
 
 // Every list that can be made of these names, from the empty one up.
