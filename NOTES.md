@@ -1,21 +1,20 @@
 # Notes
 
 ## Open questions
-- **Is a match final?** SPEC.md says "final rooms", and asks for stability "in each matching". So a match is never undone, and a later matching is among the unmatched students and the places that are left. An adviser who meets a better student afterward can't swap out an earlier one.
-- **What if a matched adviser leaves?** Their students stay matched to them, and get no more interviews. Likewise, a student who leaves still fills a place. The alternative is to let the chair release such a match.
 - **Should further interviews wait for people?** SPEC.md says that the relay "arranges more interviews for anyone unmatched". It does so for those who are online, and if no pair is, the chair has to START them later. The alternative is to start them when a pair dials in, which would favor whoever comes back first.
 - **Who says when?** SPEC.md doesn't say. Rounds run by the clock, but a person, the chair, starts the first ones and calls each matching, because a matching can't be undone and people may need days to rank.
 - **Who is who?** SPEC.md doesn't say. The department lists its people in a file and gives each a token, so that nobody can pose as an adviser or read another's ranking.
 
 ## Rules that must always hold
-1. **Stable.** In each matching, no student and adviser who ranked each other would both rather have each other than what they got.
+1. **Stable.** In each matching, no student and adviser who ranked each other would both rather have each other than what they got. A later matching is among the unmatched students and the places that are left, and doesn't reopen an earlier one. That goes on through any releases, as do the next two rules.
 2. **Places.** No adviser ever has more students than the places that they offered, over all matchings together.
 3. **Consent.** Nobody is matched with someone they left off their list.
 4. **Private rankings.** Nobody else, not even the chair, is shown my ranking. Two lists that give the same matches look the same to everyone else. The chair does see whether mine is due.
 5. **Private rooms.** What I say reaches only the people in the room that I said it to.
 6. **Fair turns.** I never sit out a round while an adviser I could have seen interviews a student who has had more interviews than I have.
-7. **Nothing confirmed is lost.** A ranking that was confirmed survives a crash, and a match never changes.
+7. **Nothing confirmed is lost.** A ranking, a match or a release that was confirmed survives a crash.
 8. **Students apply.** In each matching, a student gets the best adviser that any stable matching would give them.
+9. **Matches stand.** A match changes only by the chair's RELEASE of that student, and only while one of the two has left.
 
 ## Other rules
 - A round pairs only people who are online when it begins. An interview counts from then, even if one side drops, and they can log in again and go on.
@@ -24,9 +23,12 @@
 - Topics are shared if they're the same apart from case and spacing.
 - Two people meet at most once between matchings. After a matching, those who are still looking may meet again.
 - A series ends early when no pair is left among those online. If that's so right after a matching, the chair has to START the further interviews. Otherwise they start at once, with the rounds and minutes of the last START.
-- A round that a restart interrupts keeps its partners, and gets its full time again. START, END and MATCH are refused while the relay is stopping.
+- A round that a restart interrupts keeps its partners, and gets its full time again. START, END, MATCH and RELEASE are refused while the relay is stopping.
 - People can rank at any time, including someone they're meeting now. A list stands for later matchings until it's replaced. Someone who sent none isn't matched, and MATCH doesn't wait for them.
 - Being offline doesn't keep anyone from being matched. Being taken out of the people file does, but it doesn't undo a match. WHO then shows them as `left`, with no ranking due, and TOTALS doesn't count them as unmatched or their places as free.
+- RELEASE gets `ERR final` if neither of the two has left, and `ERR not_matched` for anything but one matched student's name. `ERR role` and `ERR stopping` come first. Someone who's now listed in another role has left.
+- A released student is unmatched and out of the final room, and the place is free. Everyone keeps their interviews and their list, and putting someone back in the file doesn't restore the match.
+- A release starts no round and no matching, and a round that's on goes on as it was.
 - The relay doesn't start if two people in the people file have the same name or the same token.
 - Someone who has joined can't log in under another role.
 - An adviser can't set fewer places than they've filled, and gets no interviews while they have none free.

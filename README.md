@@ -48,6 +48,7 @@ A command is one line of UTF-8. Its reply is any number of items, which begin wi
 | | `END round` | Ends that round early |
 | | `WHO` | Lists everyone as `here`, `away` or `left` (no longer in the people file), with their interviews, their match, and whether a ranking is due |
 | | `MATCH` | Runs a matching, which can't be undone |
+| | `RELEASE student` | Undoes that student's match, if `WHO` shows them or their adviser as `left` |
 
 | Notice | Meaning |
 |-|-|

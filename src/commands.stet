@@ -19,7 +19,8 @@ pub fn run(
       and (old state).rankings.has_consent(old state.roster, state.roster, roles)
   }
 
-  // MATCH saves the whole result of deferred acceptance, and no other command places anyone.
+  // MATCH saves the whole result of deferred acceptance, RELEASE undoes just the match that it
+  // names, and no other command touches a match.
   claim if command is :run_matching {
     if succeeds {
       state.roster.adds_just(
@@ -27,8 +28,16 @@ pub fn run(
         (old state).rankings.new_matches(old state.roster, roles),
       )
     }
+  } else if command is :release(some(student)) and succeeds {
+    state.roster.drops_just(old state.roster, student)
   } else {
     identical(state.roster.placements, old state.roster.placements)
+  }
+
+  // RELEASE is accepted just when one of the two has left, and leaves the rounds and lists alone.
+  claim if command is :release(name) {
+    succeeds == (name is some(student) and (old state).roster.is_stranded(student, roles))
+      and identical(state, State { ..old state, roster: state.roster })
   }
 
   // A refusal leaves no trace, so it could be timed over and over to learn what the lists say.
@@ -86,5 +95,6 @@ pub fn run(
       state.rankings.run_matching(edit state.roster, roles)
       state.schedule.follow_matching(state.roster, online)
     }
+    :release(student) => state.roster.release(student else fail Refusal.not_matched, roles)
   }
 }

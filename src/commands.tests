@@ -15,6 +15,7 @@ data Diary {
   interviews: List<(Name, Name)> = [],  // Each is a student and an adviser.
   recent: Set<(Name, Name)> = Set(),    // The ones since the latest matching.
   matches: Map<Name, Name> = Map(),
+  releases: Int = 0,
 }
 
 fn Diary.free_places(self, adviser: Name) -> Int {
@@ -62,6 +63,22 @@ fn check_matching(edit diary: Diary, state: State, roles: Map<Name, Role>) {
   diary.recent = Set()
 }
 
+// A release is accepted just when it's of a match that one of the two has left.
+fn check_release(edit diary: Diary, student: Name, roles: Map<Name, Role>, refusal: Refusal?) {
+  adviser = diary.matches.get(student) else {
+    expect refusal == :not_matched
+    return
+  }
+
+  if roles.has(student) and roles.has(adviser) {
+    expect refusal == :final
+  } else {
+    expect refusal is none
+    diary.matches.swap_remove(student)
+    diary.releases += 1
+  }
+}
+
 fn could_meet(diary: Diary, online: Set<Name>, student: Name, adviser: Name) -> Bool {
   [student, adviser].all(name => online.has(name) and diary.joined.has(name))
     and not diary.matches.has(student)
@@ -96,12 +113,13 @@ fn role_of(name: Name) -> Role {
 
 fn random_step(edit rng: random.Rng, diary: Diary, state: State) -> (Name, Command) {
   person = rng.choice(students + advisers) else panic("there are people")
-  match rng.below(12) {
+  match rng.below(14) {
     0 | 1 => (person, :join([if rng.below(2) == 0 { "logic" } else { "art" }]))
     2 => (advisers[rng.below(3)], :set_places(Places.of(rng.below(4)) else panic("it's in range")))
     3 => ("chair", :start(Plan { rounds: 1 + rng.below(3), minutes: 1 }))
     4 | 5 => ("chair", :end_round(state.schedule.round))
     6 => ("chair", :run_matching)
+    7 | 8 => ("chair", :release(person))
     else => {
       var list = (students + advisers).filter(other => {
         diary.interviews.has((person, other)) or diary.interviews.has((other, person))
@@ -114,10 +132,9 @@ fn random_step(edit rng: random.Rng, diary: Diary, state: State) -> (Name, Comma
   }
 }
 
-// Returns the number of students who end up matched.
-fn play_year(seed: u64) -> Int {
+fn play_year(seed: u64) -> Diary {
   var rng = random.new(seed), state = State {}, diary = Diary {}
-  for _ in 0..200 {
+  for _ in 0..240 {
     var online = Set<Name>(), roles = Map<Name, Role>()
     for name in students + advisers {
       if rng.below(5) > 0 { online.add(name) }
@@ -135,6 +152,7 @@ fn play_year(seed: u64) -> Int {
     ) catch e {
       expect command is not :rank(_) and command is not :join(_)
       if e is :nobody { check_round(edit diary, state, online) }
+      if command is :release(some(student)) { check_release(edit diary, student, roles, e) }
       continue
     }
 
@@ -145,22 +163,27 @@ fn play_year(seed: u64) -> Int {
       :set_places(places) => diary.places[name] = places
       :rank(list) => diary.lists[name] = list
       :run_matching => check_matching(edit diary, state, roles)
+      :release(student) => check_release(edit diary, student else panic("it's named"), roles, none)
       :start(_) | :end_round(_) => {}
     }
 
     if is_new_round or command is :run_matching { check_round(edit diary, state, online) }
     expect advisers.all(adviser => diary.free_places(adviser) >= 0)
+    for student in students {
+      expect state.roster.placements.get(student)?.adviser == diary.matches.get(student)
+    }
   }
 
-  diary.matches.size
+  diary
 }
 
 test "every round is fair, and every matching is stable, within places and by consent" (seed: u64) {
   _ = play_year(seed)
 }
 
-test "the random years get far enough to match people" {
-  expect List.filled_by(20, seed => play_year(u64(seed))).sum() >= 40
+test "the random years get far enough to match people, and to release some" {
+  years = List.filled_by(20, seed => play_year(u64(seed)))
+  expect years.sum(year => year.matches.size) >= 40 and years.sum(year => year.releases) >= 10
 }
 
 test "a MATCH that comes too early is refused before anyone's list is tried" {

@@ -601,6 +601,7 @@ test "a shutdown doesn't cost anyone their interviews, whatever the chair sends 
 // ## People who leave
 
 fn restart_with(file: Str) {
+  skip_notices()  // This opens any connection that isn't open, so that each can be closed.
   send_sigterm()
   for name in everyone { close(name) }
   write_file("people", file)
@@ -676,6 +677,28 @@ test "a student whose adviser has left can be released, and is interviewed again
     expect send("chair", "RELEASE ada").starts_with("OK\n")
     expect send("chair", "START 1 10").starts_with("OK\n")
     expect receive("ada").ends_with("* INTERVIEW 4 600s liskov: types\n")
+  })
+}
+
+test "RELEASE is refused for the sender's role, and then for a shutdown, whatever it names" {
+  line = each("RELEASE ada", "RELEASE", "RELEASE ada bob", "RELEASE #knuth")
+  with_server(() => {
+    match_everyone()
+    restart_with(people_without(["knuth"]))
+    for name in ["ada", "liskov"] {
+      _ = log_in(name)
+      expect send(name, line).starts_with("ERR role:")
+    }
+
+    _ = write_bytes("chair", line, 10ms)
+    (_, reply) = tasks.all(
+      () => send_sigterm(),
+      () => {
+        wait(100ms)
+        send("chair", "")
+      },
+    )
+    expect reply.starts_with("ERR stopping:")
   })
 }
 

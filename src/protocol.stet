@@ -16,6 +16,7 @@ pub type Command =
   | start(Plan)
   | end_round(Int)
   | run_matching
+  | release(student: Name?)  // None if it wasn't given one name. Other refusals come before that.
 
 pub type Request =
   | command(Command)
@@ -31,7 +32,7 @@ pub fn Request.is_open_to(self, role: Role) -> Bool {
   match self {
     :command(:join(_) | :rank(_)) | :say(..) | :met | :own_list => role is not :chair
     :command(:set_places(_)) => role is :adviser
-    :command(:start(_) | :end_round(_) | :run_matching) | :who => role is :chair
+    :command(:start(_) | :end_round(_) | :run_matching | :release(_)) | :who => role is :chair
     :status | :help | :quit => true
   }
 }
@@ -50,6 +51,7 @@ const usage: List<(Text, Text)> = [
   ("END 2", "ends round 2 early"),
   ("WHO", "lists everyone who has joined"),
   ("MATCH", "runs a matching, which can't be undone"),
+  ("RELEASE student", "undoes their match, if they or their adviser has left"),
   ("STATUS", "says where you stand"),
   ("QUIT", "hangs up"),
 ]
@@ -78,6 +80,7 @@ pub fn parse(line: [u8]) -> Request fails Refusal {
     "START" => :command(:start(parse_plan(rest) else fail Refusal.plan))
     "END" => :command(:end_round(rest.to_int() else fail Refusal.round))
     "MATCH" => alone(:command(:run_matching), rest)
+    "RELEASE" => :command(:release(parse_name(rest)))
     "SAY" => {
       (room, text) = first_word(rest)
       message = Message.of(text) else fail Refusal.message

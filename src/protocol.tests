@@ -38,7 +38,7 @@ test "HELP lists just the commands for each role" {
   (role, verbs) = each(
     (Role.student, "JOIN SAY SAY MET RANK RANK UNRANK STATUS QUIT"),
     (Role.adviser, "JOIN PLACES SAY SAY MET RANK RANK UNRANK STATUS QUIT"),
-    (Role.chair, "START END WHO MATCH STATUS QUIT"),
+    (Role.chair, "START END WHO MATCH RELEASE STATUS QUIT"),
   )
   expect help(role).map(line => "{first_word(line).0}").join(" ") == verbs
 }

@@ -21,6 +21,8 @@ pub table Refusal | explanation: Str {
   not_met         | "you can only rank people whom you've met, and MET lists them"
   repeated        | "a name is in that list twice"
   taken           | "you already have more students than that"
+  not_matched     | "give the name of one student who has a match"
+  final           | "neither of those two has left, so their match stands"
   full            | "the department is full"
   stopping        | "the relay is stopping, so send that again when it's back"
 }

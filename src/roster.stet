@@ -18,6 +18,9 @@ pub PlacementIndexes is store.Indexes<Name, Placement> {
   fn add_keys(edit self, _student: Name, placement: Placement) { @adviser.add(placement.adviser) }
 }
 
+// A match that was undone, and the role that the people file then gave each of the two, if any.
+pub data Release { student: Name, adviser: Name, student_role: Role?, adviser_role: Role? }
+
 pub type Roster {
   pub readonly students: store.Table<Name, Student> = store.Table(),
   pub readonly advisers: store.Table<Name, Adviser> = store.Table(),
@@ -25,6 +28,9 @@ pub type Roster {
   // The matches, by student.
   pub readonly placements: store.Table<Name, Placement, store.InMemory, PlacementIndexes> =
     store.Table(),
+
+  // The releases since the relay started, numbered from 0.
+  pub readonly releases: store.Table<Int, Release, store.Unsaved> = store.Table(),
 }
 
 pub Roster is store.Tables
@@ -154,6 +160,44 @@ fn Roster.add_placement(edit self, student: Name, placement: Placement) {
       if name == placement.adviser { earlier.with_entry(student, placement) } else { earlier },
     )
   }
+}
+
+// This student has a match, and the people file no longer has both of the two in their roles.
+pub spec fn Roster.is_stranded(self, student: Name, roles: Map<Name, Role>) -> Bool {
+  @adviser_of(student) is some(adviser)
+    and not (roles.get(student) == :student and roles.get(adviser) == :adviser)
+}
+
+// This roster is `before` without this student's match, and with nothing else changed.
+pub spec fn Roster.drops_just(self, before: Roster, student: Name) -> Bool {
+  identical(self, Roster { ..before, placements: @placements, releases: @releases })
+    and @adviser_of(student) is none
+    and @placements.differs_only_at(before.placements, student)
+    and every name: Name {
+      @load(name) == before.load(name) - Int(before.adviser_of(student) == name)
+    }
+}
+
+// Undoes a student's match, if they or their adviser has left.
+pub fn Roster.release(edit self, student: Name, roles: Map<Name, Role>) fails Refusal {
+  claim succeeds == (old self).is_stranded(student, roles)
+  claim if succeeds { @drops_just(old self, student) } else { identical(self, old self) }
+
+  adviser = @placements.get(student)?.adviser else fail Refusal.not_matched
+  (student_role, adviser_role) = (roles.get(student), roles.get(adviser))
+  if student_role == :student and adviser_role == :adviser { fail Refusal.final }
+
+  spec before = self
+  @placements.remove(student)
+  prove every name: Name { @load(name) == before.load(name) - Int(name == adviser) } by {
+    later = @placed_with(name)
+    same_size(
+      before.placed_with(name),
+      if name == adviser { later.with_entry(student, Placement { adviser }) } else { later },
+    )
+  }
+
+  @releases.insert(@releases.size(), Release { student, adviser, student_role, adviser_role })
 }
 
 proof fn same_size(a: SpecMap<Name, Placement>, b: SpecMap<Name, Placement>) {

@@ -3,7 +3,7 @@ import server/saved_state
 import server/store
 import ./people { Name }
 import ./rankings { Rankings }
-import ./roster { Roster }
+import ./roster { Release, Roster }
 import ./schedule { Schedule }
 
 pub data State {
@@ -20,7 +20,7 @@ pub State is saved_state.Stored {
   // This runs after every change, and nothing is saved if a rule is broken.
   fn rules(before: State, after: State, edit tx: saved_state.Tx) {
     kept_matches = tx.keeps_rule(
-      "a match is never changed or undone",
+      "a match is only undone by its release, once one of the two has left",
       keeps_matches(before.roster, after.roster),
     )
     proved require kept_matches
@@ -43,7 +43,17 @@ spec fn State.is_valid(self) -> Bool {
 pub proof fn new_state_is_valid() { claim State {}.is_valid() }
 
 fn keeps_matches(before: Roster, after: Roster) -> Bool {
-  after.placements.all_old_rows(before.placements, _ => false)
+  release = after.releases.get(before.releases.size())  // This change's, if it made one.
+  after.placements.all_changes(before.placements, (student, was, now) => {
+    adviser = was?.adviser else return true
+    now is none and release is some(it) and frees(it, student, adviser)
+  })
+}
+
+fn frees(release: Release, student: Name, adviser: Name) -> Bool {
+  release.student == student
+    and release.adviser == adviser
+    and (release.student_role != :student or release.adviser_role != :adviser)
 }
 
 // The rule can be broken by adding a student, or by taking a place away.

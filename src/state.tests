@@ -1,6 +1,7 @@
 // These tests try to break each rule in `State.rules`, which the commands never do.
 import ./helpers { roster_of }
 import ./matching { Market, Opening }
+import ./people { Role }
 
 // Places a student as if the adviser had room, whether or not they do.
 fn force(edit roster: Roster, student: Name, adviser: Name) {
@@ -43,9 +44,28 @@ test "a place that's taken can't be withdrawn" {
   expect not is_allowed(roster, other)
 }
 
-test "a match can't be undone or moved" {
+test "without a release, a match can't be undone or moved" {
   var other = roster_of(["a", "b"], ["x", "y"])
   expect not is_allowed(matched_roster(), other)
   force(edit other, "a", "y")
   expect not is_allowed(matched_roster(), other)
+}
+
+test "a release excuses the loss of its own student's match, and nothing more" {
+  var before = matched_roster()
+  force(edit before, "b", "y")
+  var after = copy before
+  after.release("a", Map())
+  expect is_allowed(before, after)
+
+  if each(true, false) { after.release("b", Map()) } else { force(edit after, "a", "y") }
+  expect not is_allowed(before, after)
+}
+
+test "a release has to be of that match, with one of the two gone" {
+  student_role = each(some(Role.student), some(Role.adviser), none)
+  adviser_role = each(some(Role.adviser), some(Role.chair), none)
+  release = Release { student: "a", adviser: "x", student_role, adviser_role }
+  expect frees(release, "a", "x") != (student_role == :student and adviser_role == :adviser)
+  expect not frees(release, "b", "x") and not frees(release, "a", "y")
 }

@@ -103,7 +103,7 @@ fn run(caller: Caller, request: Request, directory: Directory) -> Text {
   // A list is only fetched for the person who asked.
   claim before views.own_list(_, owner) { owner == caller }
 
-  // Only the chair starts or ends a round, or runs a matching.
+  // Only the chair starts or ends a round, runs a matching, or releases a student.
   claim before commands.run(_, _, sent, _, _) {
     caller.role is :chair or sent is :join(_) | :set_places(_) | :rank(_)
   }
