@@ -28,6 +28,7 @@
 - Being offline doesn't keep anyone from being matched. Being taken out of the people file does, but it doesn't undo a match. WHO then shows them as `left`, with no ranking due, and TOTALS doesn't count them as unmatched or their places as free.
 - RELEASE gets `ERR final` if neither of the two has left, and `ERR not_matched` for anything but one matched student's name. `ERR role` and `ERR stopping` come first. Someone who's now listed in another role has left.
 - A released student is unmatched and out of the final room, and the place is free. Everyone keeps their interviews and their list, and putting someone back in the file doesn't restore the match.
+- After a release, the student, the others in that final room and each chair are sent what STATUS would say, if they're online. Nobody else is told.
 - A release starts no round and no matching, and a round that's on goes on as it was.
 - The relay doesn't start if two people in the people file have the same name or the same token.
 - Someone who has joined can't log in under another role.

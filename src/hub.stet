@@ -7,8 +7,7 @@ import ./directory { Caller }
 import ./people { Name, Role }
 import ./refusal { Refusal }
 import ./rooms { Message, Room }
-import ./schedule { Stage }
-import ./state { database, State }
+import ./state { database, Progress, State }
 import ./views
 
 const max_outbox_size = 128 << 10  // A client that falls further behind than this is disconnected.
@@ -25,7 +24,7 @@ pub type Hub {
   roles: Frozen<Map<Name, Role>>,  // From the people file.
   lines: Table<Name, Line> = Table(),
   sessions: Int = 0,
-  announced: Stage? = none,
+  announced: Progress? = none,
 
   // This isn't saved, so a round that a restart interrupts gets its full time again.
   round_ends: MonotonicTime? = none,
@@ -64,21 +63,32 @@ fn Hub.tell(edit self, edit tx: Tx, name: Name, text: Str) {
 
 // ## Announcements
 
-// Tells everyone about the saved stage, unless they've been told. It compares stages, so nothing is
-// missed if the task that made a change is stopped right after it.
+// Tells everyone about the saved stage, and those whom a release concerns about that, unless
+// they've been told. It compares states, so nothing is missed if the task that made a change is
+// stopped right after it.
 fn Hub.catch_up(edit self, edit tx: Tx, state: State) {
-  stage = state.schedule.stage()
-  if @announced == stage { return }
-  is_new_matching = @announced?.matchings != stage.matchings
-  @announced = stage
-  @round_ends = match stage.phase {
-    :interviewing(plan, _) => Clock.monotonic() + 1m * plan.minutes
-    :not_started | :ranking(_) => none
+  // A round keeps its time, whatever else is announced during it.
+  claim if (old @announced)?.stage == state.schedule.stage() { @round_ends == old @round_ends }
+
+  progress = state.progress()
+  if @announced == progress { return }
+  is_new_stage = @announced?.stage != progress.stage
+  is_new_matching = @announced?.stage.matchings != progress.stage.matchings
+  touched = state.roster.touched_by_releases(@announced?.releases else 0)
+  @announced = progress
+  if is_new_stage {
+    @round_ends = match progress.stage.phase {
+      :interviewing(plan, _) => Clock.monotonic() + 1m * plan.minutes
+      :not_started | :ranking(_) => none
+    }
   }
 
   for name in @lines.keys() {
     caller = @lines.at(name).caller
-    outcome = if is_new_matching { views.outcome_notice(state, caller, @roles) } else { "" }
+    is_touched = if caller.role is :chair { not touched.is_empty() } else { touched.has(name) }
+    if not is_new_stage and not is_touched { continue }
+    has_outcome = is_new_matching or is_touched
+    outcome = if has_outcome { views.outcome_notice(state, caller, @roles) } else { "" }
     @tell(edit tx, name, outcome + views.stage_notice(state, caller, @time_left()))
   }
 }
@@ -87,12 +97,12 @@ fn Hub.time_left(self) -> Duration {
   if @round_ends is some(end) { max(end - Clock.monotonic(), 0s) } else { forever }
 }
 
-// Returns the stage that everyone now knows about, and how long it has to run.
-pub fn announce() -> (Stage, Duration) {
+// Returns what has now been announced, and how long its stage has to run.
+pub fn announce() -> (Progress, Duration) {
   state = database.state()
   shared_state.change(Lines, (hub, tx) => {
     hub.catch_up(edit tx, state)
-    (state.schedule.stage(), hub.time_left())
+    (state.progress(), hub.time_left())
   })
 }
 

@@ -3,9 +3,11 @@ import codec
 import sha256
 import tasks
 import server/scenarios {
-  checkpoint, close, power_loss, send_sigterm, set_disk_fault, start, wait, write_bytes, write_file,
+  checkpoint, close, kill, power_loss, send_sigterm, set_disk_fault, start, wait, write_bytes,
+  write_file,
 }
 import ./people { Role }
+import ./refusal { Refusal }
 
 with scenarios
 
@@ -729,6 +731,178 @@ test "whoever leaves or changes role, the chair can undo all of their matches an
     expect send("chair", "STATUS").contains("* TOTALS {totals}\n")
     restart_with(people_file)
     expect saved_matches() == kept.join(", ")
+  })
+}
+
+const unmatched_notice = "* UNMATCHED you have no match so far\n"
+
+const chairs_ranking_notice =
+  "* RANKING WHO shows whose ranking is due, and MATCH runs the matching\n"
+
+// Starts the relay with just these people in the file, and logs them all in. Returns what each
+// gets.
+fn start_with(names: [Str]) -> List<Text> {
+  lines = names.map(name => {
+    role = if name is "ada" | "bob" { 1 } else if name is "knuth" | "hopper" { 2 } else { 3 }
+    "{name} {role} token-of-the-person-{name}\n"
+  })
+
+  write_file("people", lines.join(""))
+  start([])
+  names.map(name => log_in(name))
+}
+
+fn close_all(names: [Str]) {
+  for name in names { close(name) }
+}
+
+const department: [Str; 5] = ["ada", "bob", "knuth", "hopper", "chair"]
+
+test "a student leaves and then an adviser, and the one who stayed finds another" {
+  scenarios.run(main, autostart: false, settings: flags, () => {
+    _ = start_with(department)
+    for name in ["ada", "bob", "knuth"] { _ = send(name, "JOIN logic") }
+    _ = send("knuth", "PLACES 2")
+    _ = send("chair", "START 2 10\nEND 1\nEND 2")
+    for name in ["ada", "bob"] { _ = send(name, "RANK knuth") }
+    _ = send("knuth", "RANK ada bob")
+    _ = send("chair", "MATCH")
+    expect receive("ada") == "* MATCHED #knuth: ada bob\n"
+    for name in department { _ = receive(name) }
+
+    // While everyone is in the file, nobody can be released.
+    expect send("chair", "RELEASE ada") == Refusal.final.line()
+    for line in ["RELEASE", "RELEASE knuth", "RELEASE zed", "RELEASE ada bob"] {
+      expect send("chair", line) == Refusal.not_matched.line()
+    }
+
+    expect send("ada", "RELEASE ada") == Refusal.role.line()
+    for name in department { expect receive(name) == "" }
+
+    // Bob leaves.
+    send_sigterm()
+    close_all(department)
+    _ = start_with(["ada", "knuth", "hopper", "chair"])
+    expect send("chair", "RELEASE bob")
+      == "OK\n* TOTALS matched=1 unmatched=0 free_places=1\n{chairs_ranking_notice}"
+    expect receive("ada") == "* MATCHED #knuth: ada\n"
+    expect receive("knuth") == "* MATCHED #knuth: ada\n{ranking_notice}"
+    expect receive("hopper") == ""
+    who = send("chair", "WHO")
+    expect who.contains("- knuth adviser here interviews=2 places=2 free=1\n")
+    expect who.contains("- bob student left interviews=1\n")
+    expect send("chair", "RELEASE bob").starts_with("ERR not_matched:")
+    expect send("chair", "RELEASE ada").starts_with("ERR final:")
+
+    // Knuth leaves too.
+    send_sigterm()
+    close_all(["ada", "knuth", "hopper", "chair"])
+    _ = start_with(["ada", "hopper", "chair"])
+    _ = send("hopper", "JOIN logic")
+    expect send("chair", "RELEASE ada")
+      == "OK\n* TOTALS matched=0 unmatched=1 free_places=1\n{chairs_ranking_notice}"
+    expect receive("ada") == unmatched_notice + ranking_notice
+    expect send("ada", "SAY #knuth hi").starts_with("ERR room:")
+    expect send("ada", "RANK") == "- knuth\nOK\n"
+    _ = send("chair", "START 1 10")
+    expect receive("ada") == "* INTERVIEW 3 600s hopper: logic\n"
+    _ = send("chair", "END 3")
+    _ = send("ada", "RANK knuth hopper")
+    _ = send("hopper", "RANK ada")
+    _ = send("chair", "MATCH")
+    for name in ["ada", "hopper"] { expect receive(name) == "* MATCHED #hopper: ada\n" }
+
+    // They both come back.
+    kill()
+    close_all(["ada", "hopper", "chair"])
+    greetings = start_with(department)
+    expect greetings[0].contains("* MATCHED #hopper: ada\n")
+    expect greetings[1].contains(unmatched_notice) and greetings[2].contains(unmatched_notice)
+    expect greetings[4].contains("* TOTALS matched=1 unmatched=1 free_places=2\n")
+  })
+}
+
+// The people file loses one person, and everyone else logs in again. Returns their names.
+fn carry_on_without(gone: Str) -> List<Text> {
+  restart_with(people_without([gone]))
+  staying = everyone.filter(name => name != gone).map(name => "{name}")
+  for name in staying {
+    if name != "chair" { _ = log_in(name) }
+  }
+
+  staying
+}
+
+test "a release sends the final room and the chair their STATUS, and nobody else anything" {
+  (student, room) = each(("ada", "ada bob knuth"), ("cy", "cy liskov"))
+  gone = each(student, room.cut_last(' ').1 else room)
+  with_server(() => {
+    match_everyone()
+    staying = carry_on_without(gone)
+    reply = send("chair", "RELEASE {student}")
+    for name in staying {
+      heard = if name == "chair" { reply.trim_prefix("OK\n") } else { receive(name) }
+      is_told = name == "chair" or room.words().has(name)
+      expect heard == if is_told { send(name, "STATUS").trim_suffix("OK\n") } else { "" }
+    }
+  })
+}
+
+test "a round goes on through a release, with the same partners and the same clock" {
+  with_server(() => {
+    match_everyone()
+    _ = carry_on_without("knuth")
+    _ = send("liskov", "PLACES 3")
+    _ = send("chair", "RELEASE ada\nSTART 2 1")
+    skip_notices()
+    wait(30s)
+
+    expect send("chair", "RELEASE bob").ends_with("free_places=2\n* ROUND 4 30s\n")
+    expect receive("bob") == "{unmatched_notice}* ROUND 4 30s\n"
+    expect send("ada", "SAY liskov still there?") == "OK liskov\n"
+    expect receive("liskov") == "* FROM ada: still there?\n"
+    wait(30s)
+    expect receive("bob") == "* INTERVIEW 5 60s liskov: types\n"
+  })
+}
+
+test "when two chairs release a student who's talking, one does, and the room hears in order" {
+  with_server(() => {
+    match_everyone()
+    restart_with(people_without(["knuth"]) + "\ndean 3 token-of-the-person-dean")
+    for name in ["ada", "bob", "dean"] { _ = log_in(name) }
+    lines = [("chair", "RELEASE ada"), ("dean", "RELEASE ada"), ("ada", "SAY #knuth bye")]
+    replies = simulate(only: [], () => tasks.map(lines, ((name, line)) => send(name, line)))
+
+    for i, name in ["chair", "dean"] { expect (replies[i] + receive(name)).count("* TOTALS") == 1 }
+    expect replies.count(reply => reply.contains("ERR not_matched:")) == 1
+    said = if replies[2].contains("OK bob") { "* ROOM #knuth ada: bye\n" } else { "" }
+    expect receive("bob") == "{said}* MATCHED #knuth: bob\n"
+  })
+}
+
+test "a release that can't be saved isn't announced" {
+  with_server(() => {
+    match_everyone()
+    _ = carry_on_without("knuth")
+    set_disk_fault(:full)
+    expect send("chair", "RELEASE ada") == "ERR down: that wasn't saved\n"
+    set_disk_fault(:ok)
+    expect send("ada", "STATUS") == "* MATCHED #knuth: ada bob\nOK\n"
+  })
+}
+
+test "whatever fails, a release that was confirmed or announced is kept, and no other match goes" {
+  with_server(() => {
+    match_everyone()
+    _ = carry_on_without("knuth")
+    heard = simulate(() => send("chair", "RELEASE ada") + receive("ada"))
+
+    _ = send("laptop", "LOGIN token-of-the-person-chair")
+    lines = send("laptop", "WHO").lines().filter(line => line.contains("adviser="))
+    matched = lines.map(line => "{line.words().list()[1]}")
+    was_told = heard.contains("OK") or heard.contains("UNMATCHED")
+    expect matched == ["bob", "cy"] or (matched == ["ada", "bob", "cy"] and not was_told)
   })
 }
 

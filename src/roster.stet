@@ -200,6 +200,18 @@ pub fn Roster.release(edit self, student: Name, roles: Map<Name, Role>) fails Re
   @releases.insert(@releases.size(), Release { student, adviser, student_role, adviser_role })
 }
 
+// The students who were released, from the release with this number on, and those who are left in
+// their final rooms.
+pub fn Roster.touched_by_releases(self, first: Size) -> Set<Name> {
+  var names = Set<Name>()
+  for number in first..@releases.size() {
+    release = @releases.get(number) else panic("releases are numbered in order")
+    names.extend([release.student, release.adviser] + @students_of(release.adviser))
+  }
+
+  names
+}
+
 proof fn same_size(a: SpecMap<Name, Placement>, b: SpecMap<Name, Placement>) {
   require every name: Name { a.has(name) == b.has(name) }
   claim a.size() == b.size()

@@ -4,7 +4,7 @@ import server/store
 import ./people { Name }
 import ./rankings { Rankings }
 import ./roster { Release, Roster }
-import ./schedule { Schedule }
+import ./schedule { Schedule, Stage }
 
 pub data State {
   roster: Roster = Roster(),
@@ -13,6 +13,13 @@ pub data State {
 }
 
 pub State is store.Tables
+
+// Someone has to be told whenever this changes.
+pub data Progress { stage: Stage, releases: Size }
+
+pub fn State.progress(self) -> Progress {
+  Progress { stage: @schedule.stage(), releases: @roster.releases.size() }
+}
 
 pub const database = saved_state.Database<State>.new()
 

@@ -1,4 +1,4 @@
-// The background task that tells people when the stage changes, and ends each round on time.
+// The background task that announces each new stage or release, and ends each round on time.
 import error
 import tasks
 import server/listener
@@ -25,7 +25,7 @@ pub fn run() {
   }
 }
 
-// Returns when the stage has changed.
+// Returns when there's something new to announce.
 fn keep_time() fails error.Error {
   claim before Schedule.end_round(_, _, _, here) {
     any hub.online() returned names { identical(here, names) }
@@ -34,8 +34,8 @@ fn keep_time() fails error.Error {
   claim before saved_state.Database.change { last listener.is_stopping returned false }
   claim saved_state.Database.change.calls.size <= 1
 
-  (stage, time_left) = hub.announce()
-  news = database.watch(state => state.schedule.stage() != stage)
+  (progress, time_left) = hub.announce()
+  news = database.watch(state => state.progress() != progress)
   if news.key.wait_until(time_left, () => news.is_due()) or should_stop() { return }
 
   online = hub.online()
@@ -51,6 +51,6 @@ fn keep_time() fails error.Error {
       }
     }
 
-    state.schedule.end_round(stage.round, state.roster, online)
+    state.schedule.end_round(progress.stage.round, state.roster, online)
   }) catch Refusal(_) {}  // The chair has just ended it.
 }
