@@ -2,12 +2,11 @@
 // own task writes to their socket, so a slow reader holds up nobody else.
 import shared_state { SharedState, Table, Tx, Visitor }
 import tasks
-import server/saved_state
 import ./directory { Caller }
 import ./people { Name, Role }
 import ./refusal { Refusal }
 import ./rooms { Message, Room }
-import ./state { database, Progress, State }
+import ./state as saved { Progress, Public }
 import ./views
 
 const max_outbox_size = 128 << 10  // A client that falls further behind than this is disconnected.
@@ -66,7 +65,7 @@ fn Hub.tell(edit self, edit tx: Tx, name: Name, text: Str) {
 // Tells everyone about the saved stage, and those whom a release concerns about that, unless
 // they've been told. It compares states, so nothing is missed if the task that made a change is
 // stopped right after it.
-fn Hub.catch_up(edit self, edit tx: Tx, state: State) {
+fn Hub.catch_up(edit self, edit tx: Tx, state: Public) {
   // A round keeps its time, whatever else is announced during it.
   claim if (old @announced)?.stage == state.schedule.stage() { @round_ends == old @round_ends }
 
@@ -99,7 +98,7 @@ fn Hub.time_left(self) -> Duration {
 
 // Returns what has now been announced, and how long its stage has to run.
 pub fn announce() -> (Progress, Duration) {
-  state = database.state()
+  state = saved.latest()
   shared_state.change(Lines, (hub, tx) => {
     hub.catch_up(edit tx, state)
     (state.progress(), hub.time_left())
@@ -109,7 +108,7 @@ pub fn announce() -> (Progress, Duration) {
 // The notices that say where one person stands.
 pub fn status(caller: Caller) -> Text {
   (_, time_left) = announce()
-  state = database.state()
+  state = saved.latest()
   roles = shared_state.read(Lines, hub => hub.roles)
   views.outcome_notice(state, caller, roles) + views.stage_notice(state, caller, time_left)
 }
@@ -124,13 +123,12 @@ pub fn say(speaker: Caller, room: Room, message: Message) -> List<Name> fails Re
       and from == speaker.name
       and to == room
       and names == allowed
-      and (last saved_state.Database<State>.state(_) returned latest
-        and identical(seen, latest.value))
+      and (last saved.latest() returned latest and identical(seen, latest))
   }
 
   claim never uses Hub.tell except [Hub.catch_up, Hub.deliver]
 
-  state = database.state()
+  state = saved.latest()
   audience = rooms.audience(state, speaker.name, room)
   notice = rooms.notice(speaker.name, room, message)
   hearers = shared_state.change(Lines, (hub, tx) => {

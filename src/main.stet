@@ -19,8 +19,17 @@ import ./talk
 import ./timekeeper
 import ./views
 
-// privacy.stet proves that the views and the commands hide the lists. These rule out the ways round
-// it: showing a list outside its owner's connection, and trying a matching that isn't MATCH's.
+// Only these are given the rankings, and each passes on just what privacy.stet proves to hide them.
+// So however new code would read a list, it has to do that in a Query or a Command.
+claim never uses saved_state.Store except [
+  state.latest,
+  state.watch_progress,
+  talk.answer,
+  saved_state.Database.change,
+  saved_state.Database.attend,
+]
+
+// Nor is a list shown outside its owner's connection, or a matching tried that isn't MATCH's.
 claim never uses rankings.Rankings.own_list except [views.own_list]
 claim never uses views.own_list except [talk.run]
 claim never uses matching.deferred_acceptance except [commands.run]

@@ -438,6 +438,36 @@ test "whatever my list says, everyone else is told the same" {
   })
 }
 
+// What knuth and the chair are sent once ada has sent `line`, as they try each command but MATCH.
+// The commands come from HELP, so that new ones are tried too.
+fn seen_by_knuth_and_chair(line: Str) -> Text {
+  var seen = ""
+  with_server(() => {
+    for name in ["ada", "knuth", "chair"] { _ = log_in(name) }
+    for name in ["ada", "knuth"] { _ = send(name, "JOIN logic") }
+    _ = send("chair", "START 1 10\nEND 1")
+    expect send("ada", line).ends_with("OK\n")
+
+    help = send("knuth", "HELP") + send("chair", "HELP")
+    verbs = help.lines().filter_map(item => "{(try item.strip_prefix("- ")).cut(' ').0}")
+    seen.add(help)
+    for verb in verbs.filter(verb => verb is not "MATCH" | "QUIT") + ["QUIT"] {
+      for name in ["knuth", "chair"] {
+        seen.add(send(name, ["ada", "ada hi", "1", "1 10", ""].map(it => "{verb} {it}").join("\n")))
+        wait(1s)
+      }
+    }
+  })
+
+  seen
+}
+
+test "no command tells an adviser or the chair whether a student listed that adviser" {
+  seen = seen_by_knuth_and_chair("RANK knuth")
+  expect seen == seen_by_knuth_and_chair("UNRANK")
+  expect seen.contains("ERR not_matched:") and not seen.contains("ERR busy:")
+}
+
 test "whatever fails, a ranking is the old one or the new one, and a confirmed one is kept" {
   with_server(() => {
     finish_interviews()

@@ -2,11 +2,12 @@
 //
 // Take two years that differ only in other people's lists. They look alike to me at the start,
 // every command keeps them alike unless a matching comes out differently, and while they're alike
-// I'm told the same in both. Add a claim here for each new view.
+// I'm told the same in both. The claims are about every Query and Command, so they cover new ones.
+// main.stet keeps the rankings from all other code.
 import ./commands
 import ./directory { Caller }
 import ./people { Name, Role }
-import ./protocol { Command }
+import ./protocol { Command, Query }
 import ./refusal { Refusal }
 import ./rooms
 import ./state { State }
@@ -26,25 +27,27 @@ pub proof fn notices_hide_lists(
   roles: Map<Name, Role>,
 ) {
   require look_alike(a, b, viewer.name)
-  claim views.outcome_notice(a, viewer, roles) == views.outcome_notice(b, viewer, roles)
-  claim views.stage_notice(a, viewer, time_left) == views.stage_notice(b, viewer, time_left)
+  claim views.outcome_notice(a.public(), viewer, roles)
+    == views.outcome_notice(b.public(), viewer, roles)
+  claim views.stage_notice(a.public(), viewer, time_left)
+    == views.stage_notice(b.public(), viewer, time_left)
 }
 
 pub proof fn replies_hide_lists(
   a: State,
   b: State,
   viewer: Caller,
+  query: Query,
   online: Set<Name>,
   roles: Map<Name, Role>,
 ) {
   require look_alike(a, b, viewer.name)
-  claim views.met(a, viewer) == views.met(b, viewer)
-  claim views.own_list(a, viewer) == views.own_list(b, viewer)
-  claim views.who(a, online, roles) == views.who(b, online, roles)
+  claim views.answer(a, viewer, query, online, roles)
+    == views.answer(b, viewer, query, online, roles)
 }
 
 fn hearers(state: State, speaker: Name, room: rooms.Room) -> (List<Name>, Refusal?) {
-  (rooms.audience(state, speaker, room) catch refusal { return ([], refusal) }, none)
+  (rooms.audience(state.public(), speaker, room) catch refusal { return ([], refusal) }, none)
 }
 
 pub proof fn rooms_hide_lists(a: State, b: State, viewer: Name, speaker: Name, room: rooms.Room) {

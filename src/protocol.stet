@@ -18,22 +18,18 @@ pub type Command =
   | run_matching
   | release(student: Name?)  // None if it wasn't given one name. Other refusals come before that.
 
-pub type Request =
-  | command(Command)
-  | say(Room, Message)
-  | status
-  | met
-  | own_list
-  | who
-  | help
-  | quit
+// A query is answered by `views.answer`.
+pub type Query = met | own_list | who | help
+
+pub type Request = command(Command) | query(Query) | say(Room, Message) | status | quit
 
 pub fn Request.is_open_to(self, role: Role) -> Bool {
   match self {
-    :command(:join(_) | :rank(_)) | :say(..) | :met | :own_list => role is not :chair
+    :command(:join(_) | :rank(_)) | :say(..) | :query(:met | :own_list) => role is not :chair
     :command(:set_places(_)) => role is :adviser
-    :command(:start(_) | :end_round(_) | :run_matching | :release(_)) | :who => role is :chair
-    :status | :help | :quit => true
+    :command(:start(_) | :end_round(_) | :run_matching | :release(_)) | :query(:who) =>
+      role is :chair
+    :status | :query(:help) | :quit => true
   }
 }
 
@@ -74,7 +70,7 @@ pub fn parse(line: [u8]) -> Request fails Refusal {
   match verb.upper_ascii() {
     "JOIN" => :command(:join(parse_interests(rest) else fail Refusal.interests))
     "PLACES" => :command(:set_places(parse_places(rest) else fail Refusal.places))
-    "RANK" if rest.is_empty() => :own_list
+    "RANK" if rest.is_empty() => :query(:own_list)
     "RANK" => :command(:rank(parse_names(rest) else fail Refusal.not_met))
     "UNRANK" => alone(:command(:rank([])), rest)
     "START" => :command(:start(parse_plan(rest) else fail Refusal.plan))
@@ -87,9 +83,9 @@ pub fn parse(line: [u8]) -> Request fails Refusal {
       :say(parse_room(room) else fail Refusal.room, message)
     }
     "STATUS" => alone(:status, rest)
-    "MET" => alone(:met, rest)
-    "WHO" => alone(:who, rest)
-    "HELP" => alone(:help, rest)
+    "MET" => alone(:query(:met), rest)
+    "WHO" => alone(:query(:who), rest)
+    "HELP" => alone(:query(:help), rest)
     "QUIT" => alone(:quit, rest)
     else => fail Refusal.unknown
   }

@@ -2,7 +2,7 @@
 // their next partner.
 import ./people { Name }
 import ./refusal { Refusal }
-import ./state { State }
+import ./state { Public }
 
 // An interview is named after the other person in it. A final room is named after its adviser, and
 // holds them and all of their students.
@@ -11,7 +11,7 @@ pub type Room = interview(partner: Name) | final(adviser: Name)
 pub type Message = Text where 1 <= it.size <= 1_000 and people.is_printable(it)
 
 // Whether `name` is in the room that `speaker` means. A final room opens with its first student.
-pub spec fn is_in(state: State, speaker: Name, room: Room, name: Name) -> Bool {
+pub spec fn is_in(state: Public, speaker: Name, room: Room, name: Name) -> Bool {
   match room {
     :interview(partner) =>
       state.schedule.is_meeting(speaker, partner) and (name == speaker or name == partner)
@@ -21,7 +21,7 @@ pub spec fn is_in(state: State, speaker: Name, room: Room, name: Name) -> Bool {
 }
 
 // Returns the other people in the room, if the speaker is in it.
-pub fn audience(state: State, speaker: Name, room: Room) -> List<Name> fails Refusal {
+pub fn audience(state: Public, speaker: Name, room: Room) -> List<Name> fails Refusal {
   // **Private rooms.** Only someone who's in a room can speak in it, and only those in it hear.
   claim succeeds == is_in(state, speaker, room, speaker)
   claim if succeeds {

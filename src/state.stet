@@ -14,14 +14,38 @@ pub data State {
 
 pub State is store.Tables
 
+pub const database = saved_state.Database<State>.new()
+
+// The State without the rankings. It's all that most code is given.
+pub data Public { roster: Roster, schedule: Schedule }
+
+pub fn State.public(self) -> Public {
+  claim identical(result, Public { roster: @roster, schedule: @schedule })
+
+  Public { roster: copy @roster, schedule: copy @schedule }
+}
+
+pub fn latest() -> Public fails nothing uses saved_state.Store {
+  claim last saved_state.Database<State>.state(_) returned saved
+    and identical(result, saved.public())
+
+  database.state().public()
+}
+
 // Someone has to be told whenever this changes.
 pub data Progress { stage: Stage, releases: Size }
 
-pub fn State.progress(self) -> Progress {
+pub fn Public.progress(self) -> Progress {
   Progress { stage: @schedule.stage(), releases: @roster.releases.size() }
 }
 
-pub const database = saved_state.Database<State>.new()
+pub fn watch_progress(known: Progress) -> saved_state.Watch uses saved_state.Store, tasks, Clock {
+  database.watch(state => {
+    claim succeeds and result == (state.public().progress() != known)
+
+    state.public().progress() != known
+  })
+}
 
 pub State is saved_state.Stored {
   // This runs after every change, and nothing is saved if a rule is broken.

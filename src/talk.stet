@@ -8,9 +8,10 @@ import server/saved_state
 import ./commands
 import ./directory { Caller, Directory }
 import ./hub
-import ./protocol { Request }
+import ./people { Name, Role }
+import ./protocol { Query, Request }
 import ./refusal { Refusal }
-import ./state { database }
+import ./state as saved { database, State }
 import ./views
 
 const max_login_size = 512
@@ -68,7 +69,7 @@ pub fn handle_connection(edit connection: listener.Connection, directory: Direct
 
 fn log_in(socket: net.Conn, line: [u8], directory: Directory) -> Caller fails Refusal {
   caller = directory.log_in(socket, protocol.parse_login(line) else fail Refusal.login)
-  if database.state().roster.role_of(caller.name) is some(role) and role != caller.role {
+  if saved.latest().roster.role_of(caller.name) is some(role) and role != caller.role {
     fail Refusal.changed_role
   }
 
@@ -117,6 +118,9 @@ fn run(caller: Caller, request: Request, directory: Directory) -> Text {
   // The change below is the only one.
   claim saved_state.Database.change.calls.size <= Int(request is :command(_))
 
+  // It's given the rankings, so it returns nothing.
+  claim saved_state.Database.change.calls.size == saved_state.Database<State>.change<()>.calls.size
+
   // A command is only confirmed once the store has said that it's saved.
   claim if succeeds and request is :command(_) { saved_state.Database.change returned _ }
 
@@ -133,6 +137,8 @@ fn run(caller: Caller, request: Request, directory: Directory) -> Text {
         claim before commands.run(given, _, _, _, _) { identical(given, old state) }
         claim if succeeds {
           any commands.run(left, _, _, _, _) returned _ { identical(left, state) }
+        } else {
+          any commands.run(_, _, _, _, _) failed refusal { fails refusal }
         }
 
         commands.run(edit state, caller, command, online, directory.roles)
@@ -142,12 +148,21 @@ fn run(caller: Caller, request: Request, directory: Directory) -> Text {
     }
     :say(room, message) => "OK {hub.say(caller, room, message).join(" ")}\n"
     :status => hub.status(caller) + "OK\n"
-    :met => views.met(database.state(), caller)
-    :own_list => views.own_list(database.state(), caller)
-    :who => views.who(database.state(), hub.online(), directory.roles)
-    :help => views.listing(protocol.help(caller.role))
+    :query(query) => {
+      online = if query is :who { hub.online() } else { Set() }  // The others needn't wait for it.
+      answer(caller, query, online, directory.roles)
+    }
     :quit => "OK\n"
   }
+}
+
+// This is given the rankings, so nothing comes out of it but the text that privacy.stet covers.
+fn answer(caller: Caller, query: Query, online: Set<Name>, roles: Map<Name, Role>) -> Text
+    fails nothing uses saved_state.Store {
+  claim last saved_state.Database<State>.state(_) returned latest
+    and result == views.answer(latest, caller, query, online, roles)
+
+  views.answer(database.state(), caller, query, online, roles)
 }
 
 // The listener calls this whenever a connection ends, unless handle_connection returned normally.

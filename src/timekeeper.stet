@@ -7,7 +7,7 @@ import server/saved_state
 import ./hub
 import ./refusal { Refusal }
 import ./schedule { Schedule }
-import ./state { database, State }
+import ./state as saved { database, State }
 
 const retry_delay = 5s
 
@@ -34,8 +34,11 @@ fn keep_time() fails error.Error {
   claim before saved_state.Database.change { last listener.is_stopping returned false }
   claim saved_state.Database.change.calls.size <= 1
 
+  // The change is given the rankings, so it returns nothing.
+  claim saved_state.Database.change.calls.size == saved_state.Database<State>.change<()>.calls.size
+
   (progress, time_left) = hub.announce()
-  news = database.watch(state => state.progress() != progress)
+  news = saved.watch_progress(progress)
   if news.key.wait_until(time_left, () => news.is_due()) or should_stop() { return }
 
   online = hub.online()
@@ -45,6 +48,7 @@ fn keep_time() fails error.Error {
       identical(schedule, old state.schedule) and identical(roster, old state.roster)
     }
 
+    claim fails == (Schedule.end_round failed _)
     claim if succeeds {
       any Schedule.end_round(schedule, _, _, _) returned _ {
         identical(state, State { ..old state, schedule })

@@ -1,12 +1,13 @@
 // What people are shown of the saved state.
 import ./directory { Caller }
 import ./people { Name, Role }
+import ./protocol { Query }
 import ./roster { Roster }
 import ./schedule { Schedule }
-import ./state { State }
+import ./state { Public, State }
 
 // The notice that says how the matchings so far have turned out for a person.
-pub fn outcome_notice(state: State, caller: Caller, roles: Map<Name, Role>) -> Text {
+pub fn outcome_notice(state: Public, caller: Caller, roles: Map<Name, Role>) -> Text {
   if state.schedule.matchings == 0 { return "" }
   if caller.role is :chair { return totals_notice(state.roster, roles) }
   if state.roster.role_of(caller.name) is none { return "" }
@@ -26,7 +27,7 @@ fn totals_notice(roster: Roster, roles: Map<Name, Role>) -> Text {
 }
 
 // The notice that says what a person can do now. `time_left` is for the round, if one is on.
-pub fn stage_notice(state: State, caller: Caller, time_left: Duration) -> Text {
+pub fn stage_notice(state: Public, caller: Caller, time_left: Duration) -> Text {
   // Whoever is given an interview hears of every stage from then until the next matching.
   claim every other: Name {
     if state.schedule.has_met_since_matching(caller.name, other) { result.size > 0 }
@@ -54,16 +55,32 @@ pub fn stage_notice(state: State, caller: Caller, time_left: Duration) -> Text {
   }
 }
 
-pub fn met(state: State, caller: Caller) -> Text {
+// The whole reply to a query.
+pub fn answer(
+  state: State,
+  caller: Caller,
+  query: Query,
+  online: Set<Name>,
+  roles: Map<Name, Role>,
+) -> Text {
+  match query {
+    :met => met(state.public(), caller)
+    :own_list => own_list(state, caller)
+    :who => who(state, online, roles)
+    :help => listing(protocol.help(caller.role))
+  }
+}
+
+fn met(state: Public, caller: Caller) -> Text {
   listing(state.schedule.met(caller.name).keys().map(name => "{name}: {topics(state, name)}"))
 }
 
-pub fn own_list(state: State, caller: Caller) -> Text {
+fn own_list(state: State, caller: Caller) -> Text {
   listing(state.rankings.own_list(caller).map(name => "{name}"))
 }
 
 // The chair's list of all who have joined.
-pub fn who(state: State, online: Set<Name>, roles: Map<Name, Role>) -> Text {
+fn who(state: State, online: Set<Name>, roles: Map<Name, Role>) -> Text {
   names = state.roster.advisers.all().keys() + state.roster.students.all().keys()
   sent_in = names.map(name => (name, state.rankings.round_sent(name)))
   roll(state.roster, state.schedule, online, roles, sent_in)
@@ -102,6 +119,6 @@ fn is_up_to_date(schedule: Schedule, name: Name, sent_in: Size?) -> Bool {
   sent_in is some(round) and round >= latest
 }
 
-fn topics(state: State, name: Name) -> Text { state.roster.interests(name).join(", ") }
+fn topics(state: Public, name: Name) -> Text { state.roster.interests(name).join(", ") }
 
-pub fn listing(lines: [Text]) -> Text { lines.map(line => "- {line}\n").join("") + "OK\n" }
+fn listing(lines: [Text]) -> Text { lines.map(line => "- {line}\n").join("") + "OK\n" }
