@@ -9,7 +9,7 @@ const students: List<Name> = ["a", "b", "c", "d", "e"]
 const advisers: List<Name> = ["x", "y", "z"]
 
 data Diary {
-  joined: Set<Name> = Set(),
+  joined: List<Name> = [],  // In the order of their first JOIN.
   places: Map<Name, Int> = Map(),
   lists: Map<Name, List<Name>> = Map(),
   interviews: List<(Name, Name)> = [],  // Each is a student and an adviser.
@@ -22,8 +22,9 @@ fn Diary.free_places(self, adviser: Name) -> Int {
   (@places.get(adviser) else 1) - @matches.count((_, matched) => matched == adviser)
 }
 
-fn Diary.interview_count(self, student: Name) -> Int {
-  @interviews.count(pair => pair.0 == student)
+// A student with a lower one goes first.
+fn Diary.priority(self, student: Name) -> (Int, Int) {
+  (@interviews.count(pair => pair.0 == student), @joined.find(student) else panic("they joined"))
 }
 
 // Where `name` is in `owner`'s list. Having nobody is better than having someone who isn't in it.
@@ -99,7 +100,7 @@ fn check_round(edit diary: Diary, state: State, online: Set<Name>) {
 
     for adviser in advisers.filter(name => could_meet(diary, online, student, name)) {
       expect state.schedule.partner(adviser) is some(other)
-        and diary.interview_count(other) <= diary.interview_count(student)
+        and diary.priority(other) < diary.priority(student)
     }
   }
 
@@ -159,7 +160,7 @@ fn play_year(seed: u64) -> Diary {
     is_new_round = draft.schedule.round > state.schedule.round
     state = draft
     match command {
-      :join(_) => _ = diary.joined.add(name)
+      :join(_) => diary.joined.push_unique(name)
       :set_places(places) => diary.places[name] = places
       :rank(list) => diary.lists[name] = list
       :run_matching => check_matching(edit diary, state, roles)

@@ -30,14 +30,20 @@ spec fn Schedule.could_meet(
     and not @has_met_since_matching(student, adviser)
 }
 
+// The first student has had fewer interviews than the second, or as many and didn't join later.
+spec fn Schedule.is_ahead(self, roster: Roster, first: Name, second: Name) -> Bool {
+  @turns(first) < @turns(second)
+    or (@turns(first) == @turns(second) and roster.arrival_of(first) <= roster.arrival_of(second))
+}
+
 // Nobody sits out this round while an adviser whom they could have seen is free, or is with a
-// student who had had more interviews. `before` is the schedule just before the round began.
+// student who isn't ahead of them. `before` is the schedule just before the round began.
 spec fn Schedule.has_fair_turns(self, before: Schedule, roster: Roster, online: Set<Name>) -> Bool {
   every student: Name {
     every adviser: Name {
       if before.could_meet(roster, online, student, adviser)
           and @partner_in(student, @round) is none {
-        @partner_in(adviser, @round) is some(other) and before.turns(other) <= before.turns(student)
+        @partner_in(adviser, @round) is some(other) and before.is_ahead(roster, other, student)
       }
     }
   }

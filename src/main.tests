@@ -241,6 +241,19 @@ test "rounds run by the clock, and whoever sat out goes next" {
   })
 }
 
+test "a student who corrects her topics keeps her turn" {
+  with_server(() => {
+    for name in ["ada", "bob", "knuth", "chair"] { _ = log_in(name) }
+    for (name, topic) in [("ada", "logic"), ("bob", "logic"), ("ada", "sets"), ("knuth", "logic")] {
+      expect send(name, "JOIN {topic}") == "OK\n"
+    }
+
+    _ = send("chair", "START 1 10")
+    expect receive("ada") == "* INTERVIEW 1 600s knuth: logic\n"
+    expect receive("bob") == "* ROUND 1 600s\n"
+  })
+}
+
 test "when the chair and the clock both end a round, the next one isn't skipped" {
   with_server(() => {
     gather()

@@ -47,6 +47,11 @@ pub fn Roster.is_listed(self, name: Name, roles: Map<Name, Role>) -> Bool {
   @role_of(name) is some(role) and roles.get(name) == role
 }
 
+// Someone who hasn't joined comes after all who have.
+pub spec fn Roster.arrival_of(self, student: Name) -> Int {
+  @students.row(student)?.arrival else @students.count_in(:all)
+}
+
 // Joining again only replaces the person's interests.
 pub fn Roster.join(edit self, name: Name, role: Role, interests: Interests) fails Refusal {
   if @role_of(name) is some(earlier) and earlier != role { fail Refusal.changed_role }

@@ -146,7 +146,7 @@ fn Schedule.begin_round(edit self, roster: Roster, online: Set<Name>) -> Bool {
     every adviser: Name {
       if @could_meet(roster, online, student, adviser) {
         seating.is_seated(seats, student)
-          or (seats.get(adviser) is some(other) and @turns(other) <= @turns(student))
+          or (seats.get(adviser) is some(other) and @is_ahead(roster, other, student))
       }
     }
   }
@@ -217,6 +217,7 @@ fn Schedule.hosts(self, roster: Roster, online: Set<Name>) -> List<Host> {
 
 fn Schedule.seekers(self, roster: Roster, online: Set<Name>) -> Map<Name, Seeker> {
   claim every name: Name { result.has(name) == is_seeking(roster, online, name) }
+  claim every student, seeker in result { seeker.arrival == roster.arrival_of(student) }
   claim every student, seeker in result {
     seeker.interviews == @turns(student) and every adviser: Name {
       seeker.options.has(adviser) == @could_meet(roster, online, student, adviser)

@@ -25,26 +25,26 @@ spec fn is_possible(seekers: Map<Name, Seeker>, seats: Seats) -> Bool {
   }
 }
 
-spec fn is_busy_with_as_few(
+spec fn is_busy_ahead_of(
   seekers: Map<Name, Seeker>,
   seats: Seats,
   adviser: Name,
-  interviews: Int,
+  waiting: Seeker,
 ) -> Bool {
   seats.get(adviser) is some(student)
     and seekers.get(student) is some(seeker)
-    and seeker.interviews <= interviews
+    and (seeker.interviews < waiting.interviews
+      or (seeker.interviews == waiting.interviews and seeker.arrival <= waiting.arrival))
 }
 
 pub fn seat_students(seekers: Map<Name, Seeker>) -> Seats {
   claim is_possible(seekers, result)
 
   // **Fair turns.** A student only sits out if every adviser whom they could see is busy, with
-  // someone who has had no more interviews than they have.
+  // someone who has had fewer interviews than they have, or as many and joined first.
   claim every student, seeker in seekers {
-    is_seated(result, student) or every adviser in seeker.options {
-      is_busy_with_as_few(seekers, result, adviser, seeker.interviews)
-    }
+    is_seated(result, student)
+      or every adviser in seeker.options { is_busy_ahead_of(seekers, result, adviser, seeker) }
   }
 
   queue = seekers.entry_list().sorted_by(entry => (entry.value.interviews, entry.value.arrival))
@@ -60,22 +60,18 @@ pub fn seat_students(seekers: Map<Name, Seeker>) -> Seats {
 
     invariant every i in 0..at {
       is_seated(seats, queue[i].key) or every adviser in queue[i].value.options {
-        dead_ends.has(adviser)
-          and is_busy_with_as_few(seekers, seats, adviser, queue[i].value.interviews)
+        dead_ends.has(adviser) and is_busy_ahead_of(seekers, seats, adviser, queue[i].value)
       }
     }
 
-    prove every adviser, _ in seats {
-      is_busy_with_as_few(seekers, seats, adviser, entry.value.interviews)
-    }
+    prove every adviser, _ in seats { is_busy_ahead_of(seekers, seats, adviser, entry.value) }
 
     spec before = seats
     var tried = copy dead_ends
     if not find_seat(seekers, edit seats, edit tried, entry.key) {
       dead_ends = tried
       prove every adviser in entry.value.options {
-        dead_ends.has(adviser)
-          and is_busy_with_as_few(seekers, seats, adviser, entry.value.interviews)
+        dead_ends.has(adviser) and is_busy_ahead_of(seekers, seats, adviser, entry.value)
       }
     }
 

@@ -61,17 +61,36 @@ pub State is saved_state.Stored {
     if not tx.skips_proof {
       proved require if before.is_valid() { after.is_valid() }
       proved require if before.is_valid() { kept_places }
+      proved require if before.is_valid() { keeps_order(before.roster, after.roster) }
     }
   }
 }
 
 // **Places.** No adviser has more students than the places that they offered, over all matchings.
-// And an interview has just two people, who agree on whom they're with.
+// And an interview has just two people, who agree on whom they're with. And whoever joins next will
+// come after every student who has.
 spec fn State.is_valid(self) -> Bool {
-  every name: Name { @roster.load(name) <= @roster.places_offered(name) } and @schedule.is_mutual()
+  every name: Name { @roster.load(name) <= @roster.places_offered(name) }
+    and @schedule.is_mutual()
+    and every name: Name {
+      if @roster.students.has(name) { @roster.arrival_of(name) < @roster.students.count_in(:all) }
+    }
 }
 
 pub proof fn new_state_is_valid() { claim State {}.is_valid() }
+
+// **First come.** A student keeps their place in line, and is ahead of all who join later.
+spec fn keeps_order(before: Roster, after: Roster) -> Bool {
+  every student: Name {
+    if before.students.has(student) {
+      after.students.has(student)
+        and after.arrival_of(student) == before.arrival_of(student)
+        and every other: Name {
+          before.students.has(other) or after.arrival_of(student) < after.arrival_of(other)
+        }
+    }
+  }
+}
 
 fn keeps_matches(before: Roster, after: Roster) -> Bool {
   release = after.releases.get(before.releases.size())  // This change's, if it made one.
