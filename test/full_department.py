@@ -2,7 +2,8 @@
 """Takes the built relay through a year with the most people it allows, all online at once.
 
 Names and topics are as long as they may be. The relay is killed between the ranking and the
-matching. PROGRAM and PORT come from the test runner, and the one argument is the number of rounds.
+matching, and at the end half of the advisers leave. PROGRAM and PORT come from the test runner, and
+the one argument is the number of rounds.
 """
 import os
 import random
@@ -51,12 +52,17 @@ class Client:
         return notices
 
 
-def start(roles):
+def start(roles, is_piped=False):
+    people = "".join(f"{name} {role} token-of-the-person-{name}\n" for name, role in roles.items())
     with open("people", "w") as file:
-        file.writelines(f"{name} {role} token-of-the-person-{name}\n" for name, role in roles.items())
-    flags = ["--listen", f"127.0.0.1:{PORT}", "--people", "people", "--data", "data"]
-    relay = subprocess.Popen([os.environ["PROGRAM"], *flags], stdout=subprocess.PIPE)
+        file.write(people)
+    path = "/dev/stdin" if is_piped else "people"
+    flags = ["--listen", f"127.0.0.1:{PORT}", "--people", path, "--data", "data"]
+    pipes = {"stdin": subprocess.PIPE, "stdout": subprocess.PIPE}
+    relay = subprocess.Popen([os.environ["PROGRAM"], *flags], **pipes)
     relays.append(relay)
+    with relay.stdin:
+        relay.stdin.write(people.encode() if is_piped else b"")
     assert relay.stdout.readline().startswith(b"listening"), "the relay didn't start"
 
 
@@ -121,6 +127,24 @@ def check_matching(clients, lists):
             position = lists[adviser].index
             assert len(taken[adviser]) == PLACES, "an adviser with room refused a listed student"
             assert max(map(position, taken[adviser])) < position(student), "it isn't stable"
+    return adviser_of
+
+
+def check_releases(clients, adviser_of):
+    """Those with no client have left the department."""
+    stranded = {student for student, adviser in adviser_of.items() if adviser not in clients}
+    assert stranded and stranded != set(adviser_of)
+    for student in adviser_of:
+        if student in stranded:
+            timed(clients["chair"], f"RELEASE {student}")
+        else:
+            clients["chair"].ask(f"RELEASE {student}", "ERR final")
+
+    for student, adviser in adviser_of.items():
+        outcome = "UNMATCHED" if student in stranded else f"MATCHED #{adviser}:"
+        notices = [notice for notice in clients[student].status() if "MATCHED" in notice]
+        assert notices[-1].startswith(outcome)
+        assert (len(notices) > 2) == (student in stranded), "only the login and STATUS tell the rest"
 
 
 order = {name: at for at, name in enumerate(ROLES)}
@@ -141,7 +165,15 @@ try:
     Client(ADVISERS[-1], "ERR token")
     Client(STUDENTS[-1], "ERR changed_role")
     everyone = {name: Client(name) for name in staying}
-    check_matching(everyone, rankings)
+    matches = check_matching(everyone, rankings)
+    relays[-1].kill()
+    relays[-1].wait()
+    everyone.clear()
+
+    staying = {name: role for name, role in staying.items() if name not in ADVISERS[::2]}
+    start(staying, is_piped=True)
+    everyone = {name: Client(name) for name in staying}
+    check_releases(everyone, matches)
     relays[-1].terminate()
     assert relays[-1].wait(20) == 0, "the relay didn't stop cleanly"
     print("slowest, in seconds:", slowest)
