@@ -1,15 +1,13 @@
 # Notes
 
 ## Open questions
-- **Should further interviews wait for people?** SPEC.md says that the relay "arranges more interviews for anyone unmatched". It does so for those who are online, and if no pair is, the chair has to START them later. The alternative is to start them when a pair dials in, which would favor whoever comes back first.
-- **Who says when?** SPEC.md doesn't say. Rounds run by the clock, but a person, the chair, starts the first ones and calls each matching, because a matching can't be undone and people may need days to rank.
-- **Who is who?** SPEC.md doesn't say. The department lists its people in a file and gives each a token, so that nobody can pose as an adviser or read another's ranking.
+None.
 
 ## Rules that must always hold
 1. **Stable.** In each matching, no student and adviser who ranked each other would both rather have each other than what they got. A later matching is among the unmatched students and the places that are left, and doesn't reopen an earlier one. That goes on through any releases, as do the next two rules.
 2. **Places.** No adviser ever has more students than the places that they offered, over all matchings together.
 3. **Consent.** Nobody is matched with someone they left off their list.
-4. **Private rankings.** Nobody else, not even the chair, is shown my ranking. Two lists that give the same matches look the same to everyone else. The chair does see whether mine is due.
+4. **Private rankings.** Nobody else, not even the chair, is shown my ranking, by any command. Two lists that give the same matches look the same to everyone else. The chair does see whether mine is due.
 5. **Private rooms.** What I say reaches only the people in the room that I said it to.
 6. **Fair turns.** I never sit out a round while an adviser I could have seen interviews a student who has had more interviews than I have.
 7. **Nothing confirmed is lost.** A ranking, a match or a release that was confirmed survives a crash.
@@ -17,12 +15,14 @@
 9. **Matches stand.** A match changes only by the chair's RELEASE of that student, and only while one of the two has left.
 
 ## Other rules
+- The department lists its people in a file and gives each a token. Nobody else can dial in.
+- The chair starts the first rounds with START, and calls each matching with MATCH. Rounds end by the clock, or by END.
 - A round pairs only people who are online when it begins. An interview counts from then, even if one side drops, and they can log in again and go on.
-- Between students with equally few interviews, whoever joined first goes first.
+- Between students with equally few interviews, whoever joined first goes first. A second JOIN only replaces their topics.
 - A student gets an adviser they've never met if one is free, then one with the most shared topics, and then the one who has given the fewest interviews. They may be moved to another so that one more student gets an interview.
 - Topics are shared if they're the same apart from case and spacing.
 - Two people meet at most once between matchings. After a matching, those who are still looking may meet again.
-- A series ends early when no pair is left among those online. If that's so right after a matching, the chair has to START the further interviews. Otherwise they start at once, with the rounds and minutes of the last START.
+- A series ends early when no pair is left among those online. If that's so right after a matching, the further interviews wait for the chair's START, even once a pair dials in. Otherwise they start at once, with the rounds and minutes of the last START.
 - A round that a restart interrupts keeps its partners, and gets its full time again. START, END, MATCH and RELEASE are refused while the relay is stopping.
 - People can rank at any time, including someone they're meeting now. A list stands for later matchings until it's replaced. Someone who sent none isn't matched, and MATCH doesn't wait for them.
 - Being offline doesn't keep anyone from being matched. Being taken out of the people file does, but it doesn't undo a match. WHO then shows them as `left`, with no ranking due, and TOTALS doesn't count them as unmatched or their places as free.

@@ -56,7 +56,7 @@ A command is one line of UTF-8. Its reply is any number of items, which begin wi
 | `INTERVIEW round time-left name: topics` | You're in an interview |
 | `ROUND round time-left` | A round is on, and you have no interview in it |
 | `FROM name: text`, `ROOM #adviser name: text` | Someone spoke in your interview, or in your final room |
-| `MATCHED #adviser: students`, `UNMATCHED`, `TOTALS …` | How the matchings have turned out. The totals go to the chair |
+| `MATCHED #adviser: students`, `UNMATCHED`, `TOTALS …` | How the matchings and releases have turned out. The totals go to the chair |
 | `BYE reason` | The relay is hanging up |
 
 There's room for 1,000 students and 200 advisers. If all of them meet and rank each other, planning a round takes about 0.1 s, a matching 0.5 s, and the relay 180 MB. To let them all in at once, allow it 2,048 open files and 1 GB, since it keeps room for each to fall behind.
@@ -66,20 +66,21 @@ There's room for 1,000 students and 200 advisers. If all of them meet and rank e
 - **Each student gets the best adviser** that any stable matching of those people would give them. Deferred acceptance always finishes, MATCH saves all of its result, and no other command matches anyone.
 - **The unmatched get more interviews.** Once a series is over, MATCH starts another of the same length, if any of them is online along with an adviser who has a free place.
 - **Nobody is matched with someone who isn't on their saved list.** A list only changes when its owner sends one, and is then just what they sent. A list is valid exactly when it names different people whom they've met.
-- **No adviser exceeds their places over all matchings, and a match never changes,** whichever command or timer saves a change. The proof for places starts from an empty data folder. Both rules are also checked on every save. Only an adviser changes their own places.
-- **Rankings stay private.** If two years differ only in what other people's lists say, I get the same text from STATUS, MET, RANK and WHO, and the same announcements. Every command has the same answer and every room the same audience. That goes on through any matching that pairs the same people. It leaves out who is matched, whether and in which round a list was sent, and how long a reply takes, though a MATCH that's refused never tries the lists. Putting those texts on the wire, in order, is only tested. A new view isn't covered until it's added to src/privacy.stet.
+- **No adviser exceeds their places over all matchings and releases,** whichever command or timer saves a change. The proof starts from an empty data folder, and the rule is also checked on every save. Only an adviser changes their own places.
+- **A match changes only by the chair's RELEASE of that student.** Once it's run, that's accepted exactly when the people file no longer has both of the two in their roles. It frees that one place, and leaves the other matches, the lists and the rounds alone. Every save is also checked to undo a match only along with its release. That WHO shows the same people as `left`, and who is told of a release, are only tested.
+- **Rankings stay private.** If two years differ only in what other people's lists say, I get the same text from STATUS, MET, RANK, WHO and HELP, and the same announcements. Every command has the same answer and every room the same audience. That goes on through any matching that pairs the same people. It also covers commands and notices that are added later, since no other code that makes a reply or a notice is given the lists. It leaves out who is matched, whether and in which round a list was sent, and the checks that the store runs on each save, which are given everything but read no list. It also leaves out how long a reply takes. A MATCH that's refused never tries the lists, but the time that an accepted one takes depends on them, and the chair can measure it. Putting those texts on the wire, in order, is only tested.
 - **Rooms are private.** I can speak in just the interview or the final room that I'm in, and SAY hands the message to nobody but the members of the room that I named. Whoever I'm interviewing is interviewing me. That an outbox goes to its owner's connection, and that the message arrives, are only tested.
-- **Turns are fair,** from the saved interviews and the hub's list of who is online. An unmatched student sits out only if every adviser whom they could see is busy with a student who has had no more interviews. They could see one who is online, has a free place, and hasn't met them since the last matching. Nobody is booked twice in a round, and ending one begins the next, until the series has had its rounds or no pair is left. The hub's list has nobody who was cut off, and no round is planned from it during a shutdown.
-- **Only the chair's START, END and MATCH are run,** and a command gets its OK only after the store has accepted it.
+- **Turns are fair,** from the saved interviews and the hub's list of who is online. An unmatched student sits out only if every adviser whom they could see is busy with a student who has had fewer interviews, or as many and joined first. They could see one who is online, has a free place, and hasn't met them since the last matching. Starting from an empty data folder, each student is put after all who joined earlier, and no save moves them. Nobody is booked twice in a round, and ending one begins the next, until the series has had its rounds or no pair is left. The hub's list has nobody who was cut off, and no round is planned from it during a shutdown.
+- **Only the chair's START, END, MATCH and RELEASE are run,** and a command gets its OK only after the store has accepted it.
 - **People act only as themselves.** A login gives the token's owner, in their role from the list that was loaded. A line isn't run if its connection had been replaced by the time it was read. A save holds just what its command did, and the clock only ends rounds.
 
 The proofs take the store's word for what its tables do, and don't cover a call that panics.
 
-The rest is only tested. That includes loading the people file, parsing commands, that everyone who's connected counts as online, the chair's counts, the wording of replies and notices, the clock, the choice among equally fair rounds, that a round has as many interviews as possible, and that confirmed rankings and matches survive crashes and power failures. Whoever can read the data folder can read the rankings.
+The rest is only tested. That includes loading the people file and refusing short tokens, parsing commands, that everyone who's connected counts as online, the chair's counts, the wording of replies and notices, the clock, the choice among equally fair rounds, that a round has as many interviews as possible, and that confirmed rankings, matches and releases survive crashes and power failures. Whoever can read the data folder can read the rankings.
 
 ## The code
 - **matching** and **seating** are the two algorithms, with their claims. The lemmas for matching are in src/proofs/.
-- **roster**, **schedule** and **rankings** are the saved data, which **state** puts together and **commands** changes.
+- **roster**, **schedule** and **rankings** are the saved data, which **state** puts together and **commands** changes. Most code only gets its `Public` part, which has no rankings.
 - **talk** handles a connection, with **directory** for logins, **protocol** for parsing, and **views** and **rooms** for who is told what.
 - **fair_turns** says what a fair round is, and **privacy** proves that the views and commands hide the lists. Neither is run.
 - **hub** holds who is online and their outboxes, and **timekeeper** ends the rounds.
