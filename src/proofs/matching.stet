@@ -155,13 +155,17 @@ proof fn settled_is_best(market: Market, held: [Hold], matches: [Match]) {
   claim is_stable_matching(market, matches)
   claim is_best_for_students(market, matches)
 
+  // Every hold became a match.
   prove every hold in held {
     any pair in matches {
       hold.student == pair.student and hold.adviser == pair.adviser
     }
   }
 
+  // No student was held twice.
   prove has_one_adviser_each(matches)
+
+  // What an adviser would do now is what they would have done with the final holds.
   prove every student: Name {
     every adviser: Name {
       if adviser_would_take(market, matches, student, adviser) {
