@@ -13,14 +13,22 @@ None.
 7. **Nothing confirmed is lost.** A ranking, a match or a release that was confirmed survives a crash.
 8. **Students apply.** In each matching, a student gets the best adviser that any stable matching would give them.
 9. **Matches stand.** A match changes only by the chair's RELEASE of that student, and only while one of the two has left.
+10. **Requests cost nobody a turn.** Requests never change which students get an interview in the round that's being planned, and turns stay fair.
+11. **Private requests.** Nobody else, not even the chair, is shown my requests, or whether I have any. Two lists of requests that give the same interviews look the same to everyone else.
+12. **Requests stand.** Requests that were confirmed survive a crash, and change only when I send new ones or an interview makes one done.
 
 ## Other rules
 - The department lists its people in a file and gives each a token. Nobody else can dial in.
 - The chair starts the first rounds with START, and calls each matching with MATCH. Rounds end by the clock, or by END.
 - A round pairs only people who are online when it begins. An interview counts from then, even if one side drops, and they can log in again and go on.
 - Between students with equally few interviews, whoever joined first goes first. A second JOIN only replaces their topics.
-- A student gets an adviser they've never met if one is free, then one with the most shared topics, and then the one who has given the fewest interviews. They may be moved to another so that one more student gets an interview.
+- A round tries the first requests of the students who get an interview, then their second requests, and so on, each time in the order of their turns. It grants one that isn't done if the two may meet, neither has a grant in this round, and all of those students can still have an interview with every grant kept.
+- A student with no grant gets one of the remaining advisers: one they've never met if one is free, then one with the most shared topics, and then the one who has given the fewest interviews. They may be moved to another so that one more student gets an interview.
 - Topics are shared if they're the same apart from case and spacing.
+- ADVISERS lists each adviser who has joined and hasn't left, by most topics shared with the sender and then by name. Its text is looked for within one topic, commas and all, and is never refused.
+- ASK is refused with `ERR role`, `not_joined`, `too_many`, `not_adviser` or `repeated`, in that order, and the first two also apply to UNASK and to ASK alone. A word that isn't a name counts toward the five, and isn't an adviser. `ASK ,` gets `ERR not_adviser`, so that only UNASK empties a list.
+- A student can ask at any time, for anyone whom ADVISERS lists. That starts no round, leaves one that's on as it was, and sends no notice. Requests have no part in rankings or matchings.
+- A request is done once an interview between the two begins after it was sent. It keeps its position and has no more effect, even after a matching or a release. A new ASK makes all of its requests afresh.
 - Two people meet at most once between matchings. After a matching, those who are still looking may meet again.
 - A series ends early when no pair is left among those online. If that's so right after a matching, the further interviews wait for the chair's START, even once a pair dials in. Otherwise they start at once, with the rounds and minutes of the last START.
 - A round that a restart interrupts keeps its partners, and gets its full time again. START, END, MATCH and RELEASE are refused while the relay is stopping.
