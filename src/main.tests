@@ -786,7 +786,7 @@ const chairs_ranking_notice =
 // gets.
 fn start_with(names: [Str]) -> List<Text> {
   lines = names.map(name => {
-    role = if name is "ada" | "bob" { 1 } else if name is "knuth" | "hopper" { 2 } else { 3 }
+    role = if name is "ada" | "bob" | "cy" { 1 } else if name is "chair" { 3 } else { 2 }
     "{name} {role} token-of-the-person-{name}\n"
   })
 
@@ -1078,5 +1078,76 @@ test "people who talk at once are all heard, in the same order by everyone" {
     heard = receive("knuth")
     expect heard.trim().lines().sorted() == ["* ROOM #knuth ada: hi", "* ROOM #knuth bob: hi"]
     expect receive("cy") == heard
+  })
+}
+
+// ## Browsing the advisers
+
+const all_seven: [Str; 7] = ["ada", "bob", "cy", "hopper", "knuth", "liskov", "chair"]
+
+// The relay starts on new data, and all seven log in.
+fn with_all_seven(scenario: fn()) {
+  scenarios.run(main, autostart: false, settings: flags, () => {
+    _ = start_with(all_seven)
+    scenario()
+  })
+}
+
+fn join_with_logic(names: [Str]) {
+  for name in names { expect send(name, "JOIN logic").ends_with("OK\n") }
+}
+
+// Afterward, Liskov is away and has no places.
+fn introduce_advisers() {
+  expect send("hopper", "JOIN compilers, type theory") == "OK\n"
+  expect send("knuth", "JOIN algorithms, typesetting\nPLACES 2") == "OK\nOK\n"
+  expect send("liskov", "JOIN systems\nPLACES 0\nQUIT") == "OK\nOK\nOK\n"
+}
+
+const hopper_item = "- hopper here free=1: compilers, type theory\n"
+const knuth_item = "- knuth here free=2: algorithms, typesetting\n"
+const liskov_item = "- liskov away free=0: systems\n"
+
+test "anyone can list the advisers, by shared topics and then by name" {
+  with_all_seven(() => {
+    expect send("ada", "ADVISERS") == "OK\n"
+    introduce_advisers()
+    for name in ["ada", "chair"] {
+      expect send(name, "ADVISERS") == "{hopper_item}{knuth_item}{liskov_item}OK\n"
+    }
+
+    _ = send("ada", "JOIN algorithms")
+    for name in ["ada", "knuth"] {
+      expect send(name, "ADVISERS") == "{knuth_item}{hopper_item}{liskov_item}OK\n"
+    }
+  })
+}
+
+test "a search finds part of a topic, apart from case and spacing" {
+  with_all_seven(() => {
+    introduce_advisers()
+    _ = send("ada", "JOIN algorithms")
+    expect send("ada", "ADVISERS TYPE") == "{knuth_item}{hopper_item}OK\n"
+    expect send("ada", "ADVISERS Type   Theory") == "{hopper_item}OK\n"
+    for text in ["biology", "knuth", "compilers, type", "\u{1b}", "x".repeat(30_000)] {
+      expect send("ada", "ADVISERS {text}") == "OK\n"
+    }
+
+    _ = send("hopper", "JOIN Gödel, λογισμός")
+    for text in ["GO\u{308}D", "ΛΟΓΙΣ", "Σ"] {
+      expect send("ada", "ADVISERS {text}") == "- hopper here free=1: gödel, λογισμός\nOK\n"
+    }
+  })
+}
+
+test "the list marks whom the sender has met, counts free places, and omits those who have left" {
+  new_line = each("", "\nliskov 1 token-of-the-person-liskov")
+  with_server(() => {
+    match_everyone()
+    _ = send("knuth", "PLACES 5")
+    restart_with(people_without(["liskov"]) + new_line)
+    _ = log_in("ada")
+    expect send("ada", "ADVISERS") == "- knuth away free=3 met: algorithms\nOK\n"
+    expect send("chair", "ADVISERS") == "- knuth away free=3: algorithms\nOK\n"
   })
 }

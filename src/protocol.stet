@@ -19,7 +19,7 @@ pub type Command =
   | release(student: Name?)  // None if it wasn't given one name. Other refusals come before that.
 
 // A query is answered by `views.answer`.
-pub type Query = met | own_list | who | help
+pub type Query = advisers(search: Text) | met | own_list | who | help
 
 pub type Request = command(Command) | query(Query) | say(Room, Message) | status | quit
 
@@ -29,7 +29,7 @@ pub fn Request.is_open_to(self, role: Role) -> Bool {
     :command(:set_places(_)) => role is :adviser
     :command(:start(_) | :end_round(_) | :run_matching | :release(_)) | :query(:who) =>
       role is :chair
-    :status | :query(:help) | :quit => true
+    :status | :query(:advisers(_) | :help) | :quit => true
   }
 }
 
@@ -37,6 +37,8 @@ pub fn Request.is_open_to(self, role: Role) -> Bool {
 const usage: List<(Text, Text)> = [
   ("JOIN logic, type theory", "gives your research interests"),
   ("PLACES 3", "says how many students you can take in all"),
+  ("ADVISERS", "lists the advisers, with those who share the most topics with you first"),
+  ("ADVISERS logic", "lists those with a topic that contains that text"),
   ("SAY name Hello", "talks to your interview partner"),
   ("SAY #adviser Hello", "talks in your final room"),
   ("MET", "lists whom you've met"),
@@ -83,6 +85,7 @@ pub fn parse(line: [u8]) -> Request fails Refusal {
       :say(parse_room(room) else fail Refusal.room, message)
     }
     "STATUS" => alone(:status, rest)
+    "ADVISERS" => :query(:advisers(even_out(rest)))
     "MET" => alone(:query(:met), rest)
     "WHO" => alone(:query(:who), rest)
     "HELP" => alone(:query(:help), rest)
@@ -124,10 +127,12 @@ fn first_word(text: Str) -> (Str, Str) {
 }
 
 // Case and spacing are evened out, so that two people who name the same topic are seen to share it.
+fn even_out(text: Str) -> Text { unicode.nfc(unicode.lower(unicode.words(text).join(" "))) }
+
 fn parse_interests(text: Str) -> Interests? {
   var topics = List<Topic>()
   for part in text.split(',') {
-    topics.push_unique(try Topic.of(unicode.nfc(unicode.lower(unicode.words(part).join(" ")))))
+    topics.push_unique(try Topic.of(even_out(part)))
     if topics.size > people.max_topics { return none }
   }
 

@@ -36,9 +36,9 @@ expect parse("RANK ,") fails :not_met
 
 test "HELP lists just the commands for each role" {
   (role, verbs) = each(
-    (Role.student, "JOIN SAY SAY MET RANK RANK UNRANK STATUS QUIT"),
-    (Role.adviser, "JOIN PLACES SAY SAY MET RANK RANK UNRANK STATUS QUIT"),
-    (Role.chair, "START END WHO MATCH RELEASE STATUS QUIT"),
+    (Role.student, "JOIN ADVISERS ADVISERS SAY SAY MET RANK RANK UNRANK STATUS QUIT"),
+    (Role.adviser, "JOIN PLACES ADVISERS ADVISERS SAY SAY MET RANK RANK UNRANK STATUS QUIT"),
+    (Role.chair, "ADVISERS ADVISERS START END WHO MATCH RELEASE STATUS QUIT"),
   )
   expect help(role).map(line => "{first_word(line).0}").join(" ") == verbs
 }

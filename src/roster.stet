@@ -47,6 +47,11 @@ pub fn Roster.is_listed(self, name: Name, roles: Map<Name, Role>) -> Bool {
   @role_of(name) is some(role) and roles.get(name) == role
 }
 
+// Whether this is an adviser who has joined and hasn't left.
+pub fn Roster.has_adviser(self, name: Name, roles: Map<Name, Role>) -> Bool {
+  @advisers.has(name) and roles.get(name) == :adviser
+}
+
 // Someone who hasn't joined comes after all who have.
 pub spec fn Roster.arrival_of(self, student: Name) -> Int {
   @students.row(student)?.arrival else @students.count_in(:all)

@@ -149,7 +149,8 @@ fn run(caller: Caller, request: Request, directory: Directory) -> Text {
     :say(room, message) => "OK {hub.say(caller, room, message).join(" ")}\n"
     :status => hub.status(caller) + "OK\n"
     :query(query) => {
-      online = if query is :who { hub.online() } else { Set() }  // The others needn't wait for it.
+      // The others needn't wait for the hub.
+      online = if query is :who | :advisers(_) { hub.online() } else { Set() }
       answer(caller, query, online, directory.roles)
     }
     :quit => "OK\n"

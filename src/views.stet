@@ -1,4 +1,5 @@
 // What people are shown of the saved state.
+import unicode
 import ./directory { Caller }
 import ./people { Name, Role }
 import ./protocol { Query }
@@ -64,11 +65,38 @@ pub fn answer(
   roles: Map<Name, Role>,
 ) -> Text {
   match query {
+    :advisers(search) => advisers(state.public(), caller, search, online, roles)
     :met => met(state.public(), caller)
     :own_list => own_list(state, caller)
     :who => who(state, online, roles)
     :help => listing(protocol.help(caller.role))
   }
+}
+
+fn advisers(
+  state: Public,
+  caller: Caller,
+  search: Str,
+  online: Set<Name>,
+  roles: Map<Name, Role>,
+) -> Text {
+  has_joined = state.roster.role_of(caller.name) is not none
+  own_topics = if has_joined { Set.of(state.roster.interests(caller.name)) } else { Set() }
+  known = state.schedule.met(caller.name)
+
+  // Lower case isn't enough for part of a word, since a sigma has another form at the end of one.
+  wanted = unicode.fold_simple(search)
+  var scored = List<(Int, Name, Text)>()
+  for (name, adviser) in state.roster.advisers.all().to_list() {
+    if not state.roster.has_adviser(name, roles) { continue }
+    if not adviser.interests.any(topic => unicode.fold_simple(topic).contains(wanted)) { continue }
+    presence = if online.has(name) { "here" } else { "away" }
+    mark = if known.has(name) { " met" } else { "" }
+    line = "{name} {presence} free={state.roster.free_places(name)}{mark}: {topics(state, name)}"
+    scored.push((-adviser.interests.count(topic => own_topics.has(topic)), name, line))
+  }
+
+  listing(scored.sorted().map(((_, _, line)) => line))
 }
 
 fn met(state: Public, caller: Caller) -> Text {
