@@ -52,6 +52,19 @@ pub fn run(
     }
   }
 
+  // The same goes for requests, and sending them changes nothing else.
+  claim every name: Name {
+    if name == caller.name and command is :ask(names) and succeeds {
+      state.requests.holds(name, names, state.schedule.round)
+    } else {
+      state.requests.is_same_for(old state.requests, name)
+    }
+  }
+
+  claim if command is :ask(_) {
+    identical(state, State { ..old state, requests: state.requests })
+  }
+
   // Once an adviser has joined, their places only change by their own PLACES, to just that number.
   claim every name: Name {
     if name == caller.name and command is :set_places(places) and succeeds {
@@ -88,6 +101,7 @@ pub fn run(
     :join(interests) => state.roster.join(caller.name, caller.role, interests)
     :set_places(places) => state.roster.set_places(caller.name, places)
     :rank(names) => state.rankings.submit(caller, names, state.schedule)
+    :ask(names) => state.requests.submit(caller, names, state.schedule.round, state.roster, roles)
     :start(plan) => state.schedule.start(plan, state.roster, online)
     :end_round(round) => state.schedule.end_round(round, state.roster, online)
     :run_matching => {

@@ -38,7 +38,8 @@ fn log_in(name: Str) -> Text { send(name, "LOGIN token-of-the-person-{name}") }
 test "students and advisers log in and join, but the chair can't join" {
   with_server(() => {
     expect log_in("ada")
-      == "OK ada student\n* WELCOME JOIN with your research interests, or ask for HELP\n"
+      == "OK ada student\n* WELCOME JOIN with your research interests, then see ADVISERS and ASK to "
+        + "meet some, or ask for HELP\n"
     expect log_in("knuth")
       == "OK knuth adviser\n* WELCOME JOIN with your research interests, or ask for HELP\n"
     expect log_in("chair") == "OK chair chair\n* WAITING the interviews haven't started\n"
@@ -1149,5 +1150,69 @@ test "the list marks whom the sender has met, counts free places, and omits thos
     _ = log_in("ada")
     expect send("ada", "ADVISERS") == "- knuth away free=3 met: algorithms\nOK\n"
     expect send("chair", "ADVISERS") == "- knuth away free=3: algorithms\nOK\n"
+  })
+}
+
+// ## Requests
+
+test "requests are refused in order, a refusal changes nothing, and nobody gets a notice" {
+  with_all_seven(() => {
+    introduce_advisers()
+    for line in ["ASK knuth", "ASK", "UNASK", "ASK ,", "ASK #knuth", "ASK a b c d e f"] {
+      expect send("ada", line) == Refusal.not_joined.line()
+      for name in ["knuth", "chair"] { expect send(name, line) == Refusal.role.line() }
+    }
+
+    for name in ["ada", "cy"] { _ = send(name, "JOIN algorithms") }
+    expect send("ada", "ASK Liskov, hopper") == "OK\n"
+    for (names, refusal) in [
+      ("a b c d e f", Refusal.too_many),
+      ("knuth knuth ? ? ? ?", Refusal.too_many),
+      ("a b c d e", Refusal.not_adviser),
+      ("bob", Refusal.not_adviser),
+      ("cy", Refusal.not_adviser),
+      ("zed zed", Refusal.not_adviser),
+      ("knuth knuth #knuth", Refusal.not_adviser),
+      (",", Refusal.not_adviser),
+      ("knuth knuth", Refusal.repeated),
+    ] {
+      expect send("ada", "ASK {names}") == refusal.line()
+    }
+
+    expect send("ada", "ASK") == "- liskov full\n- hopper waiting\nOK\n"
+    expect send("ada", "RANK hopper") == Refusal.not_met.line()
+    for name in all_seven.filter(name => name != "liskov") { expect receive(name) == "" }
+    expect send("ada", "UNASK\nASK") == "OK\nOK\n"
+  })
+}
+
+test "only a later interview makes a request done, which comes before left, and that before full" {
+  with_server(() => {
+    begin_first_round()
+    expect send("ada", "ASK liskov knuth\nASK") == "OK\n- liskov waiting\n- knuth waiting\nOK\n"
+    for name in everyone { expect receive(name) == "" }
+    expect send("ada", "SAY liskov hi") == "OK liskov\n"
+
+    _ = send("chair", "END 1")
+    for name in ["knuth", "liskov"] { _ = send(name, "PLACES 0") }
+    skip_notices()
+    expect send("ada", "ASK") == "- liskov full\n- knuth done\nOK\n"
+
+    restart_with(people_without(["knuth", "liskov"]))
+    _ = log_in("ada")
+    expect send("ada", "ASK") == "- liskov left\n- knuth done\nOK\n"
+  })
+}
+
+test "whatever fails, requests are the old ones or the new ones, and confirmed ones are kept" {
+  (line, shown) = each(("ASK liskov knuth", "- liskov waiting\n- knuth waiting\n"), ("UNASK", ""))
+  with_server(() => {
+    gather()
+    _ = send("ada", "ASK knuth")
+    reply = simulate(() => send("ada", line))
+
+    _ = send("laptop", "LOGIN token-of-the-person-ada")
+    list = send("laptop", "ASK")
+    expect list == "{shown}OK\n" or (list == "- knuth waiting\nOK\n" and not reply.contains("OK"))
   })
 }

@@ -8,6 +8,7 @@ pub const max_advisers = 200
 pub const max_name_size = 32
 pub const max_topics = 10
 pub const max_topic_size = 60
+pub const max_requests = 5
 
 // The code is how the people file spells the role.
 pub table Role | code: Int {

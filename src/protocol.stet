@@ -13,19 +13,21 @@ pub type Command =
   | join(Interests)
   | set_places(Places)
   | rank(List<Name>)
+  | ask(List<Name?>)  // None for a word that isn't a name. Other refusals come before that.
   | start(Plan)
   | end_round(Int)
   | run_matching
   | release(student: Name?)  // None if it wasn't given one name. Other refusals come before that.
 
 // A query is answered by `views.answer`.
-pub type Query = advisers(search: Text) | met | own_list | who | help
+pub type Query = advisers(search: Text) | met | own_list | own_requests | who | help
 
 pub type Request = command(Command) | query(Query) | say(Room, Message) | status | quit
 
 pub fn Request.is_open_to(self, role: Role) -> Bool {
   match self {
     :command(:join(_) | :rank(_)) | :say(..) | :query(:met | :own_list) => role is not :chair
+    :command(:ask(_)) | :query(:own_requests) => role is :student
     :command(:set_places(_)) => role is :adviser
     :command(:start(_) | :end_round(_) | :run_matching | :release(_)) | :query(:who) =>
       role is :chair
@@ -39,6 +41,9 @@ const usage: List<(Text, Text)> = [
   ("PLACES 3", "says how many students you can take in all"),
   ("ADVISERS", "lists the advisers, with those who share the most topics with you first"),
   ("ADVISERS logic", "lists those with a topic that contains that text"),
+  ("ASK best next last", "replaces your private requests to meet up to 5 advisers"),
+  ("ASK", "shows your requests"),
+  ("UNASK", "withdraws your requests"),
   ("SAY name Hello", "talks to your interview partner"),
   ("SAY #adviser Hello", "talks in your final room"),
   ("MET", "lists whom you've met"),
@@ -75,6 +80,9 @@ pub fn parse(line: [u8]) -> Request fails Refusal {
     "RANK" if rest.is_empty() => :query(:own_list)
     "RANK" => :command(:rank(parse_names(rest) else fail Refusal.not_met))
     "UNRANK" => alone(:command(:rank([])), rest)
+    "ASK" if rest.is_empty() => :query(:own_requests)
+    "ASK" => :command(:ask(parse_list(rest)))
+    "UNASK" => alone(:command(:ask([])), rest)
     "START" => :command(:start(parse_plan(rest) else fail Refusal.plan))
     "END" => :command(:end_round(rest.to_int() else fail Refusal.round))
     "MATCH" => alone(:command(:run_matching), rest)
@@ -110,10 +118,16 @@ fn parse_plan(text: Str) -> Plan? {
 
 fn parse_name(word: Str) -> Name? { Name.of(word.lower_ascii()) }
 
+// Commas alone count as a word that isn't a name, so that a slip can't empty a list.
+fn parse_list(text: Str) -> List<Name?> {
+  names = text.replace(",", " ").words().map(parse_name)
+  if names.is_empty() { [none] } else { names }
+}
+
 fn parse_names(text: Str) -> List<Name>? {
   var names = List<Name>()
-  for word in text.replace(",", " ").words() { names.push(try parse_name(word)) }
-  if names.is_empty() { none } else { names }
+  for name in parse_list(text) { names.push(try name) }
+  names
 }
 
 fn parse_room(word: Str) -> Room? {

@@ -34,9 +34,15 @@ expect parse("RANK Knuth, liskov") == :command(:rank(["knuth", "liskov"]))
 expect parse("RANK") == :query(:own_list)
 expect parse("RANK ,") fails :not_met
 
+// The same goes for UNASK. A bad name is refused later, once the sender's role has been checked.
+expect parse("ASK") == :query(:own_requests)
+expect parse("ASK ,") == :command(:ask([none]))
+expect parse("ask Knuth,#liskov") == :command(:ask(["knuth", none]))
+expect parse("UNASK knuth") fails :arguments
+
 test "HELP lists just the commands for each role" {
   (role, verbs) = each(
-    (Role.student, "JOIN ADVISERS ADVISERS SAY SAY MET RANK RANK UNRANK STATUS QUIT"),
+    (Role.student, "JOIN ADVISERS ADVISERS ASK ASK UNASK SAY SAY MET RANK RANK UNRANK STATUS QUIT"),
     (Role.adviser, "JOIN PLACES ADVISERS ADVISERS SAY SAY MET RANK RANK UNRANK STATUS QUIT"),
     (Role.chair, "ADVISERS ADVISERS START END WHO MATCH RELEASE STATUS QUIT"),
   )

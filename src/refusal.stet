@@ -19,6 +19,8 @@ pub table Refusal | explanation: Str {
   message         | "give the room, and then up to 1000 bytes of printable text"
   away            | "nobody else in that room is here now, so that wasn't sent"
   not_met         | "you can only rank people whom you've met, and MET lists them"
+  too_many        | "you can ask for up to 5 advisers"
+  not_adviser     | "you can only ask for those whom ADVISERS lists"
   repeated        | "a name is in that list twice"
   taken           | "you already have more students than that"
   not_matched     | "give the name of one student who has a match"

@@ -263,7 +263,7 @@ fn Schedule.options(self, student: Name, interests: Interests, hosts: [Host]) ->
 }
 
 // The round in which a student last met each adviser.
-fn Schedule.latest_meetings(self, student: Name) -> Map<Name, Int> {
+pub fn Schedule.latest_meetings(self, student: Name) -> Map<Name, Int> {
   claim every name, round in result { @partner_in(student, round) == name }
   claim every round: Int {
     if @partner_in(student, round) is some(name) {

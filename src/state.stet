@@ -3,6 +3,7 @@ import server/saved_state
 import server/store
 import ./people { Name }
 import ./rankings { Rankings }
+import ./requests { Requests }
 import ./roster { Release, Roster }
 import ./schedule { Schedule, Stage }
 
@@ -10,13 +11,14 @@ pub data State {
   roster: Roster = Roster(),
   schedule: Schedule = Schedule(),
   rankings: Rankings = Rankings(),
+  requests: Requests = Requests(),
 }
 
 pub State is store.Tables
 
 pub const database = saved_state.Database<State>.new()
 
-// The State without the rankings. It's all that most code is given.
+// The State without the rankings or the requests. It's all that most code is given.
 pub data Public { roster: Roster, schedule: Schedule }
 
 pub fn State.public(self) -> Public {

@@ -106,12 +106,12 @@ fn run(caller: Caller, request: Request, directory: Directory) -> Text {
 
   // Only the chair starts or ends a round, runs a matching, or releases a student.
   claim before commands.run(_, _, sent, _, _) {
-    caller.role is :chair or sent is :join(_) | :set_places(_) | :rank(_)
+    caller.role is :chair or sent is :join(_) | :set_places(_) | :rank(_) | :ask(_)
   }
 
   // A shutdown sends people away, so a round that was planned then would leave them out.
   claim before saved_state.Database.change {
-    request is :command(:join(_) | :set_places(_) | :rank(_))
+    request is :command(:join(_) | :set_places(_) | :rank(_) | :ask(_))
       or last listener.is_stopping returned false
   }
 

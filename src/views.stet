@@ -3,6 +3,8 @@ import unicode
 import ./directory { Caller }
 import ./people { Name, Role }
 import ./protocol { Query }
+import ./refusal { Refusal }
+import ./requests { Request }
 import ./roster { Roster }
 import ./schedule { Schedule }
 import ./state { Public, State }
@@ -35,7 +37,8 @@ pub fn stage_notice(state: Public, caller: Caller, time_left: Duration) -> Text 
   }
 
   if caller.role is not :chair and state.roster.role_of(caller.name) is none {
-    return "* WELCOME JOIN with your research interests, or ask for HELP\n"
+    next = if caller.role is :student { ", then see ADVISERS and ASK to meet some" } else { "" }
+    return "* WELCOME JOIN with your research interests{next}, or ask for HELP\n"
   }
 
   is_done = caller.role is not :chair
@@ -68,6 +71,7 @@ pub fn answer(
     :advisers(search) => advisers(state.public(), caller, search, online, roles)
     :met => met(state.public(), caller)
     :own_list => own_list(state, caller)
+    :own_requests => own_requests(state, caller, roles)
     :who => who(state, online, roles)
     :help => listing(protocol.help(caller.role))
   }
@@ -105,6 +109,18 @@ fn met(state: Public, caller: Caller) -> Text {
 
 fn own_list(state: State, caller: Caller) -> Text {
   listing(state.rankings.own_list(caller).map(name => "{name}"))
+}
+
+fn own_requests(state: State, caller: Caller, roles: Map<Name, Role>) -> Text {
+  if not state.roster.students.has(caller.name) { return Refusal.not_joined.line() }
+  list = state.requests.list_of(caller.name, state.schedule)
+  listing(list.map(request => "{request.adviser} {request_state(request, state.roster, roles)}"))
+}
+
+fn request_state(request: Request, roster: Roster, roles: Map<Name, Role>) -> Text {
+  if request.is_done { return "done" }
+  if not roster.has_adviser(request.adviser, roles) { return "left" }
+  if roster.free_places(request.adviser) == 0 { "full" } else { "waiting" }
 }
 
 // The chair's list of all who have joined.

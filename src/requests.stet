@@ -1,0 +1,74 @@
+// The advisers whom each student has asked to meet. These are as private as the rankings.
+import server/store
+import ./directory { Caller }
+import ./people { Name, Role }
+import ./refusal { Refusal }
+import ./roster { Roster }
+import ./schedule { Schedule }
+
+// Which requests are done follows from the interviews, so a round never has to write here.
+data RequestList {
+  advisers: List<Name>,  // Most wanted first.
+  round: Size,           // The latest round when it was sent.
+}
+
+pub type Requests { lists: store.Table<Name, RequestList> = store.Table() }
+
+pub Requests is store.Tables
+
+pub fn Requests.new() -> Requests { Requests {} }
+
+// This student's saved list is just these names, and was sent in this round.
+pub spec fn Requests.holds(self, student: Name, names: [Name?], round: Int) -> Bool {
+  @lists.row(student) is some(list)
+    and list.round == round
+    and list.advisers.size == names.size
+    and every at, adviser in list.advisers { names[at] == adviser }
+}
+
+pub spec fn Requests.is_same_for(self, other: Requests, student: Name) -> Bool {
+  @lists.row(student) == other.lists.row(student)
+}
+
+// Replaces the caller's list. `round` is the latest one, and a none is a word that wasn't a name.
+pub fn Requests.submit(
+  edit self,
+  caller: Caller,
+  names: [Name?],
+  round: Size,
+  roster: Roster,
+  roles: Map<Name, Role>,
+) fails Refusal {
+  // A student who has joined may ask for up to five different advisers who haven't left.
+  claim succeeds
+    == (roster.students.has(caller.name)
+      and names.size <= 5
+      and names.all_distinct(name => name)
+      and every name in names {
+        name is some(it) and roster.advisers.has(it) and roles.get(it) == :adviser
+      })
+
+  if not roster.students.has(caller.name) { fail Refusal.not_joined }
+  if names.size > people.max_requests { fail Refusal.too_many }
+
+  var advisers = List<Name>()
+  for name in names {
+    adviser = name else fail Refusal.not_adviser
+    if not roster.has_adviser(adviser, roles) { fail Refusal.not_adviser }
+    advisers.push(adviser)
+  }
+
+  if Set.of(advisers).size < advisers.size { fail Refusal.repeated }
+  @lists.put(caller.name, RequestList { advisers, round })
+}
+
+pub data Request { adviser: Name, is_done: Bool }
+
+// A student's requests, most wanted first.
+pub fn Requests.list_of(self, student: Name, schedule: Schedule) -> List<Request> {
+  list = @lists.get(student) else return []
+  last_met = schedule.latest_meetings(student)
+  list.advisers.map(adviser => {
+    Request { adviser, is_done: last_met.get(adviser) is some(round) and round > list.round }
+  })
+}
