@@ -1,5 +1,7 @@
 // Decides who interviews whom in one round. Students are seated in order of fewest interviews, and
 // one who is seated may be moved to another adviser to make room, but never loses their turn.
+part granting
+
 import ./people { Name }
 
 // A student who wants an interview.
