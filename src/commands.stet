@@ -102,12 +102,12 @@ pub fn run(
     :set_places(places) => state.roster.set_places(caller.name, places)
     :rank(names) => state.rankings.submit(caller, names, state.schedule)
     :ask(names) => state.requests.submit(caller, names, state.schedule.round, state.roster, roles)
-    :start(plan) => state.schedule.start(plan, state.roster, online)
-    :end_round(round) => state.schedule.end_round(round, state.roster, online)
+    :start(plan) => state.schedule.start(plan, state.roster, online, state.requests)
+    :end_round(round) => state.schedule.end_round(round, state.roster, online, state.requests)
     :run_matching => {
       _ = state.schedule.finished_series()  // Any refusal has to come before the lists are read.
       state.rankings.run_matching(edit state.roster, roles)
-      state.schedule.follow_matching(state.roster, online)
+      state.schedule.follow_matching(state.roster, online, state.requests)
     }
     :release(student) => state.roster.release(student else fail Refusal.not_matched, roles)
   }

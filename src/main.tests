@@ -1216,3 +1216,138 @@ test "whatever fails, requests are the old ones or the new ones, and confirmed o
     expect list == "{shown}OK\n" or (list == "- knuth waiting\nOK\n" and not reply.contains("OK"))
   })
 }
+
+// The adviser whom each of these students is with now, or "-" for one who has no interview.
+fn partners(students: [Str]) -> Text {
+  students
+    .map(name => {
+      _ = receive(name)
+      notice = send(name, "STATUS").cut_text("* INTERVIEW ").1 else return "-"
+      "{notice.words().list()[2].trim_suffix(":")}"
+    })
+    .join(" ")
+}
+
+test "a request survives a crash, is granted once, and counts again when it's sent again" {
+  with_all_seven(() => {
+    introduce_advisers()
+    _ = send("ada", "JOIN algorithms\nASK Liskov, hopper")
+    kill()
+    close_all(all_seven)
+    _ = start_with(all_seven)
+
+    _ = send("chair", "START 2 10")
+    expect receive("ada") == "* INTERVIEW 1 600s hopper: compilers, type theory\n"
+    expect send("ada", "ASK") == "- liskov full\n- hopper done\nOK\n"
+    expect send("ada", "ADVISERS compilers")
+      == "- hopper here free=1 met: compilers, type theory\nOK\n"
+    for (lines, adviser) in [("END 1", "knuth"), ("END 2\nMATCH", "knuth"), ("END 3", "hopper")] {
+      _ = send("chair", lines)
+      expect partners(["ada"]) == adviser
+    }
+
+    expect send("ada", "ASK hopper\nASK") == "OK\n- hopper waiting\nOK\n"
+    _ = send("chair", "END 4\nMATCH")
+    expect receive("ada").ends_with("* INTERVIEW 5 600s hopper: compilers, type theory\n")
+    expect send("ada", "ASK") == "- hopper done\nOK\n"
+  })
+}
+
+test "first requests come before second ones, whether the chair or the clock begins the round" {
+  by_clock = each(false, true)
+  with_all_seven(() => {
+    join_with_logic(all_seven[..6])
+    for (name, list) in [("ada", "knuth"), ("bob", "knuth liskov"), ("cy", "liskov")] {
+      _ = send(name, "ASK {list}")
+    }
+
+    _ = send("chair", "START 3 10")
+    for i, advisers in ["knuth hopper liskov", "liskov knuth hopper", "hopper liskov knuth"] {
+      expect partners(["ada", "bob", "cy"]) == advisers
+      if by_clock { wait(10m) } else { _ = send("chair", "END {i + 1}") }
+    }
+  })
+}
+
+test "a request waits if granting it would cost another student their interview" {
+  with_all_seven(() => {
+    join_with_logic(["bob", "hopper"])
+    _ = send("chair", "START 1 10\nEND 1")
+    join_with_logic(["ada", "knuth"])
+    _ = send("ada", "ASK knuth")
+    _ = send("chair", "START 2 10")
+    expect partners(["ada", "bob"]) == "hopper knuth"
+    expect send("ada", "ASK") == "- knuth waiting\nOK\n"
+    _ = send("chair", "END 2")
+    expect receive("ada") == "* INTERVIEW 3 600s knuth: logic\n"
+    expect receive("bob") == "* ROUND 3 600s\n"
+  })
+}
+
+test "a request for someone who has left is passed over, and UNASK leaves the round alone" {
+  with_all_seven(() => {
+    join_with_logic(["ada", "hopper", "knuth", "liskov"])
+    _ = send("ada", "ASK knuth liskov")
+    send_sigterm()
+    close_all(all_seven)
+    _ = start_with(all_seven.filter(name => name != "knuth"))
+
+    expect send("ada", "ADVISERS")
+      == "- hopper here free=1: logic\n- liskov here free=1: logic\nOK\n"
+    expect send("ada", "ASK knuth") == Refusal.not_adviser.line()
+    expect send("ada", "ASK") == "- knuth left\n- liskov waiting\nOK\n"
+    _ = send("chair", "START 1 10")
+    expect partners(["ada"]) == "liskov"
+    expect send("ada", "UNASK\nASK\nSAY liskov hi") == "OK\nOK\nOK liskov\n"
+  })
+}
+
+test "requests that race with the start of a round count in it, or are still waiting" {
+  with_all_seven(() => {
+    join_with_logic(["ada", "bob", "hopper", "knuth", "liskov"])
+    lines = [("ada", "ASK liskov"), ("chair", "START 1 10"), ("bob", "ASK liskov")]
+    _ = simulate(only: [], () => tasks.map(lines, ((name, line)) => send(name, line)))
+
+    expect partners(["ada", "bob"]) is "hopper knuth" | "liskov hopper" | "hopper liskov"
+    for name in ["ada", "bob"] {
+      state = if partners([name]) == "liskov" { "done" } else { "waiting" }
+      expect send(name, "ASK") == "- liskov {state}\nOK\n"
+    }
+  })
+}
+
+// All that everyone but bob is sent once he has sent `line`, as they try each command in their HELP
+// before, during and after two rounds, apart from those that would change the rounds.
+fn seen_around_bob(line: Str) -> Text {
+  var seen = ""
+  with_all_seven(() => {
+    join_with_logic(["ada", "bob", "knuth"])
+    expect send("bob", line) == "OK\n"
+    for (step, notice) in [
+      ("WHO", ""),
+      ("START 2 10", "* ROUND 1 600s\n"),
+      ("END 1", "* INTERVIEW 2 600s knuth: logic\n"),
+      ("END 2", "* FROM knuth: hi\n".repeat(2) + ranking_notice),  // SAY is in HELP twice.
+    ] {
+      seen.add(send("chair", step))
+      expect receive("bob") == notice
+      for name in all_seven.filter(name => name != "bob") {
+        help = send(name, "HELP")
+        seen.add(help)
+        for verb in help.lines().filter_map(item => "{(try item.strip_prefix("- ")).cut(' ').0}") {
+          if verb is "JOIN" | "MATCH" | "QUIT" { continue }
+          seen.add(send(name, ["bob", "bob hi", "knuth", ""].map(it => "{verb} {it}").join("\n")))
+          wait(1s)
+        }
+      }
+    }
+  })
+
+  seen
+}
+
+test "nobody else can tell that a student has a request, if it changes no interview" {
+  seen = seen_around_bob("ASK knuth")
+  expect seen == seen_around_bob("MET")
+  expect seen.contains("* INTERVIEW 1 600s ada: logic\n") and not seen.contains("ERR busy:")
+}

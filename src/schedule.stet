@@ -4,8 +4,9 @@ part fair_turns
 import server/store
 import ./people { Interests, Name }
 import ./refusal { Refusal }
+import ./requests { Requests }
 import ./roster { Roster }
-import ./seating { Seats, Seeker }
+import ./seating { Seats, Seeker, Wanted }
 
 pub type RoundCount = Int where 1 <= it <= 1_000
 pub type Minutes = Int where 1 <= it <= 24 * 60
@@ -83,14 +84,15 @@ pub fn Schedule.met(self, name: Name) -> Set<Name> {
 
 // ## Rounds
 
-pub fn Schedule.start(edit self, plan: Plan, roster: Roster, online: Set<Name>) fails Refusal {
+pub fn Schedule.start(edit self, plan: Plan, roster: Roster, online: Set<Name>, requests: Requests)
+    fails Refusal {
   claim succeeds == (old @phase is not :interviewing(..) and (old self).has_a_pair(roster, online))
   claim if succeeds {
     @is_next_round(old self, roster, online) and @has_begun(plan)
   }
 
   if @phase is :interviewing(..) { fail Refusal.interviewing }
-  if not @begin_series(plan, roster, online) { fail Refusal.nobody }
+  if not @begin_series(plan, roster, online, requests) { fail Refusal.nobody }
 }
 
 // A matching can only be run once a series is over.
@@ -104,18 +106,25 @@ pub fn Schedule.finished_series(self) -> Plan fails Refusal {
 
 // Records a matching, whose results are in `roster`. Those who are still looking get another series
 // like the last one. If they aren't online, the chair can start it later.
-pub fn Schedule.follow_matching(edit self, roster: Roster, online: Set<Name>) fails Refusal {
+pub fn Schedule.follow_matching(edit self, roster: Roster, online: Set<Name>, requests: Requests)
+    fails Refusal {
   claim succeeds == (old @phase is :ranking(_))
   claim if succeeds { @goes_on_from((old self).with_fresh_start(), roster, online) }
 
   plan = @finished_series()
   @matchings += 1
   @round_at_matching = @round
-  _ = @begin_series(plan, roster, online)
+  _ = @begin_series(plan, roster, online, requests)
 }
 
 // The round is named so that if the clock and the chair both end it, the next one isn't skipped.
-pub fn Schedule.end_round(edit self, round: Int, roster: Roster, online: Set<Name>) fails Refusal {
+pub fn Schedule.end_round(
+  edit self,
+  round: Int,
+  roster: Roster,
+  online: Set<Name>,
+  requests: Requests,
+) fails Refusal {
   claim succeeds == (old @phase is :interviewing(..) and round == old @round)
   claim if succeeds and old @phase is :interviewing(_, last) {
     if round == last { @has_stopped_at(old self) } else { @goes_on_from(old self, roster, online) }
@@ -125,22 +134,30 @@ pub fn Schedule.end_round(edit self, round: Int, roster: Roster, online: Set<Nam
 
   :interviewing(plan, last_round) = @phase else fail Refusal.round
   if round != @round { fail Refusal.round }
-  if round == last_round or not @begin_round(roster, online) { @phase = :ranking(plan) }
+  if round == last_round or not @begin_round(roster, online, requests) { @phase = :ranking(plan) }
 }
 
-fn Schedule.begin_series(edit self, plan: Plan, roster: Roster, online: Set<Name>) -> Bool {
+fn Schedule.begin_series(
+  edit self,
+  plan: Plan,
+  roster: Roster,
+  online: Set<Name>,
+  requests: Requests,
+) -> Bool {
   last_round = @round + plan.rounds
-  has_begun = @begin_round(roster, online)
+  has_begun = @begin_round(roster, online, requests)
   if has_begun { @phase = :interviewing(plan, last_round) }
   has_begun
 }
 
 // Returns false, and changes nothing, if no two people who are online can be paired.
-fn Schedule.begin_round(edit self, roster: Roster, online: Set<Name>) -> Bool {
+fn Schedule.begin_round(edit self, roster: Roster, online: Set<Name>, requests: Requests) -> Bool {
   claim result == (old self).has_a_pair(roster, online)
   claim if result { @is_next_round(old self, roster, online) } else { identical(self, old self) }
 
-  seats = seating.seat_students(@seekers(roster, online))
+  seekers = @seekers(roster, online)
+  usual = seating.seat_students(seekers)
+  seats = seating.grant_requests(seekers, usual, @wanted(requests, usual))
   prove every adviser, student in seats { @could_meet(roster, online, student, adviser) }
   prove every student: Name {
     every adviser: Name {
@@ -156,6 +173,18 @@ fn Schedule.begin_round(edit self, roster: Roster, online: Set<Name>) -> Bool {
   @round += 1
   @record(seats)
   true
+}
+
+// Only the requests of those who get an interview are read, so a refused START can't be timed to
+// learn whether anyone has some.
+fn Schedule.wanted(self, requests: Requests, usual: Seats) -> Wanted {
+  var wanted = Wanted()
+  for _, student in usual {
+    list = requests.list_of(student, self)
+    wanted[student] = list.map(request => if request.is_done { none } else { request.adviser })
+  }
+
+  wanted
 }
 
 fn Schedule.record(edit self, seats: Seats) {

@@ -6,11 +6,11 @@ fn plan_of(rounds: RoundCount) -> Plan { Plan { rounds, minutes: 10 } }
 fn series(roster: Roster, online: Str, rounds: RoundCount) -> List<Text> {
   var schedule = Schedule(), log = List<Text>()
   here = Set.of(names(online))
-  schedule.start(plan_of(rounds), roster, here)
+  schedule.start(plan_of(rounds), roster, here, Requests())
   while schedule.phase is :interviewing(..) {
     students = roster.students.all().keys()
     log.push(students.filter_map(name => "{name}:{try schedule.partner(name)}").join(" "))
-    schedule.end_round(schedule.round, roster, here)
+    schedule.end_round(schedule.round, roster, here, Requests())
   }
 
   log
@@ -36,8 +36,8 @@ test "people who are away, and advisers with no places, get no interviews" {
 test "a latecomer goes ahead of those who have had interviews" {
   roster = roster_of(["a", "b", "late"], ["x", "y"])
   var schedule = Schedule()
-  schedule.start(plan_of(2), roster, Set.of(names("a b x y")))
-  schedule.end_round(1, roster, Set.of(names("a b late x")))
+  schedule.start(plan_of(2), roster, Set.of(names("a b x y")), Requests())
+  schedule.end_round(1, roster, Set.of(names("a b late x")), Requests())
   expect schedule.partner("x") == name_of("late")
 }
 
@@ -45,23 +45,23 @@ test "a round can't be ended twice, or a series started during one" {
   roster = roster_of(["a"], ["x", "y", "z"])
   here = Set.of(names("a x y z"))
   var schedule = Schedule()
-  expect schedule.end_round(0, roster, here) fails :round
-  schedule.start(plan_of(3), roster, here)
-  schedule.end_round(1, roster, here)
-  expect schedule.end_round(1, roster, here) fails :round
-  expect schedule.start(plan_of(3), roster, here) fails :interviewing
+  expect schedule.end_round(0, roster, here, Requests()) fails :round
+  schedule.start(plan_of(3), roster, here, Requests())
+  schedule.end_round(1, roster, here, Requests())
+  expect schedule.end_round(1, roster, here, Requests()) fails :round
+  expect schedule.start(plan_of(3), roster, here, Requests()) fails :interviewing
 }
 
 test "after a matching, people may meet again, but new faces come first" {
   roster = roster_of(["a logic"], ["x logic", "y art"])
   here = Set.of(names("a x y"))
   var schedule = Schedule()
-  schedule.start(plan_of(2), roster, Set.of(names("a x")))
-  schedule.end_round(1, roster, Set.of(names("a x")))
+  schedule.start(plan_of(2), roster, Set.of(names("a x")), Requests())
+  schedule.end_round(1, roster, Set.of(names("a x")), Requests())
   expect schedule.phase is :ranking(_)
 
-  schedule.follow_matching(roster, here)
+  schedule.follow_matching(roster, here, Requests())
   expect schedule.partner("a") == name_of("y")
-  schedule.end_round(2, roster, here)
+  schedule.end_round(2, roster, here, Requests())
   expect schedule.partner("a") == name_of("x")
 }

@@ -27,7 +27,7 @@ pub fn run() {
 
 // Returns when there's something new to announce.
 fn keep_time() fails error.Error {
-  claim before Schedule.end_round(_, _, _, here) {
+  claim before Schedule.end_round(_, _, _, here, _) {
     any hub.online() returned names { identical(here, names) }
   }
 
@@ -43,18 +43,20 @@ fn keep_time() fails error.Error {
 
   online = hub.online()
   database.change(rules.no_caller(), (state, _) => {
-    // The clock only ends the round, and leaves the lists, places and matches alone.
-    claim before Schedule.end_round(schedule, _, roster, _) {
-      identical(schedule, old state.schedule) and identical(roster, old state.roster)
+    // The clock only ends the round, and leaves the lists, requests, places and matches alone.
+    claim before Schedule.end_round(schedule, _, roster, _, requests) {
+      identical(schedule, old state.schedule)
+        and identical(roster, old state.roster)
+        and identical(requests, old state.requests)
     }
 
     claim fails == (Schedule.end_round failed _)
     claim if succeeds {
-      any Schedule.end_round(schedule, _, _, _) returned _ {
+      any Schedule.end_round(schedule, _, _, _, _) returned _ {
         identical(state, State { ..old state, schedule })
       }
     }
 
-    state.schedule.end_round(progress.stage.round, state.roster, online)
+    state.schedule.end_round(progress.stage.round, state.roster, online, state.requests)
   }) catch Refusal(_) {}  // The chair has just ended it.
 }
