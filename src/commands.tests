@@ -3,6 +3,7 @@
 import random
 import ./directory
 import ./people { Places }
+import ./requests { Request, Requests }
 import ./schedule { Plan }
 
 const students: List<Name> = ["a", "b", "c", "d", "e"]
@@ -16,6 +17,8 @@ data Diary {
   recent: Set<(Name, Name)> = Set(),    // The ones since the latest matching.
   matches: Map<Name, Name> = Map(),
   releases: Int = 0,
+  requests: Map<Name, List<Request>> = Map(),
+  swayed_rounds: Int = 0,  // Those that requests made a difference to.
 }
 
 fn Diary.free_places(self, adviser: Name) -> Int {
@@ -106,6 +109,37 @@ fn check_round(edit diary: Diary, state: State, online: Set<Name>) {
 
   diary.interviews.extend(pairs)
   diary.recent.extend(pairs)
+  for student, edit list in diary.requests {
+    for edit request in list {
+      if pairs.has((student, request.adviser)) { request.is_done = true }
+    }
+  }
+}
+
+// `unasked` is what the same command led to with no requests.
+fn check_requests(edit diary: Diary, state: State, unasked: State) {
+  for name in students {
+    expect state.requests.list_of(name, state.schedule) == (diary.requests.get(name) else [])
+    expect (state.schedule.partner(name) is none) == (unasked.schedule.partner(name) is none)
+    expect state.roster.placements.get(name) == unasked.roster.placements.get(name)
+  }
+
+  if students.any(name => state.schedule.partner(name) != unasked.schedule.partner(name)) {
+    diary.swayed_rounds += 1
+  }
+}
+
+// A student who has joined asks for some of the advisers who have.
+fn random_ask(edit rng: random.Rng, edit diary: Diary, edit state: State) {
+  student = copy (rng.choice(students.filter(name => diary.joined.has(name))) else return)
+  var list = advisers.filter(name => diary.joined.has(name))
+  rng.shuffle(edit list)
+  list.truncate(rng.below(4))
+
+  caller = directory.caller_for_test(student, :student)
+  roles = Map.of(advisers, name => (name, Role.adviser))
+  run(edit state, caller, :ask(list.map(name => some(name))), Set(), roles)
+  diary.requests[student] = list.map(adviser => Request { adviser, is_done: false })
 }
 
 fn role_of(name: Name) -> Role {
@@ -142,15 +176,11 @@ fn play_year(seed: u64) -> Diary {
       if rng.below(12) > 0 { roles[name] = role_of(name) }
     }
 
+    if rng.below(6) == 0 { random_ask(edit rng, edit diary, edit state) }
     (name, command) = random_step(edit rng, diary, state)
-    var draft = copy state
-    run(
-      edit draft,
-      directory.caller_for_test(name, role_of(name)),
-      command,
-      online,
-      roles,
-    ) catch e {
+    caller = directory.caller_for_test(name, role_of(name))
+    var draft = copy state, unasked = State { ..copy state, requests: Requests() }
+    run(edit draft, caller, command, online, roles) catch e {
       expect command is not :rank(_) and command is not :join(_)
       if e is :nobody { check_round(edit diary, state, online) }
       if command is :release(some(student)) { check_release(edit diary, student, roles, e) }
@@ -169,6 +199,8 @@ fn play_year(seed: u64) -> Diary {
     }
 
     if is_new_round or command is :run_matching { check_round(edit diary, state, online) }
+    run(edit unasked, caller, command, online, roles)
+    check_requests(edit diary, state, unasked)
     expect advisers.all(adviser => diary.free_places(adviser) >= 0)
     for student in students {
       expect state.roster.placements.get(student)?.adviser == diary.matches.get(student)
@@ -185,6 +217,7 @@ test "every round is fair, and every matching is stable, within places and by co
 test "the random years get far enough to match people, and to release some" {
   years = List.filled_by(20, seed => play_year(u64(seed)))
   expect years.sum(year => year.matches.size) >= 40 and years.sum(year => year.releases) >= 10
+  expect years.sum(year => year.swayed_rounds) >= 10
 }
 
 test "a MATCH that comes too early is refused before anyone's list is tried" {
