@@ -1,9 +1,10 @@
 #!/usr/bin/env python3
 """Takes the built relay through a year with the most people it allows, all online at once.
 
-Names and topics are as long as they may be. The relay is killed between the ranking and the
-matching, and at the end half of the advisers leave. PROGRAM and PORT come from the test runner, and
-the one argument is the number of rounds.
+Names and topics are as long as they may be, and each student asks for five advisers. The relay is
+killed between the ranking and the matching, and at the end half of the advisers leave. Then on new
+data, all ask for the same five. PROGRAM and PORT come from the test runner, and the one argument is
+the number of rounds.
 """
 import os
 import random
@@ -52,12 +53,12 @@ class Client:
         return notices
 
 
-def start(roles, is_piped=False):
+def start(roles, is_piped=False, data="data"):
     people = "".join(f"{name} {role} token-of-the-person-{name}\n" for name, role in roles.items())
     with open("people", "w") as file:
         file.write(people)
     path = "/dev/stdin" if is_piped else "people"
-    flags = ["--listen", f"127.0.0.1:{PORT}", "--people", path, "--data", "data"]
+    flags = ["--listen", f"127.0.0.1:{PORT}", "--people", path, "--data", data]
     pipes = {"stdin": subprocess.PIPE, "stdout": subprocess.PIPE}
     relay = subprocess.Popen([os.environ["PROGRAM"], *flags], **pipes)
     relays.append(relay)
@@ -81,6 +82,8 @@ def interview(clients):
         clients[name].ask("JOIN logic", "ERR full")
     for name in ADVISERS:
         clients[name].ask(f"PLACES {PLACES}")
+    for name in STUDENTS:
+        timed(clients[name], "ASK " + " ".join(requests[name]))
 
     timed(clients["chair"], f"START {ROUNDS} 60")
     for name in ADVISERS:
@@ -104,6 +107,33 @@ def rank(clients):
         lists[name] = sorted(met, key=order.get, reverse=True)
         timed(clients[name], "RANK " + " ".join(lists[name]))
     return lists
+
+
+def check_requests(clients, lists):
+    """Those with no client have left the department, and `lists` has whom each person met."""
+    for name in filter(clients.get, STUDENTS):
+        states = {it: "waiting" if it in clients else "left" for it in requests[name]}
+        states.update({it: "done" for it in requests[name] if it in lists[name]})
+        assert timed(clients[name], "ASK") == [f"{it} {state}" for it, state in states.items()]
+    for name in (STUDENTS[0], ADVISERS[0], "chair"):
+        assert len(timed(clients[name], "ADVISERS")) == len(ADVISERS) - 1
+        assert timed(clients[name], "ADVISERS " + "t" * 34000) == []
+
+
+def ask_for_the_same_five(clients):
+    wanted = ADVISERS[:-6:-1]
+    for name in STUDENTS + ADVISERS:
+        clients[name].ask("JOIN logic")
+    for name in STUDENTS:
+        clients[name].ask("ASK " + " ".join(wanted))
+    clients[STUDENTS[0]].ask("ASK" + " a" * 17000, "ERR too_many")
+
+    began = time.monotonic()
+    timed(clients["chair"], "START 1 10")
+    assert time.monotonic() - began < 1, "the round took over a second to begin"
+    notices = [clients[name].status()[-1].split() for name in STUDENTS]
+    assert [words[0] for words in notices] == ["INTERVIEW"] * 200 + ["ROUND"] * 800
+    assert [words[3].rstrip(":") for words in notices[:5]] == wanted
 
 
 def check_matching(clients, lists):
@@ -148,6 +178,7 @@ def check_releases(clients, adviser_of):
 
 
 order = {name: at for at, name in enumerate(ROLES)}
+requests = {name: rng.sample(ADVISERS, 5) for name in STUDENTS}
 relays, slowest = [], {}
 resource.setrlimit(resource.RLIMIT_NOFILE, (MAX_FILES, MAX_FILES))
 try:
@@ -165,6 +196,7 @@ try:
     Client(ADVISERS[-1], "ERR token")
     Client(STUDENTS[-1], "ERR changed_role")
     everyone = {name: Client(name) for name in staying}
+    check_requests(everyone, rankings)
     matches = check_matching(everyone, rankings)
     relays[-1].kill()
     relays[-1].wait()
@@ -176,6 +208,10 @@ try:
     check_releases(everyone, matches)
     relays[-1].terminate()
     assert relays[-1].wait(20) == 0, "the relay didn't stop cleanly"
+    everyone.clear()
+
+    start(ROLES, data="new-data")
+    ask_for_the_same_five({name: Client(name) for name in ROLES})
     print("slowest, in seconds:", slowest)
 finally:
     for each in relays:
