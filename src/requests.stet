@@ -66,6 +66,17 @@ pub data Request { adviser: Name, is_done: Bool }
 
 // A student's requests, most wanted first.
 pub fn Requests.list_of(self, student: Name, schedule: Schedule) -> List<Request> {
+  claim result.map(request => request.adviser) == (@lists.row(student)?.advisers else [])
+
+  // A request is done once an interview between the two has begun after it was sent.
+  claim if @lists.row(student) is some(sent) {
+    every request in result {
+      request.is_done == any round: Int {
+        round > sent.round and schedule.partner_in(student, round) == request.adviser
+      }
+    }
+  }
+
   list = @lists.get(student) else return []
   last_met = schedule.latest_meetings(student)
   list.advisers.map(adviser => {
