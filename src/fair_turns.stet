@@ -82,6 +82,22 @@ pub spec fn Schedule.is_next_round(
     and @adds_only_pairs(before, roster, online)
 }
 
+// The students who have an interview in this round are just those in `seats`.
+spec fn Schedule.adds_turns_for(self, before: Schedule, roster: Roster, seats: Seats) -> Bool {
+  every name: Name {
+    every round: Int {
+      roster.advisers.has(name)
+        or @has_interview(name, round)
+          == (before.has_interview(name, round)
+            or (round == @round and seating.is_seated(seats, name)))
+    }
+  }
+}
+
+pub spec fn Schedule.has_interview(self, name: Name, round: Int) -> Bool {
+  @partner_in(name, round) is not none
+}
+
 pub spec fn Schedule.has_a_pair(self, roster: Roster, online: Set<Name>) -> Bool {
   any student: Name {
     any adviser: Name { @could_meet(roster, online, student, adviser) }
@@ -114,6 +130,14 @@ pub spec fn Schedule.has_begun(self, plan: Plan) -> Bool {
 // After a matching, those who have met may meet again.
 pub spec fn Schedule.with_fresh_start(self) -> Schedule {
   Schedule { ..self, round_at_matching: @round }
+}
+
+// Nothing tells these two apart but who is with whom, so an interview can't say why it was given.
+pub spec fn Schedule.differs_only_in_partners(self, other: Schedule) -> Bool {
+  identical(self, Schedule { ..other, interviews: @interviews }) and every key: (Name, Int) {
+    @interviews.row(key)?.partner != other.interviews.row(key)?.partner
+      or identical(@interviews.row(key), other.interviews.row(key))
+  }
 }
 
 // Whoever I'm interviewing is interviewing me, in every round.

@@ -1,9 +1,9 @@
-// Proves that nobody's list shows in what anyone else is told. Nothing calls this code.
+// Proves that nobody's list or requests show in what anyone else is told. Nothing calls this code.
 //
 // Take two years that differ only in other people's lists. They look alike to me at the start,
 // every command keeps them alike unless a matching comes out differently, and while they're alike
 // I'm told the same in both. The claims are about every Query and Command, so they cover new ones.
-// main.stet keeps the rankings from all other code.
+// main.stet keeps the rankings and the requests from all other code.
 import ./commands
 import ./directory { Caller }
 import ./people { Name, Role }
@@ -115,4 +115,67 @@ pub fn sending_hides_list(
   second = refusal_of(edit b, sender, :rank(lists.1), online, roles)
   if sender.name == viewer or first is not none or second is not none { return proof_only(true) }
   proof_only(not were_alike or look_alike(a, b, viewer))
+}
+
+// ## Requests
+// The argument is the same, for as long as the two years have the same interviews. An ASK that's
+// sent in just one of them leaves them alike too, by the claims on `commands.run`.
+
+spec fn differ_only_in_requests(a: State, b: State) -> Bool {
+  identical(a, State { ..b, requests: a.requests })
+}
+
+pub proof fn views_hide_requests(
+  a: State,
+  b: State,
+  viewer: Caller,
+  query: Query,
+  online: Set<Name>,
+  roles: Map<Name, Role>,
+) {
+  require differ_only_in_requests(a, b), a.requests.is_same_for(b.requests, viewer.name)
+  claim views.answer(a, viewer, query, online, roles)
+    == views.answer(b, viewer, query, online, roles)
+
+  // The notices and the rooms are given nothing else.
+  claim identical(a.public(), b.public())
+}
+
+// Whoever sends a command, it gets the same answer in both years, leaves the same matches and
+// rankings, and gives the same students an interview. If those are with the same advisers, the
+// years are still alike.
+pub fn commands_hide_requests(
+  edit a: State,
+  edit b: State,
+  viewer: Name,
+  sender: Caller,
+  command: Command,
+  online: Set<Name>,
+  roles: Map<Name, Role>,
+) -> Bool fails nothing {
+  spec were_alike = differ_only_in_requests(old a, old b)
+  claim if were_alike { result }
+  claim if were_alike {
+    identical(a.roster, b.roster) and identical(a.rankings, b.rankings)
+  }
+
+  claim if were_alike and (old a).requests.is_same_for(old b.requests, viewer) {
+    a.requests.is_same_for(b.requests, viewer)
+  }
+
+  claim if were_alike { a.schedule.differs_only_in_partners(b.schedule) }
+
+  // **Requests cost nobody a turn.**
+  claim if were_alike {
+    every name: Name {
+      every round: Int {
+        a.roster.advisers.has(name)
+          or a.schedule.has_interview(name, round) == b.schedule.has_interview(name, round)
+      }
+    }
+  }
+
+  first = refusal_of(edit a, sender, command, online, roles)
+  second = refusal_of(edit b, sender, command, online, roles)
+  first == second
 }

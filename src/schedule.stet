@@ -155,6 +155,11 @@ fn Schedule.begin_round(edit self, roster: Roster, online: Set<Name>, requests: 
   claim result == (old self).has_a_pair(roster, online)
   claim if result { @is_next_round(old self, roster, online) } else { identical(self, old self) }
 
+  // Who gets an interview is decided without the requests.
+  claim if result {
+    @adds_turns_for(old self, roster, seating.seat_students((old self).seekers(roster, online)))
+  }
+
   seekers = @seekers(roster, online)
   usual = seating.seat_students(seekers)
   seats = seating.grant_requests(seekers, usual, @wanted(requests, usual))
