@@ -17,9 +17,9 @@ pub fn grant_requests(seekers: Map<Name, Seeker>, usual: Seats, wanted: Wanted) 
   claim identical(result, usual)
     or any adviser, student in result { has_asked(wanted, student, adviser) }
 
-  // `seats` is always one way to keep the grants so far, and give everyone their interview.
   var grants = Seats(), seats = copy usual
   for (student, adviser) in in_order(seekers, usual, wanted) {
+    // `seats` is always one way to keep the grants so far, and give everyone their interview.
     invariant is_possible(seekers, seats)
     invariant every name: Name { is_seated(seats, name) == is_seated(usual, name) }
     invariant every host, guest in grants {
