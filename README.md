@@ -1,6 +1,6 @@
 # Finding a Thesis Adviser
 
-A relay that pairs a department's thesis students with advisers. Everyone dials in over TCP with their research interests, and the relay runs rounds of short private interviews, in which the students who have had the fewest go first. Both sides then rank the people they met. The relay runs deferred acceptance, opens a final room for each adviser and their students, and starts more interviews for anyone who's unmatched.
+A relay that pairs a department's thesis students with advisers. Everyone dials in over TCP with their research interests, and the relay runs rounds of short private interviews, in which the students who have had the fewest go first. Students can browse the advisers, and ask to meet some. Both sides then rank the people they met. The relay runs deferred acceptance, opens a final room for each adviser and their students, and starts more interviews for anyone who's unmatched.
 
 ## Running it
 Build it with `stet release`, which writes out/main. List the department in a file, with a name, a role (1 student, 2 adviser, 3 chair) and a token on each line, and give each person their token:
@@ -16,8 +16,13 @@ Here is ada's side, where `>` marks what she types. The chair sends `START 2 10`
 
     > LOGIN her-token
     OK ada student
-    * WELCOME JOIN with your research interests, or ask for HELP
+    * WELCOME JOIN with your research interests, then see ADVISERS and ASK to meet some, or ask for HELP
     > JOIN algorithms, type theory
+    OK
+    > ADVISERS type
+    - knuth here free=1: algorithms, typesetting
+    OK
+    > ASK knuth
     OK
     * INTERVIEW 1 600s knuth: algorithms, typesetting
     > SAY knuth I'd like to work on sorting networks.
@@ -38,11 +43,13 @@ A command is one line of UTF-8. Its reply is any number of items, which begin wi
 |-|-|-|
 | Everyone | `LOGIN token` | Has to be the first line |
 | | `STATUS`, `HELP`, `QUIT` | Repeats the notices that apply to you, lists your commands, hangs up |
+| | `ADVISERS`, `ADVISERS text` | Lists the advisers, or those with a topic that contains the text, as `here` or `away`, with their free places and whether you've `met`. Those who share the most topics with you come first |
 | Students and advisers | `JOIN topic, topic…` | Joins, or replaces your interests |
 | | `SAY name text` | Talks to your interview partner. The reply names those it was sent to |
 | | `SAY #adviser text` | Talks in your final room |
 | | `MET` | Lists whom you've met |
 | | `RANK name name…` | Replaces your list, best first. `RANK` alone shows it, and `UNRANK` empties it |
+| Students | `ASK name name…` | Replaces your private requests to meet up to five advisers, most wanted first. `ASK` alone shows each as `done`, `left`, `full` or `waiting`, and `UNASK` empties the list |
 | Advisers | `PLACES n` | Sets how many students you can take in all. It starts at 1 |
 | The chair | `START rounds minutes` | Starts a series of rounds, which then run by the clock |
 | | `END round` | Ends that round early |
@@ -59,6 +66,8 @@ A command is one line of UTF-8. Its reply is any number of items, which begin wi
 | `MATCHED #adviser: students`, `UNMATCHED`, `TOTALS …` | How the matchings and releases have turned out. The totals go to the chair |
 | `BYE reason` | The relay is hanging up |
 
+Requests decide whom a student sees in a round, but never who gets an interview in it. Everyone's first requests are tried before anyone's second, in the order of their turns, and one waits if granting it would cost another student their interview. A request is done once an interview between the two begins after it was sent.
+
 There's room for 1,000 students and 200 advisers. If all of them meet and rank each other, planning a round takes about 0.1 s, a matching 0.5 s, and the relay 180 MB. To let them all in at once, allow it 2,048 open files and 1 GB, since it keeps room for each to fall behind.
 
 ## What's proved
@@ -68,7 +77,10 @@ There's room for 1,000 students and 200 advisers. If all of them meet and rank e
 - **Nobody is matched with someone who isn't on their saved list.** A list only changes when its owner sends one, and is then just what they sent. A list is valid exactly when it names different people whom they've met.
 - **No adviser exceeds their places over all matchings and releases,** whichever command or timer saves a change. The proof starts from an empty data folder, and the rule is also checked on every save. Only an adviser changes their own places.
 - **A match changes only by the chair's RELEASE of that student.** Once it's run, that's accepted exactly when the people file no longer has both of the two in their roles. It frees that one place, and leaves the other matches, the lists and the rounds alone. Every save is also checked to undo a match only along with its release. That WHO shows the same people as `left`, and who is told of a release, are only tested.
-- **Rankings stay private.** If two years differ only in what other people's lists say, I get the same text from STATUS, MET, RANK, WHO and HELP, and the same announcements. Every command has the same answer and every room the same audience. That goes on through any matching that pairs the same people. It also covers commands and notices that are added later, since no other code that makes a reply or a notice is given the lists. It leaves out who is matched, whether and in which round a list was sent, and the checks that the store runs on each save, which are given everything but read no list. It also leaves out how long a reply takes. A MATCH that's refused never tries the lists, but the time that an accepted one takes depends on them, and the chair can measure it. Putting those texts on the wire, in order, is only tested.
+- **Rankings stay private.** If two years differ only in what other people's lists say, I get the same text from STATUS, ADVISERS, ASK, MET, RANK, WHO and HELP, and the same announcements. Every command has the same answer and every room the same audience. That goes on through any matching that pairs the same people. It also covers commands and notices that are added later, since no other code that makes a reply or a notice is given the lists. It leaves out who is matched, whether and in which round a list was sent, and the checks that the store runs on each save, which are given everything but read no list. It also leaves out how long a reply takes. A MATCH that's refused never tries the lists, but the time that an accepted one takes depends on them, and the chair can measure it. Putting those texts on the wire, in order, is only tested.
+- **Requests cost nobody a turn.** Whatever anyone has asked for, the same students get an interview in the round that's being planned, and its turns are fair, as below. Requests don't change what any command does to the matches or the rankings. Which requests are granted, and whom the other students then see, are only tested, against a slow model of the rules.
+- **Requests stay private.** If two years differ only in other people's requests, or in whether they have any, I get the same replies and announcements. Every command has the same answer, and apart from the requests, what it saves can differ only in who interviews whom. As with rankings, that covers later commands and notices, and leaves out the store's checks, the wire and how long a reply takes.
+- **Requests only change when their owner sends new ones,** and are then just what was sent. Once it's run, ASK is accepted exactly when a student who has joined names up to five different advisers who have joined and haven't left, and it saves nothing else. A request is done exactly when the two have an interview in a round that began after it was sent. How ASK shows the states is only tested.
 - **Rooms are private.** I can speak in just the interview or the final room that I'm in, and SAY hands the message to nobody but the members of the room that I named. Whoever I'm interviewing is interviewing me. That an outbox goes to its owner's connection, and that the message arrives, are only tested.
 - **Turns are fair,** from the saved interviews and the hub's list of who is online. An unmatched student sits out only if every adviser whom they could see is busy with a student who has had fewer interviews, or as many and joined first. They could see one who is online, has a free place, and hasn't met them since the last matching. Starting from an empty data folder, each student is put after all who joined earlier, and no save moves them. Nobody is booked twice in a round, and ending one begins the next, until the series has had its rounds or no pair is left. The hub's list has nobody who was cut off, and no round is planned from it during a shutdown.
 - **Only the chair's START, END, MATCH and RELEASE are run,** and a command gets its OK only after the store has accepted it.
@@ -76,12 +88,12 @@ There's room for 1,000 students and 200 advisers. If all of them meet and rank e
 
 The proofs take the store's word for what its tables do, and don't cover a call that panics.
 
-The rest is only tested. That includes loading the people file and refusing short tokens, parsing commands, that everyone who's connected counts as online, the chair's counts, the wording of replies and notices, the clock, the choice among equally fair rounds, that a round has as many interviews as possible, and that confirmed rankings, matches and releases survive crashes and power failures. Whoever can read the data folder can read the rankings.
+The rest is only tested. That includes loading the people file and refusing short tokens, parsing commands, that everyone who's connected counts as online, the chair's counts, what ADVISERS lists, the wording of replies and notices, the clock, the choice among equally fair rounds, that a round has as many interviews as possible, and that confirmed requests, rankings, matches and releases survive crashes and power failures. Whoever can read the data folder can read the rankings and the requests.
 
 ## The code
-- **matching** and **seating** are the two algorithms, with their claims. The lemmas for matching are in src/proofs/.
-- **roster**, **schedule** and **rankings** are the saved data, which **state** puts together and **commands** changes. Most code only gets its `Public` part, which has no rankings.
+- **matching** and **seating** are the two algorithms, with their claims, and **granting** is the part of seating that uses requests. Their lemmas are in src/proofs/.
+- **roster**, **schedule**, **requests** and **rankings** are the saved data, which **state** puts together and **commands** changes. Most code only gets its `Public` part, which has no requests or rankings.
 - **talk** handles a connection, with **directory** for logins, **protocol** for parsing, and **views** and **rooms** for who is told what.
-- **fair_turns** says what a fair round is, and **privacy** proves that the views and commands hide the lists. Neither is run.
+- **fair_turns** says what a fair round is, and **privacy** proves that the views and commands hide the lists and the requests. Neither is run.
 - **hub** holds who is online and their outboxes, and **timekeeper** ends the rounds.
 - test/full_department.py drives the built relay with 1,200 people, and slow/everyone_meets.sh does so for 1,000 rounds.

@@ -19,8 +19,8 @@ import ./talk
 import ./timekeeper
 import ./views
 
-// Only these are given the rankings, and each passes on just what privacy.stet proves to hide them.
-// So however new code would read a list, it has to do that in a Query or a Command.
+// Only these are given the rankings and the requests, and each passes on just what privacy.stet
+// proves to hide them. So however new code would read a list, it has to be in a Query or a Command.
 claim never uses saved_state.Store except [
   state.latest,
   state.watch_progress,
