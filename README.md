@@ -68,7 +68,7 @@ A command is one line of UTF-8. Its reply is any number of items, which begin wi
 
 Requests decide whom a student sees in a round, but never who gets an interview in it. Everyone's first requests are tried before anyone's second, in the order of their turns, and one waits if granting it would cost another student their interview. A request is done once an interview between the two begins after it was sent.
 
-There's room for 1,000 students and 200 advisers. If all of them meet and rank each other, planning a round takes about 0.1 s, a matching 0.5 s, and the relay 180 MB. To let them all in at once, allow it 2,048 open files and 1 GB, since it keeps room for each to fall behind.
+There's room for 1,000 students and 200 advisers. If all of them meet and rank each other, planning a round takes about 0.1 s, a matching 0.5 s, and the relay 150 to 230 MB at its peak. To let them all in at once, allow it 2,048 open files and 1 GB, since it keeps room for each to fall behind.
 
 ## What's proved
 - **Each matching is stable,** from the saved lists to the saved matches. Among the unmatched students and the advisers who have joined and are in the people file, no two who listed each other would both prefer each other to what they got in it. An adviser's earlier matches aren't reopened.
