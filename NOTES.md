@@ -1,7 +1,7 @@
 # Notes
 
 ## Open questions
-None.
+- **Should DROPIN be allowed to pass a waiting student who has had fewer interviews?** Its ticket gives an idle adviser to any student who sends it, but doesn't mention rule 6. Say liskov dials in late while bob, with one interview, and cy, with none, both sit out. If bob got her, cy would sit out while an adviser she could see interviewed someone who has had more. Rule 6 is kept, so bob gets another adviser or `ERR wait`. The cost is that liskov stays idle if cy stays online and never sends DROPIN. To allow it, limit rule 6 to how a round is planned.
 
 ## Rules that must always hold
 1. **Stable.** In each matching, no student and adviser who ranked each other would both rather have each other than what they got. A later matching is among the unmatched students and the places that are left, and doesn't reopen an earlier one. That goes on through any releases, as do the next two rules.
@@ -9,21 +9,26 @@ None.
 3. **Consent.** Nobody is matched with someone they left off their list.
 4. **Private rankings.** Nobody else, not even the chair, is shown my ranking, by any command. Two lists that give the same matches look the same to everyone else. The chair does see whether mine is due.
 5. **Private rooms.** What I say reaches only the people in the room that I said it to.
-6. **Fair turns.** I never sit out a round while an adviser I could have seen interviews a student who has had more interviews than I have.
-7. **Nothing confirmed is lost.** A ranking, a match or a release that was confirmed survives a crash.
+6. **Fair turns.** I never sit out a round while an adviser I could have seen interviews a student who has had more interviews than I have. That goes for a DROPIN too, by who could see whom when it's sent.
+7. **Nothing confirmed is lost.** A ranking, a match, a release or a DROPIN that was confirmed survives a crash.
 8. **Students apply.** In each matching, a student gets the best adviser that any stable matching would give them.
 9. **Matches stand.** A match changes only by the chair's RELEASE of that student, and only while one of the two has left.
 10. **Requests cost nobody a turn.** Requests never change which students get an interview in the round that's being planned, and turns stay fair.
 11. **Private requests.** Nobody else, not even the chair, is shown my requests, or whether I have any. Two lists of requests that give the same interviews look the same to everyone else.
 12. **Requests stand.** Requests that were confirmed survive a crash, and change only when I send new ones or an interview makes one done.
+13. **One interview a round.** Nobody has two interviews in one round, and DROPIN never changes an interview that has begun.
 
 ## Other rules
 - The department lists its people in a file and gives each a token. Nobody else can dial in.
 - The chair starts the first rounds with START, and calls each matching with MATCH. Rounds end by the clock, or by END.
-- A round pairs only people who are online when it begins. An interview counts from then, even if one side drops, and they can log in again and go on.
-- Between students with equally few interviews, whoever joined first goes first. A second JOIN only replaces their topics.
+- An interview is only given to people who are online when it begins, with its round or by DROPIN. It counts from then, even if one side drops, and they can log in again and go on.
+- Between students with equally few interviews, whoever joined first goes first when a round is planned. A second JOIN only replaces their topics.
 - A round tries the first requests of the students who get an interview, then their second requests, and so on, each time in the order of their turns. It grants one that isn't done if the two may meet, neither has a grant in this round, and all of those students can still have an interview with every grant kept.
 - A student with no grant gets one of the remaining advisers: one they've never met if one is free, then one with the most shared topics, and then the one who has given the fewest interviews. They may be moved to another so that one more student gets an interview.
+- An unmatched student with no interview in the round that's on can begin one by DROPIN, for the rest of that round. The adviser has joined, is online, has a free place and no interview in this round, and hasn't met them since the last matching. The choice is as for a student with no grant, and then by name, and requests play no part.
+- DROPIN passes over an adviser whom another student could drop in on now, if that student has had fewer interviews than the sender. Between students with equally few, whoever sends it first goes first.
+- DROPIN is refused with `ERR role`, `stopping`, `not_joined` or `wait`, in that order. As with other commands, `ERR arguments` comes before those.
+- After a DROPIN, just those two are sent INTERVIEW, unless the round is over by then. The round's clock and the series stay as they were. It counts like any other interview, so it makes a request done and both rankings due, even if they were sent earlier in that round.
 - Topics are shared if they're the same apart from case and spacing.
 - ADVISERS lists each adviser who has joined and hasn't left, by most topics shared with the sender and then by name. Its text is looked for within one topic, commas and all, and is never refused.
 - ASK is refused with `ERR role`, `not_joined`, `too_many`, `not_adviser` or `repeated`, in that order, and the first two also apply to UNASK and to ASK alone. A word that isn't a name counts toward the five, and isn't an adviser. `ASK ,` gets `ERR not_adviser`, so that only UNASK empties a list.
@@ -31,7 +36,7 @@ None.
 - A request is done once an interview between the two begins after it was sent. It keeps its position and has no more effect, even after a matching or a release. A new ASK makes all of its requests afresh.
 - Two people meet at most once between matchings. After a matching, those who are still looking may meet again.
 - A series ends early when no pair is left among those online. If that's so right after a matching, the further interviews wait for the chair's START, even once a pair dials in. Otherwise they start at once, with the rounds and minutes of the last START.
-- A round that a restart interrupts keeps its partners, and gets its full time again. START, END, MATCH and RELEASE are refused while the relay is stopping.
+- A round that a restart interrupts keeps its partners, and gets its full time again. START, END, MATCH, RELEASE and DROPIN are refused while the relay is stopping.
 - People can rank at any time, including someone they're meeting now. A list stands for later matchings until it's replaced. Someone who sent none isn't matched, and MATCH doesn't wait for them.
 - Being offline doesn't keep anyone from being matched. Being taken out of the people file does, but it doesn't undo a match. WHO then shows them as `left`, with no ranking due, and TOTALS doesn't count them as unmatched or their places as free.
 - RELEASE gets `ERR final` if neither of the two has left, and `ERR not_matched` for anything but one matched student's name. `ERR role` and `ERR stopping` come first. Someone who's now listed in another role has left.
