@@ -195,7 +195,7 @@ fn play_year(seed: u64) -> Diary {
       :rank(list) => diary.lists[name] = list
       :run_matching => check_matching(edit diary, state, roles)
       :release(student) => check_release(edit diary, student else panic("it's named"), roles, none)
-      :ask(_) | :start(_) | :end_round(_) => {}
+      :ask(_) | :drop_in | :start(_) | :end_round(_) => {}
     }
 
     if is_new_round or command is :run_matching { check_round(edit diary, state, online) }

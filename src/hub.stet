@@ -24,6 +24,7 @@ pub type Hub {
   lines: Table<Name, Line> = Table(),
   sessions: Int = 0,
   announced: Progress? = none,
+  paired: Frozen<Set<Name>> = Frozen.of(Set()),  // Who was in an interview when that was announced.
 
   // This isn't saved, so a round that a restart interrupts gets its full time again.
   round_ends: MonotonicTime? = none,
@@ -62,9 +63,9 @@ fn Hub.tell(edit self, edit tx: Tx, name: Name, text: Str) {
 
 // ## Announcements
 
-// Tells everyone about the saved stage, and those whom a release concerns about that, unless
-// they've been told. It compares states, so nothing is missed if the task that made a change is
-// stopped right after it.
+// Tells everyone about the saved stage, and those whom a release or a DROPIN concerns about that,
+// unless they've been told. It compares states, so nothing is missed if the task that made a change
+// is stopped right after it.
 fn Hub.catch_up(edit self, edit tx: Tx, state: Public) {
   // A round keeps its time, whatever else is announced during it.
   claim if (old @announced)?.stage == state.schedule.stage() { @round_ends == old @round_ends }
@@ -74,6 +75,7 @@ fn Hub.catch_up(edit self, edit tx: Tx, state: Public) {
   is_new_stage = @announced?.stage != progress.stage
   is_new_matching = @announced?.stage.matchings != progress.stage.matchings
   touched = state.roster.touched_by_releases(@announced?.releases else 0)
+  was_paired = replace(edit @paired, Frozen.of(state.paired()))
   @announced = progress
   if is_new_stage {
     @round_ends = match progress.stage.phase {
@@ -85,7 +87,8 @@ fn Hub.catch_up(edit self, edit tx: Tx, state: Public) {
   for name in @lines.keys() {
     caller = @lines.at(name).caller
     is_touched = if caller.role is :chair { not touched.is_empty() } else { touched.has(name) }
-    if not is_new_stage and not is_touched { continue }
+    is_newly_paired = @paired.has(name) and not was_paired.has(name)
+    if not is_new_stage and not is_touched and not is_newly_paired { continue }
     has_outcome = is_new_matching or is_touched
     outcome = if has_outcome { views.outcome_notice(state, caller, @roles) } else { "" }
     @tell(edit tx, name, outcome + views.stage_notice(state, caller, @time_left()))

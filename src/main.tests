@@ -1351,3 +1351,140 @@ test "nobody else can tell that a student has a request, if it changes no interv
   expect seen == seen_around_bob("MET")
   expect seen.contains("* INTERVIEW 1 600s ada: logic\n") and not seen.contains("ERR busy:")
 }
+
+// ## Dropping in
+
+fn skip_all_notices() {
+  for name in all_seven { _ = receive(name) }
+}
+
+fn expect_no_notices() {
+  for name in all_seven { expect receive(name) == "" }
+}
+
+fn crash_and_log_in() {
+  kill()
+  close_all(all_seven)
+  _ = start_with(all_seven)
+}
+
+fn quit(name: Str) {
+  expect send(name, "QUIT").ends_with("OK\n")
+  close(name)
+}
+
+// Afterward, ada is with hopper, knuth is idle, and nobody else has joined.
+fn begin_with_knuth_idle() {
+  join_with_logic(["ada", "hopper"])
+  _ = send("knuth", "JOIN algorithms")
+  _ = send("chair", "START 2 10")
+  skip_all_notices()
+}
+
+test "DROPIN is refused in order, and a refusal changes nothing and sends no notice" {
+  with_all_seven(() => {
+    expect send("ada", "DROPIN") == Refusal.not_joined.line()
+    for name in ["knuth", "chair"] { expect send(name, "DROPIN") == Refusal.role.line() }
+    join_with_logic(["ada", "hopper"])
+    _ = send("knuth", "JOIN algorithms")
+    expect send("ada", "DROPIN").starts_with("ERR wait:")
+    expect send("ada", "DROPIN knuth") == Refusal.arguments.line()
+    expect_no_notices()
+
+    _ = send("chair", "START 2 10")
+    skip_all_notices()
+    expect send("ada", "DROPIN") == Refusal.wait.line()
+    expect send("bob", "DROPIN") == Refusal.not_joined.line()
+    expect_no_notices()
+    expect partners(["ada", "knuth"]) == "hopper -"
+  })
+}
+
+test "a latecomer drops in, and the interview counts like any other, even after a crash" {
+  with_all_seven(() => {
+    begin_with_knuth_idle()
+    wait(2s)
+    join_with_logic(["bob"])
+    expect send("bob", "DROPIN") == "OK\n* INTERVIEW 1 598s knuth: algorithms\n"
+    expect receive("knuth") == "* INTERVIEW 1 598s bob: logic\n"
+    expect_no_notices()
+    expect send("bob", "SAY knuth hi\nMET") == "OK knuth\n- knuth: algorithms\nOK\n"
+    expect send("chair", "WHO").contains("- bob student here interviews=1 ranking=due\n")
+    join_with_logic(["cy"])
+    expect send("cy", "DROPIN") == Refusal.wait.line()
+
+    crash_and_log_in()
+    expect partners(["ada", "bob", "cy"]) == "hopper knuth -"
+    expect send("chair", "END 1").starts_with("OK\n")
+    expect receive("bob") == "* ROUND 2 600s\n"
+    expect partners(["ada", "cy"]) == "knuth hopper"
+
+    // Liskov needs a free place, and has to be online.
+    _ = send("liskov", "JOIN systems\nPLACES 0")
+    expect send("bob", "DROPIN") == Refusal.wait.line()
+    _ = send("liskov", "PLACES 1")
+    quit("liskov")
+    expect send("bob", "DROPIN") == Refusal.wait.line()
+    _ = log_in("liskov")
+    expect send("bob", "ASK liskov") == "OK\n"
+    expect send("chair", "STATUS") == "* ROUND 2 599s\nOK\n"
+    expect send("bob", "DROPIN") == "OK\n* INTERVIEW 2 599s liskov: systems\n"
+
+    expect send("chair", "END 2") == "OK\n{chairs_ranking_notice}"
+    expect send("cy", "DROPIN") == ranking_notice + Refusal.wait.line()
+    _ = send("bob", "RANK liskov")
+    _ = send("liskov", "RANK bob")
+    expect send("chair", "MATCH").ends_with("* ROUND 3 600s\n")
+    for name in ["bob", "liskov"] { expect receive(name) == "* MATCHED #liskov: bob\n" }
+    expect send("liskov", "PLACES 2") == "OK\n"
+    expect send("bob", "DROPIN") == Refusal.wait.line()
+  })
+}
+
+test "a DROPIN leaves the round's clock and the length of the series alone" {
+  with_all_seven(() => {
+    begin_with_knuth_idle()
+    wait(9m)
+    join_with_logic(["bob", "liskov"])
+    expect send("chair", "STATUS") == "* ROUND 1 59s\nOK\n"
+    expect send("bob", "DROPIN") == "OK\n* INTERVIEW 1 59s liskov: logic\n"
+    wait(1m)
+    expect receive("chair") == "* ROUND 2 600s\n"
+    wait(10m)
+    expect receive("chair") == chairs_ranking_notice
+  })
+}
+
+test "a student who's released during a round can drop in, and the two are told only of that" {
+  with_server(() => {
+    match_everyone()
+    restart_with(people_without(["knuth"]) + "\nhopper 2 token-of-the-person-hopper")
+    for name in ["ada", "bob", "cy", "hopper", "liskov"] { _ = log_in(name) }
+    join_with_logic(["hopper"])
+    _ = send("chair", "RELEASE ada\nSTART 1 10\nRELEASE bob")
+    _ = send("liskov", "PLACES 2")
+    _ = receive("bob")
+
+    expect send("bob", "DROPIN") == "OK\n* INTERVIEW 4 600s liskov: types\n"
+    expect receive("liskov") == "* INTERVIEW 4 600s bob: algorithms\n"
+    for name in ["cy", "chair"] { expect receive(name) == "" }
+  })
+}
+
+test "during a shutdown, DROPIN is refused for the sender's role, and then for that" {
+  (name, refusal) =
+    each(("knuth", Refusal.role), ("bob", Refusal.stopping), ("cy", Refusal.stopping))
+  with_all_seven(() => {
+    begin_with_knuth_idle()
+    join_with_logic(["bob"])
+    _ = write_bytes(name, "DROPIN", 10ms)
+    (_, reply) = tasks.all(
+      () => send_sigterm(),
+      () => {
+        wait(100ms)
+        send(name, "")
+      },
+    )
+    expect reply.starts_with(refusal.line())
+  })
+}

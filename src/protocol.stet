@@ -14,6 +14,7 @@ pub type Command =
   | set_places(Places)
   | rank(List<Name>)
   | ask(List<Name?>)  // None for a word that isn't a name. Other refusals come before that.
+  | drop_in
   | start(Plan)
   | end_round(Int)
   | run_matching
@@ -27,7 +28,7 @@ pub type Request = command(Command) | query(Query) | say(Room, Message) | status
 pub fn Request.is_open_to(self, role: Role) -> Bool {
   match self {
     :command(:join(_) | :rank(_)) | :say(..) | :query(:met | :own_list) => role is not :chair
-    :command(:ask(_)) | :query(:own_requests) => role is :student
+    :command(:ask(_) | :drop_in) | :query(:own_requests) => role is :student
     :command(:set_places(_)) => role is :adviser
     :command(:start(_) | :end_round(_) | :run_matching | :release(_)) | :query(:who) =>
       role is :chair
@@ -44,6 +45,7 @@ const usage: List<(Text, Text)> = [
   ("ASK best next last", "replaces your private requests to meet up to 5 advisers"),
   ("ASK", "shows your requests"),
   ("UNASK", "withdraws your requests"),
+  ("DROPIN", "begins an interview with an idle adviser, if you have none in this round"),
   ("SAY name Hello", "talks to your interview partner"),
   ("SAY #adviser Hello", "talks in your final room"),
   ("MET", "lists whom you've met"),
@@ -83,6 +85,7 @@ pub fn parse(line: [u8]) -> Request fails Refusal {
     "ASK" if rest.is_empty() => :query(:own_requests)
     "ASK" => :command(:ask(parse_list(rest)))
     "UNASK" => alone(:command(:ask([])), rest)
+    "DROPIN" => alone(:command(:drop_in), rest)
     "START" => :command(:start(parse_plan(rest) else fail Refusal.plan))
     "END" => :command(:end_round(rest.to_int() else fail Refusal.round))
     "MATCH" => alone(:command(:run_matching), rest)

@@ -42,7 +42,10 @@ expect parse("UNASK knuth") fails :arguments
 
 test "HELP lists just the commands for each role" {
   (role, verbs) = each(
-    (Role.student, "JOIN ADVISERS ADVISERS ASK ASK UNASK SAY SAY MET RANK RANK UNRANK STATUS QUIT"),
+    (
+      Role.student,
+      "JOIN ADVISERS ADVISERS ASK ASK UNASK DROPIN SAY SAY MET RANK RANK UNRANK STATUS QUIT",
+    ),
     (Role.adviser, "JOIN PLACES ADVISERS ADVISERS SAY SAY MET RANK RANK UNRANK STATUS QUIT"),
     (Role.chair, "ADVISERS ADVISERS START END WHO MATCH RELEASE STATUS QUIT"),
   )

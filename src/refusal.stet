@@ -15,6 +15,7 @@ pub table Refusal | explanation: Str {
   not_started     | "there haven't been any interviews yet"
   nobody          | "no student and adviser who are here need an interview with each other"
   round           | "that isn't the round that's on"
+  wait            | "you can't be given an interview now"
   room            | "you aren't in that room"
   message         | "give the room, and then up to 1000 bytes of printable text"
   away            | "nobody else in that room is here now, so that wasn't sent"

@@ -60,6 +60,8 @@ pub fn Schedule.partner(self, name: Name) -> Name? {
 
 pub fn Schedule.interview_count(self, name: Name) -> Size { @interviews.count_under(name) }
 
+pub fn Schedule.total_interviews(self) -> Size { @interviews.size() / 2 }
+
 pub fn Schedule.latest_round_of(self, name: Name) -> Int? {
   [(_, round)] = @interviews.all().under(name).reversed().limit(1).keys() else return none
   round
@@ -324,4 +326,26 @@ pub fn Schedule.latest_meetings(self, student: Name) -> Map<Name, Int> {
   }
 
   last_met
+}
+
+// ## Dropping in
+
+// Gives a student an interview for the rest of the round that's on, and returns the adviser.
+pub fn Schedule.drop_in(edit self, student: Name, roster: Roster, online: Set<Name>) -> Name
+    fails Refusal {
+  interests = roster.students.get(student)?.interests else fail Refusal.not_joined
+  if not @is_waiting(student, roster, online) { fail Refusal.wait }
+
+  idle = @hosts(roster, online).filter(host => @partner(host.name) is none)
+  adviser = @options(student, interests, idle).first() else fail Refusal.wait
+  @record(Map.of_pairs([(adviser, student)]))
+  adviser
+}
+
+// Whether a round is on, and this student is here and wants an interview, but has none in it.
+fn Schedule.is_waiting(self, student: Name, roster: Roster, online: Set<Name>) -> Bool {
+  @phase is :interviewing(..)
+    and online.has(student)
+    and roster.is_looking(student)
+    and @partner(student) is none
 }

@@ -106,10 +106,12 @@ fn run(caller: Caller, request: Request, directory: Directory) -> Text {
 
   // Only the chair starts or ends a round, runs a matching, or releases a student.
   claim before commands.run(_, _, sent, _, _) {
-    caller.role is :chair or sent is :join(_) | :set_places(_) | :rank(_) | :ask(_)
+    caller.role is :chair
+      or sent is :join(_) | :set_places(_) | :rank(_) | :ask(_)
+      or (caller.role is :student and sent is :drop_in)
   }
 
-  // A shutdown sends people away, so a round that was planned then would leave them out.
+  // A shutdown sends people away, so interviews that were given out then would leave them out.
   claim before saved_state.Database.change {
     request is :command(:join(_) | :set_places(_) | :rank(_) | :ask(_))
       or last listener.is_stopping returned false
@@ -130,7 +132,8 @@ fn run(caller: Caller, request: Request, directory: Directory) -> Text {
 
   match request {
     :command(command) => {
-      if caller.role is :chair and listener.is_stopping() { fail Refusal.stopping }
+      is_barred_in_shutdown = caller.role is :chair or command is :drop_in
+      if is_barred_in_shutdown and listener.is_stopping() { fail Refusal.stopping }
       online = hub.online()
       database.change(rules.no_caller(), (state, _) => {
         // What's saved is just what the command made of the state, and nothing if it's refused.

@@ -1,4 +1,4 @@
-// The background task that announces each new stage or release, and ends each round on time.
+// The background task that announces each new stage, release or DROPIN, and ends rounds on time.
 import error
 import tasks
 import server/listener
