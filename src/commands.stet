@@ -102,7 +102,12 @@ pub fn run(
     :set_places(places) => state.roster.set_places(caller.name, places)
     :rank(names) => state.rankings.submit(caller, names, state.schedule)
     :ask(names) => state.requests.submit(caller, names, state.schedule.round, state.roster, roles)
-    :drop_in => _ = state.schedule.drop_in(caller.name, state.roster, online)
+    :drop_in => {
+      adviser = state.schedule.drop_in(caller.name, state.roster, online)
+      state.requests.backdate(caller.name, state.schedule.round)
+      state.rankings.backdate(caller.name, state.schedule.round)
+      state.rankings.backdate(adviser, state.schedule.round)
+    }
     :start(plan) => state.schedule.start(plan, state.roster, online, state.requests)
     :end_round(round) => state.schedule.end_round(round, state.roster, online, state.requests)
     :run_matching => {

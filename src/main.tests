@@ -1429,6 +1429,7 @@ test "a latecomer drops in, and the interview counts like any other, even after 
     expect send("bob", "ASK liskov") == "OK\n"
     expect send("chair", "STATUS") == "* ROUND 2 599s\nOK\n"
     expect send("bob", "DROPIN") == "OK\n* INTERVIEW 2 599s liskov: systems\n"
+    expect send("bob", "ASK") == "- liskov done\nOK\n"
 
     expect send("chair", "END 2") == "OK\n{chairs_ranking_notice}"
     expect send("cy", "DROPIN") == ranking_notice + Refusal.wait.line()
@@ -1486,5 +1487,64 @@ test "during a shutdown, DROPIN is refused for the sender's role, and then for t
       },
     )
     expect reply.starts_with(refusal.line())
+  })
+}
+
+test "requests play no part in a DROPIN, and two who have met don't meet again" {
+  with_all_seven(() => {
+    join_with_logic(["ada", "hopper"])
+    _ = send("knuth", "JOIN algorithms")
+    _ = send("liskov", "JOIN systems")
+    _ = send("chair", "START 3 10")
+    _ = send("bob", "JOIN systems\nASK knuth\nDROPIN")
+    expect partners(["ada", "bob"]) == "hopper liskov"
+    expect send("bob", "ASK") == "- knuth waiting\nOK\n"
+
+    for name in ["bob", "hopper"] { quit(name) }
+    _ = send("chair", "END 1")
+    expect partners(["ada"]) == "knuth"
+    _ = log_in("bob")
+    expect send("bob", "DROPIN") == Refusal.wait.line()
+    _ = log_in("hopper")
+    expect send("bob", "DROPIN") == "OK\n* INTERVIEW 2 600s hopper: logic\n"
+  })
+}
+
+test "a DROPIN makes a request done and both rankings due, unless they're sent after it" {
+  is_sent_first = each(true, false)
+  with_all_seven(() => {
+    begin_with_knuth_idle()
+    join_with_logic(["bob"])
+    if not is_sent_first { _ = send("bob", "DROPIN") }
+    expect send("bob", "ASK knuth hopper") == "OK\n"
+    for name in ["ada", "bob", "hopper", "knuth"] { expect send(name, "UNRANK").ends_with("OK\n") }
+    expect send("bob", "DROPIN").starts_with(if is_sent_first { "OK\n" } else { "ERR wait:" })
+
+    crash_and_log_in()
+    (state, due) = if is_sent_first { ("done", " ranking=due") } else { ("waiting", "") }
+    expect send("bob", "ASK") == "- knuth {state}\n- hopper waiting\nOK\n"
+    expect send("chair", "WHO") == """
+      - hopper adviser here interviews=1 places=1 free=1
+      - knuth adviser here interviews=1{due} places=1 free=1
+      - ada student here interviews=1
+      - bob student here interviews=1{due}
+      OK
+
+      """
+  })
+}
+
+test "a DROPIN leaves a request that was done done, and one for an earlier partner waiting" {
+  (is_asked_first, state) = each((true, "done"), (false, "waiting"))
+  with_all_seven(() => {
+    join_with_logic(["ada", "bob", "hopper", "knuth"])
+    _ = send("knuth", "PLACES 0")
+    _ = send("ada", "ASK hopper knuth")
+    _ = send("chair", "START 2 10")
+    if not is_asked_first { _ = send("ada", "ASK hopper knuth") }
+    _ = send("chair", "END 1")
+    _ = send("knuth", "PLACES 1")
+    _ = send("ada", "DROPIN")
+    expect send("ada", "ASK") == "- hopper {state}\n- knuth done\nOK\n"
   })
 }

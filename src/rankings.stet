@@ -10,7 +10,7 @@ import ./schedule { Schedule }
 
 data Ranking {
   names: List<Name>,  // Best first.
-  round: Size,        // The latest round when it was sent.
+  round: Size,        // Its owner's interviews in later rounds began after it was sent.
 }
 
 pub type Rankings { lists: store.Table<Name, Ranking> = store.Table() }
@@ -41,6 +41,12 @@ pub fn Rankings.submit(edit self, caller: Caller, names: [Name], schedule: Sched
   @lists.put(caller.name, Ranking { names: copy names, round: schedule.round })
 }
 
+// Someone has begun an interview partway through `round`, so a list that they sent earlier in that
+// round now counts as sent before it.
+pub fn Rankings.backdate(edit self, name: Name, round: Size) {
+  _ = @lists.update(name, list => { list.round = min(list.round, round - 1) })
+}
+
 // This takes a Caller and not a name, so a list is only given to whoever showed its owner's token.
 pub fn Rankings.own_list(self, caller: Caller) -> List<Name> {
   claim result == (@saved_list(caller.name) else [])
@@ -48,7 +54,7 @@ pub fn Rankings.own_list(self, caller: Caller) -> List<Name> {
   @list_of(caller.name)
 }
 
-// The latest round when this person sent their list, if they have.
+// The round in which this person's list counts as sent, if they've sent one.
 pub fn Rankings.round_sent(self, name: Name) -> Size? { @lists.get(name)?.round }
 
 fn Rankings.list_of(self, name: Name) -> List<Name> { @lists.get(name)?.names else [] }

@@ -6,10 +6,10 @@ import ./refusal { Refusal }
 import ./roster { Roster }
 import ./schedule { Schedule }
 
-// Which requests are done follows from the interviews, so a round never has to write here.
+// Which requests are done follows from the interviews, so planning a round never writes here.
 data RequestList {
   advisers: List<Name>,  // Most wanted first.
-  round: Size,           // The latest round when it was sent.
+  round: Size,           // The student's interviews in later rounds began after it was sent.
 }
 
 pub type Requests { lists: store.Table<Name, RequestList> = store.Table() }
@@ -60,6 +60,12 @@ pub fn Requests.submit(
 
   if Set.of(advisers).size < advisers.size { fail Refusal.repeated }
   @lists.put(caller.name, RequestList { advisers, round })
+}
+
+// A student has begun an interview partway through `round`, so a list that they sent earlier in
+// that round now counts as sent before it.
+pub fn Requests.backdate(edit self, student: Name, round: Size) {
+  _ = @lists.update(student, list => { list.round = min(list.round, round - 1) })
 }
 
 pub data Request { adviser: Name, is_done: Bool }
