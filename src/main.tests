@@ -1548,3 +1548,17 @@ test "a DROPIN leaves a request that was done done, and one for an earlier partn
     expect send("ada", "ASK") == "- hopper {state}\n- knuth done\nOK\n"
   })
 }
+
+test "a DROPIN can't pass a waiting student who has had fewer interviews" {
+  with_all_seven(() => {
+    join_with_logic(["bob", "ada", "cy", "hopper"])
+    _ = send("chair", "START 3 10\nEND 1")
+    join_with_logic(["knuth", "liskov"])
+    expect partners(["ada", "bob", "cy"]) == "hopper - -"
+
+    // Bob has had one interview, and cy none.
+    expect send("bob", "DROPIN") == Refusal.wait.line()
+    expect send("cy", each("DROPIN", "QUIT")).starts_with("OK\n")
+    expect send("bob", "DROPIN").starts_with("OK\n")
+  })
+}

@@ -337,7 +337,8 @@ pub fn Schedule.drop_in(edit self, student: Name, roster: Roster, online: Set<Na
   if not @is_waiting(student, roster, online) { fail Refusal.wait }
 
   idle = @hosts(roster, online).filter(host => @partner(host.name) is none)
-  adviser = @options(student, interests, idle).first() else fail Refusal.wait
+  available = @options(student, interests, idle)
+  adviser = @fair_options(student, available, roster, online).first() else fail Refusal.wait
   @record(Map.of_pairs([(adviser, student)]))
   adviser
 }
@@ -348,4 +349,23 @@ fn Schedule.is_waiting(self, student: Name, roster: Roster, online: Set<Name>) -
     and online.has(student)
     and roster.is_looking(student)
     and @partner(student) is none
+}
+
+// Leaves out each adviser who could see a waiting student who has had fewer interviews.
+fn Schedule.fair_options(
+  self,
+  student: Name,
+  take advisers: List<Name>,
+  roster: Roster,
+  online: Set<Name>,
+) -> List<Name> {
+  turns = @interview_count(student)
+  for other in roster.students.all().keys() {
+    if advisers.is_empty() { break }
+    if not @is_waiting(other, roster, online) or @interview_count(other) >= turns { continue }
+    last_met = @latest_meetings(other)
+    advisers.retain(adviser => last_met.get(adviser) is some(round) and round > @round_at_matching)
+  }
+
+  advisers
 }

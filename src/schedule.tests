@@ -65,3 +65,26 @@ test "after a matching, people may meet again, but new faces come first" {
   schedule.end_round(2, roster, here, Requests())
   expect schedule.partner("a") == name_of("x")
 }
+
+test "a drop-in passes over just the advisers who could see someone with fewer interviews" {
+  roster = roster_of(["a logic", "b", "c"], ["v", "w", "x logic", "y"])
+  var schedule = Schedule()
+  schedule.start(plan_of(9), roster, Set.of(names("a v")), Requests())
+  for pair in ["a w", "b y", "c v"] {
+    schedule.end_round(schedule.round, roster, Set.of(names(pair)), Requests())
+  }
+
+  // Student a has had two interviews, and b one, which was with y.
+  expect schedule.drop_in("a", roster, Set.of(names("a b c x"))) fails :wait
+  (here, adviser) = each(("a b c x y", "y"), ("a c x y", "x"))
+  expect schedule.drop_in("a", roster, Set.of(names(here))) == name_of(adviser)
+}
+
+test "between students with equally few interviews, whoever drops in first gets the adviser" {
+  roster = roster_of(["a", "b", "c"], ["x", "y"])
+  here = Set.of(names("a b c x y"))
+  var schedule = Schedule()
+  schedule.start(plan_of(1), roster, Set.of(names("a x")), Requests())
+  expect schedule.drop_in("c", roster, here) == name_of("y")
+  expect schedule.drop_in("b", roster, here) fails :wait
+}
