@@ -2,9 +2,10 @@
 // was asked for. The proofs cover the algorithms, and this covers the code around them.
 import random
 import ./directory
-import ./people { Places }
+import ./people { Interests, Places }
 import ./requests { Request, Requests }
 import ./schedule { Plan }
+import ./views
 
 const students: List<Name> = ["a", "b", "c", "d", "e"]
 const advisers: List<Name> = ["x", "y", "z"]
@@ -19,6 +20,11 @@ data Diary {
   releases: Int = 0,
   requests: Map<Name, List<Request>> = Map(),
   swayed_rounds: Int = 0,  // Those that requests made a difference to.
+  topics: Map<Name, Interests> = Map(),
+  partners: Map<Name, Name> = Map(),  // In the round that's on, for both sides.
+  unranked: Set<Name> = Set(),        // Those with an interview since they last sent a list.
+  drop_ins: Int = 0,
+  held_back: Int = 0,  // How often a DROPIN had to leave an adviser for someone else.
 }
 
 fn Diary.free_places(self, adviser: Name) -> Int {
@@ -107,6 +113,17 @@ fn check_round(edit diary: Diary, state: State, online: Set<Name>) {
     }
   }
 
+  diary.partners = Map()
+  note_interviews(edit diary, pairs)
+}
+
+fn note_interviews(edit diary: Diary, pairs: [(Name, Name)]) {
+  for (student, adviser) in pairs {
+    diary.partners[student] = adviser
+    diary.partners[adviser] = student
+    diary.unranked.extend([student, adviser])
+  }
+
   diary.interviews.extend(pairs)
   diary.recent.extend(pairs)
   for student, edit list in diary.requests {
@@ -140,6 +157,51 @@ fn random_ask(edit rng: random.Rng, edit diary: Diary, edit state: State) {
   roles = Map.of(advisers, name => (name, Role.adviser))
   run(edit state, caller, :ask(list.map(name => some(name))), Set(), roles)
   diary.requests[student] = list.map(adviser => Request { adviser, is_done: false })
+}
+
+fn is_available(diary: Diary, online: Set<Name>, student: Name, adviser: Name) -> Bool {
+  is_round_on = not diary.partners.is_empty()
+  is_round_on
+    and could_meet(diary, online, student, adviser)
+    and [student, adviser].all(name => not diary.partners.has(name))
+}
+
+// The adviser whom DROPIN should give this student, if any.
+fn expected_adviser(edit diary: Diary, online: Set<Name>, student: Name) -> Name? {
+  needier = students.filter(other => {
+    diary.joined.has(other) and diary.priority(other).0 < diary.priority(student).0
+  })
+
+  available = advisers.filter(name => is_available(diary, online, student, name))
+  fair =
+    available.filter(name => not needier.any(other => is_available(diary, online, other, name)))
+  diary.held_back += Int(fair != available)
+  fair.min_by(name => {
+    shared_topics = diary.topics[name].count(topic => diary.topics[student].has(topic))
+    given = diary.interviews.count(pair => pair.1 == name)
+    (diary.interviews.has((student, name)), -shared_topics, given, name[..])
+  })
+}
+
+// A student who has joined sends DROPIN.
+fn random_drop_in(edit rng: random.Rng, edit diary: Diary, edit state: State, online: Set<Name>) {
+  student = copy (rng.choice(students.filter(name => diary.joined.has(name))) else return)
+  caller = directory.caller_for_test(student, :student)
+  if expected_adviser(edit diary, online, student) is some(adviser) {
+    run(edit state, caller, :drop_in, online, Map())
+    note_interviews(edit diary, [(student, adviser)])
+    diary.drop_ins += 1
+  } else {
+    expect run(edit state, caller, :drop_in, online, Map()) fails :wait
+  }
+
+  roles = Map.of(diary.joined, name => (name, role_of(name)))
+  who = views.answer(state, directory.caller_for_test("chair", :chair), :who, online, roles)
+  for name in diary.joined {
+    expect state.schedule.partner(name) == diary.partners.get(name)
+    is_due = who.lines().any(line => line.starts_with("- {name} ") and line.contains("ranking=due"))
+    expect is_due == (diary.unranked.has(name) and state.roster.is_looking(name))
+  }
 }
 
 fn role_of(name: Name) -> Role {
@@ -177,6 +239,7 @@ fn play_year(seed: u64) -> Diary {
     }
 
     if rng.below(6) == 0 { random_ask(edit rng, edit diary, edit state) }
+    if rng.below(2) == 0 { random_drop_in(edit rng, edit diary, edit state, online) }
     (name, command) = random_step(edit rng, diary, state)
     caller = directory.caller_for_test(name, role_of(name))
     var draft = copy state, unasked = State { ..copy state, requests: Requests() }
@@ -190,12 +253,19 @@ fn play_year(seed: u64) -> Diary {
     is_new_round = draft.schedule.round > state.schedule.round
     state = draft
     match command {
-      :join(_) => diary.joined.push_unique(name)
+      :join(topics) => {
+        diary.joined.push_unique(name)
+        diary.topics[name] = topics
+      }
       :set_places(places) => diary.places[name] = places
-      :rank(list) => diary.lists[name] = list
+      :rank(list) => {
+        diary.lists[name] = list
+        diary.unranked.swap_remove(name)
+      }
       :run_matching => check_matching(edit diary, state, roles)
       :release(student) => check_release(edit diary, student else panic("it's named"), roles, none)
-      :ask(_) | :drop_in | :start(_) | :end_round(_) => {}
+      :end_round(_) => diary.partners = Map()
+      :ask(_) | :drop_in | :start(_) => {}
     }
 
     if is_new_round or command is :run_matching { check_round(edit diary, state, online) }
@@ -218,6 +288,11 @@ test "the random years get far enough to match people, and to release some" {
   years = List.filled_by(20, seed => play_year(u64(seed)))
   expect years.sum(year => year.matches.size) >= 40 and years.sum(year => year.releases) >= 10
   expect years.sum(year => year.swayed_rounds) >= 10
+}
+
+test "the random years have drop-ins, and some that have to give way" {
+  years = List.filled_by(60, seed => play_year(u64(seed)))
+  expect years.sum(year => year.drop_ins) >= 50 and years.sum(year => year.held_back) >= 10
 }
 
 test "a MATCH that comes too early is refused before anyone's list is tried" {

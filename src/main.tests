@@ -1562,3 +1562,56 @@ test "a DROPIN can't pass a waiting student who has had fewer interviews" {
     expect send("bob", "DROPIN").starts_with("OK\n")
   })
 }
+
+test "when two students drop in at once, one gets the idle adviser, who is told once" {
+  with_all_seven(() => {
+    begin_with_knuth_idle()
+    join_with_logic(["bob", "cy"])
+    replies = simulate(only: [], () => tasks.map(["bob", "cy"], name => send(name, "DROPIN")))
+
+    expect replies.sorted() == [Refusal.wait.line(), "OK\n* INTERVIEW 1 599s knuth: algorithms\n"]
+    winner = if replies[0].starts_with("OK") { "bob" } else { "cy" }
+    expect receive("knuth") == "* INTERVIEW 1 599s {winner}: logic\n"
+    expect_no_notices()
+  })
+}
+
+test "a DROPIN that races with the end of the round counts for the next one, or comes too late" {
+  with_all_seven(() => {
+    begin_with_knuth_idle()
+    _ = send("bob", "JOIN algorithms")
+    lines = [("bob", "DROPIN"), ("chair", "END 1")]
+    replies = simulate(only: [], () => tasks.map(lines, ((name, line)) => send(name, line)))
+
+    expect partners(["ada", "bob"]) == "knuth hopper"
+    first = if replies[0].contains("OK\n") { "- knuth: algorithms\n" } else { "" }
+    expect send("bob", "MET") == "{first}- hopper: logic\nOK\n"
+  })
+}
+
+test "a DROPIN that can't be saved isn't announced" {
+  with_all_seven(() => {
+    begin_with_knuth_idle()
+    join_with_logic(["bob"])
+    set_disk_fault(:full)
+    expect send("bob", "DROPIN") == "ERR down: that wasn't saved\n"
+    set_disk_fault(:ok)
+    expect_no_notices()
+    expect partners(["bob", "knuth"]) == "- -"
+  })
+}
+
+test "whatever fails, a DROPIN is saved whole or not at all, and one that was confirmed is kept" {
+  with_all_seven(() => {
+    begin_with_knuth_idle()
+    _ = send("bob", "JOIN logic\nASK knuth")
+    heard = simulate(() => send("bob", "DROPIN") + receive("knuth"))
+
+    _ = send("laptop", "LOGIN token-of-the-person-bob")
+    _ = send("desktop", "LOGIN token-of-the-person-knuth")
+    shown = send("laptop", "MET\nASK") + send("desktop", "MET")
+    was_told = heard.contains("OK") or heard.contains("bob")
+    expect shown == "- knuth: algorithms\nOK\n- knuth done\nOK\n- bob: logic\nOK\n"
+      or (shown == "OK\n- knuth waiting\nOK\nOK\n" and not was_told)
+  })
+}
