@@ -3,8 +3,8 @@
 
 Names and topics are as long as they may be, and each student asks for five advisers. The relay is
 killed between the ranking and the matching, and at the end half of the advisers leave. Then on new
-data, all ask for the same five. PROGRAM and PORT come from the test runner, and the one argument is
-the number of rounds.
+data, all ask for the same five, and on new data again, all drop in at once. PROGRAM and PORT come
+from the test runner, and the one argument is the number of rounds.
 """
 import os
 import random
@@ -36,6 +36,9 @@ class Client:
     def ask(self, command, expected="OK"):
         """Returns the items of the reply, and keeps any notices that came before its end."""
         self.socket.sendall(f"{command}\n".encode())
+        return self.read_reply(command, expected)
+
+    def read_reply(self, command, expected):
         items = []
         for line in self.input:
             if line.startswith("* "):
@@ -44,6 +47,7 @@ class Client:
                 items.append(line[2:-1])
             else:
                 assert line.startswith(expected), f"{command[:40]} gave {line}"
+                self.was_accepted = line.startswith("OK")
                 return items
         raise AssertionError(f"{command[:40]} got no reply")
 
@@ -136,6 +140,32 @@ def ask_for_the_same_five(clients):
     assert [words[3].rstrip(":") for words in notices[:5]] == wanted
 
 
+def partner_of(client):
+    words = client.status()[-1].split()
+    return words[3].rstrip(":") if words[0] == "INTERVIEW" else None
+
+
+def drop_in_at_once(clients):
+    """All but one of the advisers join after the round has begun. Returns everyone's partner."""
+    for name in STUDENTS + ADVISERS:
+        clients[name].ask("JOIN " + ", ".join(rng.sample(TOPICS, 10)))
+        if name == ADVISERS[0]:
+            clients["chair"].ask("START 1 10")
+
+    began = time.monotonic()
+    for name in STUDENTS:
+        clients[name].socket.sendall(b"DROPIN\n")
+    for name in STUDENTS:
+        clients[name].read_reply("DROPIN", ("OK", "ERR wait"))
+    slowest["DROPIN by all"] = round(time.monotonic() - began, 3)
+
+    accepted = [name for name in STUDENTS if clients[name].was_accepted]
+    partners = {name: partner_of(client) for name, client in clients.items()}
+    assert sorted(partners[name] for name in ADVISERS) == sorted([STUDENTS[0], *accepted])
+    assert all(partners[other] == name for name, other in partners.items() if other)
+    return partners
+
+
 def check_matching(clients, lists):
     """Those with no client have left the department."""
     timed(clients["chair"], "MATCH")
@@ -212,6 +242,15 @@ try:
 
     start(ROLES, data="new-data")
     ask_for_the_same_five({name: Client(name) for name in ROLES})
+    relays[-1].kill()
+    relays[-1].wait()
+
+    start(ROLES, data="drop-in-data")
+    paired = drop_in_at_once({name: Client(name) for name in ROLES})
+    relays[-1].kill()
+    relays[-1].wait()
+    start(ROLES, data="drop-in-data")
+    assert {name: partner_of(Client(name)) for name in ROLES} == paired
     print("slowest, in seconds:", slowest)
 finally:
     for each in relays:
