@@ -56,6 +56,8 @@ pub fn run(
   claim every name: Name {
     if name == caller.name and command is :ask(names) and succeeds {
       state.requests.holds(name, names, state.schedule.round)
+    } else if name == caller.name and command is :drop_in and succeeds {
+      state.requests.is_backdated(old state.requests, name, state.schedule.round)
     } else {
       state.requests.is_same_for(old state.requests, name)
     }
@@ -85,6 +87,39 @@ pub fn run(
     }
 
     state.schedule.is_next_round(before, state.roster, online)
+  }
+
+  // DROPIN is accepted just when there's an idle adviser whom it's fair to give the sender, and
+  // adds just that interview.
+  claim if command is :drop_in {
+    succeeds == any adviser: Name {
+      (old state).schedule.may_drop_in(state.roster, online, caller.name, adviser)
+    }
+  }
+
+  claim if command is :drop_in and succeeds {
+    state.schedule.partner(caller.name) is some(adviser)
+      and (old state).schedule.may_drop_in(state.roster, online, caller.name, adviser)
+      and state.schedule.pairs_just(old state.schedule, caller.name, adviser)
+  }
+
+  // No list that either of the two has already sent counts as sent after their interview began.
+  claim every name: Name {
+    if command is :drop_in
+        and succeeds
+        and state.rankings.round_sent(name) is some(sent)
+        and (name == caller.name or state.schedule.is_meeting(caller.name, name)) {
+      sent < state.schedule.round
+    }
+  }
+
+  // No command takes away or changes an interview that has begun.
+  claim every name: Name {
+    every round: Int {
+      if (old state).schedule.partner_in(name, round) is some(other) {
+        state.schedule.partner_in(name, round) == other
+      }
+    }
   }
 
   // START begins the series that was asked for, and MATCH another like it for those left unmatched.

@@ -148,3 +148,61 @@ pub spec fn Schedule.is_mutual(self) -> Bool {
     }
   }
 }
+
+// ## Dropping in
+
+// A round is on, and these two could meet, and neither has an interview in it.
+spec fn Schedule.could_meet_now(
+  self,
+  roster: Roster,
+  online: Set<Name>,
+  student: Name,
+  adviser: Name,
+) -> Bool {
+  @phase is :interviewing(..)
+    and @could_meet(roster, online, student, adviser)
+    and not @has_interview(student, @round)
+    and not @has_interview(adviser, @round)
+}
+
+// This student could see this adviser now, and nobody who has had fewer interviews could.
+pub spec fn Schedule.may_drop_in(
+  self,
+  roster: Roster,
+  online: Set<Name>,
+  student: Name,
+  adviser: Name,
+) -> Bool {
+  @could_meet_now(roster, online, student, adviser) and every other: Name {
+    if @could_meet_now(roster, online, other, adviser) { @turns(student) <= @turns(other) }
+  }
+}
+
+// If `student` got this adviser, they'd pass `other`, who is waiting and has had fewer interviews.
+spec fn Schedule.would_pass(
+  self,
+  roster: Roster,
+  online: Set<Name>,
+  student: Name,
+  other: Name,
+  adviser: Name,
+) -> Bool {
+  @phase is :interviewing(..)
+    and is_seeking(roster, online, other)
+    and not @has_interview(other, @round)
+    and not @has_met_since_matching(other, adviser)
+    and @turns(other) < @turns(student)
+}
+
+// This schedule is `before` with these two together in this round, and with nothing else changed.
+pub spec fn Schedule.pairs_just(self, before: Schedule, student: Name, adviser: Name) -> Bool {
+  identical(self, Schedule { ..before, interviews: @interviews })
+    and @partner_in(student, @round) == adviser
+    and @partner_in(adviser, @round) == student
+    and every name: Name {
+      every round: Int {
+        @partner_in(name, round) == before.partner_in(name, round)
+          or (round == @round and (name == student or name == adviser))
+      }
+    }
+}

@@ -94,6 +94,10 @@ pub fn commands_hide_lists(
   spec were_alike = look_alike(a, b, viewer)
   first = refusal_of(edit a, sender, command, online, roles)
   second = refusal_of(edit b, sender, command, online, roles)
+  prove if were_alike { first == second }
+  prove if were_alike { identical(a.schedule, b.schedule) }
+  prove if were_alike { identical(a.requests, b.requests) }
+  prove if were_alike { a.rankings.looks_like(b.rankings, viewer) }
   proof_only(not were_alike or (first == second and look_alike(a, b, viewer)))
 }
 

@@ -44,6 +44,15 @@ pub fn Rankings.submit(edit self, caller: Caller, names: [Name], schedule: Sched
 // Someone has begun an interview partway through `round`, so a list that they sent earlier in that
 // round now counts as sent before it.
 pub fn Rankings.backdate(edit self, name: Name, round: Size) {
+  claim every other: Name {
+    @saved_list(other) == (old self).saved_list(other)
+      and if other == name and (old self).round_sent(name) is some(sent) {
+        @round_sent(name) == min(sent, round - 1)
+      } else {
+        @round_sent(other) == (old self).round_sent(other)
+      }
+  }
+
   _ = @lists.update(name, list => { list.round = min(list.round, round - 1) })
 }
 

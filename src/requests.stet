@@ -30,6 +30,14 @@ pub spec fn Requests.is_same_for(self, other: Requests, student: Name) -> Bool {
   @lists.row(student) == other.lists.row(student)
 }
 
+// This student's list is as it was in `before`, but counts as sent before this round.
+pub spec fn Requests.is_backdated(self, before: Requests, student: Name, round: Int) -> Bool {
+  sent = before.lists.row(student) else return @lists.row(student) is none
+  @lists.row(student) is some(list)
+    and list.advisers == sent.advisers
+    and list.round == min(sent.round, round - 1)
+}
+
 // Replaces the caller's list. `round` is the latest one, and a none is a word that wasn't a name.
 pub fn Requests.submit(
   edit self,

@@ -333,6 +333,14 @@ pub fn Schedule.latest_meetings(self, student: Name) -> Map<Name, Int> {
 // Gives a student an interview for the rest of the round that's on, and returns the adviser.
 pub fn Schedule.drop_in(edit self, student: Name, roster: Roster, online: Set<Name>) -> Name
     fails Refusal {
+  claim succeeds == any adviser: Name { (old self).may_drop_in(roster, online, student, adviser) }
+  claim if succeeds {
+    (old self).may_drop_in(roster, online, student, result)
+      and @pairs_just(old self, student, result)
+  } else {
+    identical(self, old self)
+  }
+
   interests = roster.students.get(student)?.interests else fail Refusal.not_joined
   if not @is_waiting(student, roster, online) { fail Refusal.wait }
 
@@ -359,8 +367,21 @@ fn Schedule.fair_options(
   roster: Roster,
   online: Set<Name>,
 ) -> List<Name> {
+  claim every adviser: Name {
+    result.has(adviser)
+      == ((old advisers).has(adviser)
+        and every other: Name { not @would_pass(roster, online, student, other, adviser) })
+  }
+
   turns = @interview_count(student)
-  for other in roster.students.all().keys() {
+  others = roster.students.all().keys()
+  for at, other in others {
+    invariant every adviser: Name {
+      advisers.has(adviser)
+        == ((old advisers).has(adviser)
+          and every i in 0..at { not @would_pass(roster, online, student, others[i], adviser) })
+    }
+
     if advisers.is_empty() { break }
     if not @is_waiting(other, roster, online) or @interview_count(other) >= turns { continue }
     last_met = @latest_meetings(other)
