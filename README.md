@@ -1,6 +1,6 @@
 # Finding a Thesis Adviser
 
-A relay that pairs a department's thesis students with advisers. Everyone dials in over TCP with their research interests, and the relay runs rounds of short private interviews, in which the students who have had the fewest go first. Students can browse the advisers, and ask to meet some. Both sides then rank the people they met. The relay runs deferred acceptance, opens a final room for each adviser and their students, and starts more interviews for anyone who's unmatched.
+A relay that pairs a department's thesis students with advisers. Everyone dials in over TCP with their research interests, and the relay runs rounds of short private interviews, in which the students who have had the fewest go first. Students can browse the advisers, ask to meet some, and drop in on one who's idle. Both sides then rank the people they met. The relay runs deferred acceptance, opens a final room for each adviser and their students, and starts more interviews for anyone who's unmatched.
 
 ## Running it
 Build it with `stet release`, which writes out/main. List the department in a file, with a name, a role (1 student, 2 adviser, 3 chair) and a token on each line, and give each person their token:
@@ -50,6 +50,7 @@ A command is one line of UTF-8. Its reply is any number of items, which begin wi
 | | `MET` | Lists whom you've met |
 | | `RANK name name…` | Replaces your list, best first. `RANK` alone shows it, and `UNRANK` empties it |
 | Students | `ASK name name…` | Replaces your private requests to meet up to five advisers, most wanted first. `ASK` alone shows each as `done`, `left`, `full` or `waiting`, and `UNASK` empties the list |
+| | `DROPIN` | Begins an interview with an idle adviser for the rest of this round, if you have none in it. It gets `ERR wait` if you can't be given one now |
 | Advisers | `PLACES n` | Sets how many students you can take in all. It starts at 1 |
 | The chair | `START rounds minutes` | Starts a series of rounds, which then run by the clock |
 | | `END round` | Ends that round early |
@@ -68,7 +69,9 @@ A command is one line of UTF-8. Its reply is any number of items, which begin wi
 
 Requests decide whom a student sees in a round, but never who gets an interview in it. Everyone's first requests are tried before anyone's second, in the order of their turns, and one waits if granting it would cost another student their interview. A request is done once an interview between the two begins after it was sent.
 
-There's room for 1,000 students and 200 advisers. If all of them meet and rank each other, planning a round takes about 0.1 s, a matching 0.5 s, and the relay 150 to 230 MB at its peak. To let them all in at once, allow it 2,048 open files and 1 GB, since it keeps room for each to fall behind.
+DROPIN chooses among the advisers who are online, have a free place and no interview in this round, and haven't met you since the last matching. It prefers one you've never met, then the most shared topics, then the fewest interviews given, and then goes by name. Requests play no part. To keep turns fair, it passes over an adviser whom a student with fewer interviews than you could drop in on now. The interview then counts like any other.
+
+There's room for 1,000 students and 200 advisers. If all of them meet and rank each other, planning a round takes about 0.1 s, a matching 0.5 s, a DROPIN up to 0.04 s, and the relay 150 to 230 MB at its peak. To let them all in at once, allow it 2,048 open files and 1 GB, since it keeps room for each to fall behind.
 
 ## What's proved
 - **Each matching is stable,** from the saved lists to the saved matches. Among the unmatched students and the advisers who have joined and are in the people file, no two who listed each other would both prefer each other to what they got in it. An adviser's earlier matches aren't reopened.
@@ -80,15 +83,16 @@ There's room for 1,000 students and 200 advisers. If all of them meet and rank e
 - **Rankings stay private.** If two years differ only in what other people's lists say, I get the same text from STATUS, ADVISERS, ASK, MET, RANK, WHO and HELP, and the same announcements. Every command has the same answer and every room the same audience. That goes on through any matching that pairs the same people. It also covers commands and notices that are added later, since no other code that makes a reply or a notice is given the lists. It leaves out who is matched, whether and in which round a list was sent, and the checks that the store runs on each save, which are given everything but read no list. It also leaves out how long a reply takes. A MATCH that's refused never tries the lists, but the time that an accepted one takes depends on them, and the chair can measure it. Putting those texts on the wire, in order, is only tested.
 - **Requests cost nobody a turn.** Whatever anyone has asked for, the same students get an interview in the round that's being planned, and its turns are fair, as below. Requests don't change what any command does to the matches or the rankings. Which requests are granted, and whom the other students then see, are only tested, against a slow model of the rules.
 - **Requests stay private.** If two years differ only in other people's requests, or in whether they have any, I get the same replies and announcements. Every command has the same answer, and apart from the requests, what it saves can differ only in who interviews whom. As with rankings, that covers later commands and notices, and leaves out the store's checks, the wire and how long a reply takes.
-- **Requests only change when their owner sends new ones,** and are then just what was sent. Once it's run, ASK is accepted exactly when a student who has joined names up to five different advisers who have joined and haven't left, and it saves nothing else. A request is done exactly when the two have an interview in a round that began after it was sent. How ASK shows the states is only tested.
+- **Requests only change when their owner sends new ones,** and are then just what was sent. Once it's run, ASK is accepted exactly when a student who has joined names up to five different advisers who have joined and haven't left, and it saves nothing else. A request is done exactly when the two have an interview that began after it was sent, with a round or by DROPIN. How ASK shows the states is only tested.
 - **Rooms are private.** I can speak in just the interview or the final room that I'm in, and SAY hands the message to nobody but the members of the room that I named. Whoever I'm interviewing is interviewing me. That an outbox goes to its owner's connection, and that the message arrives, are only tested.
-- **Turns are fair,** from the saved interviews and the hub's list of who is online. An unmatched student sits out only if every adviser whom they could see is busy with a student who has had fewer interviews, or as many and joined first. They could see one who is online, has a free place, and hasn't met them since the last matching. Starting from an empty data folder, each student is put after all who joined earlier, and no save moves them. Nobody is booked twice in a round, and ending one begins the next, until the series has had its rounds or no pair is left. The hub's list has nobody who was cut off, and no round is planned from it during a shutdown.
+- **Turns are fair,** from the saved interviews and the hub's list of who is online. When a round is planned, an unmatched student sits out only if every adviser whom they could see is busy with a student who has had fewer interviews, or as many and joined first. They could see one who is online, has a free place, and hasn't met them since the last matching. Starting from an empty data folder, each student is put after all who joined earlier, and no save moves them. Nobody is booked twice in a round, and ending one begins the next, until the series has had its rounds or no pair is left. The hub's list has nobody who was cut off, and no round is planned from it during a shutdown.
+- **DROPIN adds one fair interview.** Only a student's is run, and not during a shutdown. Once it's run, it's accepted exactly when a round is on, the student could see an adviser, neither has an interview in that round, and no student with fewer interviews is sitting out who could see that adviser. It pairs the student with such an adviser, and leaves the other interviews, the round and the series alone. No command takes away or changes an interview that has begun. Which of those advisers is chosen, who is told, and that WHO then shows both rankings as due, are only tested.
 - **Only the chair's START, END, MATCH and RELEASE are run,** and a command gets its OK only after the store has accepted it.
 - **People act only as themselves.** A login gives the token's owner, in their role from the list that was loaded. A line isn't run if its connection had been replaced by the time it was read. A save holds just what its command did, and the clock only ends rounds.
 
 The proofs take the store's word for what its tables do, and don't cover a call that panics.
 
-The rest is only tested. That includes loading the people file and refusing short tokens, parsing commands, that everyone who's connected counts as online, the chair's counts, what ADVISERS lists, the wording of replies and notices, the clock, the choice among equally fair rounds, that a round has as many interviews as possible, and that confirmed requests, rankings, matches and releases survive crashes and power failures. Whoever can read the data folder can read the rankings and the requests.
+The rest is only tested. That includes loading the people file and refusing short tokens, parsing commands, that everyone who's connected counts as online, the chair's counts, what ADVISERS lists, the wording of replies and notices, the clock, the choice among equally fair rounds, that a round has as many interviews as possible, and that confirmed requests, drop-ins, rankings, matches and releases survive crashes and power failures. Whoever can read the data folder can read the rankings and the requests.
 
 ## The code
 - **matching** and **seating** are the two algorithms, with their claims, and **granting** is the part of seating that uses requests. Their lemmas are in src/proofs/.

@@ -52,7 +52,8 @@ pub fn run(
     }
   }
 
-  // The same goes for requests, and sending them changes nothing else.
+  // The same goes for requests, and sending them changes nothing else. A student's DROPIN only
+  // makes theirs count as sent before that interview.
   claim every name: Name {
     if name == caller.name and command is :ask(names) and succeeds {
       state.requests.holds(name, names, state.schedule.round)
