@@ -74,25 +74,43 @@ DROPIN chooses among the advisers who are online, have a free place and no inter
 There's room for 1,000 students and 200 advisers. If all of them meet and rank each other, planning a round takes about 0.1 s, a matching 0.5 s, a DROPIN up to 0.04 s, and the relay 150 to 230 MB at its peak. To let them all in at once, allow it 2,048 open files and 1 GB, since it keeps room for each to fall behind.
 
 ## What's proved
-- **Each matching is stable,** from the saved lists to the saved matches. Among the unmatched students and the advisers who have joined and are in the people file, no two who listed each other would both prefer each other to what they got in it. An adviser's earlier matches aren't reopened.
+The proofs assume that the relay has read the people file and each command correctly, and knows who is online. Those parts are [only tested](#whats-only-tested).
+
+### Matches
+- **Each matching is stable.** No student and adviser in it who listed each other would both prefer each other to what they got in it. It takes in the unmatched students and the free places, of those who have joined and are still in the people file. Earlier matches aren't reopened.
 - **Each student gets the best adviser** that any stable matching of those people would give them. Deferred acceptance always finishes, MATCH saves all of its result, and no other command matches anyone.
-- **The unmatched get more interviews.** Once a series is over, MATCH starts another of the same length, if any of them is online along with an adviser who has a free place.
 - **Nobody is matched with someone who isn't on their saved list.** A list only changes when its owner sends one, and is then just what they sent. A list is valid exactly when it names different people whom they've met.
-- **No adviser exceeds their places over all matchings and releases,** whichever command or timer saves a change. The proof starts from an empty data folder, and the rule is also checked on every save. Only an adviser changes their own places.
-- **A match changes only by the chair's RELEASE of that student.** Once it's run, that's accepted exactly when the people file no longer has both of the two in their roles. It frees that one place, and leaves the other matches, the lists and the rounds alone. Every save is also checked to undo a match only along with its release. That WHO shows the same people as `left`, and who is told of a release, are only tested.
-- **Rankings stay private.** If two years differ only in what other people's lists say, I get the same text from STATUS, ADVISERS, ASK, MET, RANK, WHO and HELP, and the same announcements. Every command has the same answer and every room the same audience. That goes on through any matching that pairs the same people. It also covers commands and notices that are added later, since no other code that makes a reply or a notice is given the lists. It leaves out who is matched, whether and in which round a list was sent, and the checks that the store runs on each save, which are given everything but read no list. It also leaves out how long a reply takes. A MATCH that's refused never tries the lists, but the time that an accepted one takes depends on them, and the chair can measure it. Putting those texts on the wire, in order, is only tested.
-- **Requests cost nobody a turn.** Whatever anyone has asked for, the same students get an interview in the round that's being planned, and its turns are fair, as below. Requests don't change what any command does to the matches or the rankings. Which requests are granted, and whom the other students then see, are only tested, against a slow model of the rules.
-- **Requests stay private.** If two years differ only in other people's requests, or in whether they have any, I get the same replies and announcements. Every command has the same answer, and apart from the requests, what it saves can differ only in who interviews whom. As with rankings, that covers later commands and notices, and leaves out the store's checks, the wire and how long a reply takes.
-- **Requests only change when their owner sends new ones,** and are then just what was sent. Once it's run, ASK is accepted exactly when a student who has joined names up to five different advisers who have joined and haven't left, and it saves nothing else. A request is done exactly when the two have an interview that began after it was sent, with a round or by DROPIN. How ASK shows the states is only tested.
-- **Rooms are private.** I can speak in just the interview or the final room that I'm in, and SAY hands the message to nobody but the members of the room that I named. Whoever I'm interviewing is interviewing me. That an outbox goes to its owner's connection, and that the message arrives, are only tested.
-- **Turns are fair,** from the saved interviews and the hub's list of who is online. When a round is planned, an unmatched student sits out only if every adviser whom they could see is busy with a student who has had fewer interviews, or as many and joined first. They could see one who is online, has a free place, and hasn't met them since the last matching. Starting from an empty data folder, each student is put after all who joined earlier, and no save moves them. Nobody is booked twice in a round, and ending one begins the next, until the series has had its rounds or no pair is left. The hub's list has nobody who was cut off, and no round is planned from it during a shutdown.
-- **DROPIN adds one fair interview.** Only a student's is run, and not during a shutdown. Once it's run, it's accepted exactly when a round is on, the student could see an adviser, neither has an interview in that round, and no student with fewer interviews is sitting out who could see that adviser. It pairs the student with such an adviser, and leaves the other interviews, the round and the series alone. No command takes away or changes an interview that has begun. Which of those advisers is chosen, who is told, and that WHO then shows both rankings as due, are only tested.
-- **Only the chair's START, END, MATCH and RELEASE are run,** and a command gets its OK only after the store has accepted it.
-- **People act only as themselves.** A login gives the token's owner, in their role from the list that was loaded. A line isn't run if its connection had been replaced by the time it was read. A save holds just what its command did, and the clock only ends rounds.
+- **No adviser exceeds their places,** over all matchings and releases since the data folder was new. Only an adviser changes their own places.
+- **A match changes only by the chair's RELEASE of that student.** That's allowed exactly when the people file no longer has both of the two in their roles. It frees that one place, and leaves the other matches, the lists and the rounds alone.
 
-The proofs take the store's word for what its tables do, and don't cover a call that panics.
+### Interviews
+- **Turns are fair.** When a round is planned, an unmatched student who's online sits out only if every adviser whom they could see is busy with a student who has had fewer interviews, or as many and joined first. They could see one who is online, has a free place, and hasn't met them since the last matching. Joining again doesn't change a student's place in line.
+- **Nobody is booked twice in a round,** and no command takes away or changes an interview that has begun. Ending a round begins the next, until the series has had its rounds or no pair is left. None is begun during a shutdown.
+- **The unmatched get more interviews.** MATCH starts another series if any of them is online along with an adviser who has a free place. That it's as long as the last START asked for isn't proved.
+- **Requests never change which students get an interview in the round that's being planned,** and its turns are still fair. They change who has met whom, so they can change who gets one in a later round. They have no part in the rankings or the matching itself. Which requests are granted, and whom the other students see, are only tested.
+- **Requests only change when their owner sends new ones,** and are then just what was sent. ASK is allowed exactly when a student who has joined names up to five different advisers who have joined and haven't left, and it saves nothing else. A request is done exactly when the two have an interview that began after it was sent.
+- **DROPIN adds one fair interview.** It's for students, and is refused during a shutdown. Otherwise it's allowed exactly when the student is sitting out a round, and could see an idle adviser whom no student sitting out with fewer interviews could see. It pairs them with such an adviser, and leaves the other interviews, the round and the series alone. Which of those advisers is chosen is only tested.
 
-The rest is only tested. That includes loading the people file and refusing short tokens, parsing commands, that everyone who's connected counts as online, the chair's counts, what ADVISERS lists, the wording of replies and notices, the clock, the choice among equally fair rounds, that a round has as many interviews as possible, and that confirmed requests, drop-ins, rankings, matches and releases survive crashes and power failures. Whoever can read the data folder can read the rankings and the requests.
+### Privacy
+- **Rankings stay private.** As long as the same people are matched, no reply or notice that I get depends on what anyone else's list says. Whether they've sent one, and in which round, isn't hidden, since the chair sees whose is due.
+- **Requests stay private.** As long as the same people interview each other, no reply or notice that I get depends on anyone else's requests, or on whether they have any.
+- **Rooms are private.** I can speak in just the interview or the final room that I'm in, and my message is addressed to nobody but the members of the room that I named. Whoever I'm interviewing is interviewing me.
+
+The first two also cover commands and notices that are added later. They leave out the checks on each save, which are given the lists but read none. They don't stop anyone from guessing by who is matched, who meets whom, or how long a reply takes. The time that an accepted MATCH takes depends on the rankings, and the chair can measure it, though a refused one never reads them. Whoever can read the data folder can read the rankings and the requests.
+
+### Who may do what
+- **Only the chair's START, END, MATCH and RELEASE are run.**
+- **People act only as themselves.** A login gives the name that the token is listed under, and the role that was loaded for that name. Once I log in again, any line that's then read from my old connection isn't run. That the people file can't give one name to two people isn't proved, and REVIEWS.md has a file that does.
+- **A change only succeeds once it's saved.** The save holds just what its command did, and the clock does nothing but end a round, as END would. That a failed save is answered with `ERR` is only tested.
+
+### What's only tested
+The proofs trust Stet's store to do what it says, and don't cover a call that panics. These are only tested:
+- Loading the people file, refusing short tokens, and parsing commands.
+- Who counts as online: that everyone who's connected does, and that someone who has hung up doesn't.
+- What replies and notices say, including WHO, TOTALS, ADVISERS and ASK's states, and who is sent each notice.
+- That replies, notices and messages arrive, in order, on the right person's connection.
+- The clock, the choice among equally fair rounds, and that a round has as many interviews as possible.
+- That confirmed requests, drop-ins, rankings, matches and releases survive crashes and power failures.
 
 ## The code
 - **matching** and **seating** are the two algorithms, with their claims, and **granting** is the part of seating that uses requests. Their lemmas are in src/proofs/.
