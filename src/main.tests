@@ -3,8 +3,8 @@ import codec
 import sha256
 import tasks
 import server/scenarios {
-  checkpoint, close, kill, power_loss, send_sigterm, set_disk_fault, start, wait, write_bytes,
-  write_file,
+  Checkpoint, checkpoint, close, kill, power_loss, send_sigterm, set_disk_fault, start, wait,
+  write_bytes, write_file,
 }
 import ./people { Role }
 import ./refusal { Refusal }
@@ -57,6 +57,26 @@ test "a stranger gets one line, and the ones after it aren't run" {
   })
 }
 
+// ## The people file
+
+const token_a = "aaaaaaaaaaaaaaaa"
+const token_b = "bbbbbbbbbbbbbbbb"
+
+fn hashed(token: Str) -> Text { "sha256:{codec.hex(sha256.sha256(token))}" }
+
+// The relay is started on this file, which it may refuse. The scenario gets the moment before that.
+fn with_people(file: [u8], scenario: fn(Checkpoint)) {
+  scenarios.run(main, autostart: false, settings: flags, files: [("people", file)], () => {
+    since = checkpoint()
+    start([])
+    scenario(since)
+  })
+}
+
+fn was_refused(since: Checkpoint) -> Bool {
+  since.exit_codes() == [2] and not since.output().contains("listening")
+}
+
 test "a bad name or role in the people file stops the relay" {
   file = each("Ada 1 {"a".repeat(16)}\n", "ada 4 {"a".repeat(16)}\n")
   scenarios.run(main, autostart: false, settings: flags, files: [("people", file)], () => {
@@ -81,6 +101,28 @@ test "two people with the same name stop the relay" {
     since = checkpoint()
     start([])
     expect since.exit_codes() == [2] and since.was_logged("wei")
+  })
+}
+
+test "a second line with someone's name or token stops the relay, and so does a bad role" {
+  file = each(
+    "ada 1 {token_a}\nada 4 {token_b}\n",
+    "grace 3 {token_a}\ngrace 0 {token_b}\n",
+    "chair 3 {token_a}\nchair 0 {token_b}\n",
+    "ada 1 {token_a}\nada 2 {token_b}\n",
+    "ada 1 {token_a}\nada 1 {token_b}\n",
+    "ada 1 {token_a}\nbob 4 {token_b}\n",
+    "ada 1 {token_a}\nbob 1 {token_a}\n",
+    "ada 1 {token_a}\nada 4 {hashed(token_b)}\n",
+  )
+
+  with_people(file, since => { expect was_refused(since) })
+}
+
+test "a line that's commented out lists nobody" {
+  with_people("ada 1 {token_a}\n#ada 4 {token_b}\n", _ => {
+    expect send("first", "LOGIN {token_a}").starts_with("OK ada student\n")
+    expect send("second", "LOGIN {token_b}").starts_with("ERR token:")
   })
 }
 
@@ -150,6 +192,8 @@ test "however the file is written, the relay starts just when every token has 16
     }
   })
 }
+
+// ## Sessions
 
 test "a write that can't be saved says so" {
   with_server(() => {
