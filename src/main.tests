@@ -6,7 +6,6 @@ import server/scenarios {
   Checkpoint, checkpoint, close, kill, power_loss, send_sigterm, set_disk_fault, start, wait,
   write_bytes, write_file,
 }
-import ./people { Role }
 import ./refusal { Refusal }
 
 with scenarios
@@ -126,21 +125,42 @@ test "a line that's commented out lists nobody" {
   })
 }
 
-test "the relay starts just when each line is a different person, and a token gives its own line" {
-  lines = [
-    ("ada", Role.student, "first"),
-    ("bob", Role.adviser, "second"),
-    (each("ada", "bob", "cy"), each(Role.all), each("first", "third")),
-  ]
+// A line of a people file, whose role may be mistyped.
+data Listed { name: Text, code: Int, token: Text, is_hashed: Bool = false }
 
-  file = lines.map(((name, role, token)) => "{name} {role.code} token-of-the-person-{token}\n")
-  scenarios.run(main, autostart: false, settings: flags, files: [("people", file.join(""))], () => {
-    since = checkpoint()
-    start([])
-    are_different = lines[2] is ("cy", _, "third")
-    expect since.exit_codes().is_empty() == are_different
-    if not are_different { return }
-    for (name, role, token) in lines { expect log_in(token).starts_with("OK {name} {role.name}\n") }
+fn Listed.line(self) -> Text {
+  "{@name} {@code} {if @is_hashed { hashed(@token) } else { @token }}\n"
+}
+
+fn Listed.role(self) -> Str? { ["student", "adviser", "chair"].get(@code - 1) }
+
+test "the relay starts just when each line is a different person, and a token gives its own line" {
+  var lines: List<Listed> = [
+    Listed { name: "ada", code: 1, token: token_a },
+    Listed { name: "bob", code: 2, token: token_b, is_hashed: true },
+  ]
+  added = Listed {
+    name: each("ada", "bob", "cy"),
+    code: each(-1..=4),
+    token: each(token_a, token_b, "c".repeat(16)),
+    is_hashed: each(false, true),
+  }
+
+  lines.insert(each(0..=2), added)
+
+  first_bad = List.filled_by(lines.size, at => at).first_where(at => {
+    lines[at].role() is none
+      or lines[..at].any(other => other.name == lines[at].name or other.token == lines[at].token)
+  })
+
+  with_people(lines.map(listed => listed.line()).join(""), since => {
+    expect was_refused(since) == (first_bad is not none)
+    if first_bad is not none { return }
+    expect since.exit_codes().is_empty()
+    for listed in lines {
+      role = listed.role() else panic("the file is valid")
+      expect send(listed.name, "LOGIN {listed.token}").starts_with("OK {listed.name} {role}\n")
+    }
   })
 }
 
