@@ -100,7 +100,7 @@ The first two also cover commands and notices that are added later. They leave o
 
 ### Who may do what
 - **Only the chair's START, END, MATCH and RELEASE are run.**
-- **People act only as themselves.** A login gives the name that the token is listed under, and the role that was loaded for that name. Once I log in again, any line that's then read from my old connection isn't run. That the people file can't give one name to two people isn't proved, and REVIEWS.md has a file that does.
+- **People act only as themselves.** A login gives the name that the token is listed under, and the role that was loaded for that name. Once I log in again, any line that's then read from my old connection isn't run. That the people file can't give one name to two people isn't proved.
 - **A change only succeeds once it's saved.** The save holds just what its command did, and the clock does nothing but end a round, as END would. That a failed save is answered with `ERR` is only tested.
 
 ### What's only tested

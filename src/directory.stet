@@ -32,41 +32,42 @@ AlreadyRead is Fs {
     remove
 }
 
-// The library only warns of a short token, and keeps just its hash, so they're measured here first.
-// One that's given as `sha256:HEX` is always long enough.
-fn read_tokens(file: Path) -> config.Tokens {
-  contents = io.read(file) catch e { fail config.exit_error(2, "can't read the people file: {e}") }
-  for line in contents.utf8_lossy().lines() {
-    [name, role, token] = line.words().list() else continue
-    is_person = not name.starts_with("#") and role.to_int() is not none
-    if is_person and token.size < min_token_size {
-      fail config.exit_error(2, "{name} needs a token of at least {min_token_size} bytes")
-    }
-  }
-
-  with Fs = AlreadyRead { contents } { config.tokens_from_file(file) }
-}
-
-pub fn load(file: Path) -> Directory {
-  tokens = read_tokens(file)
+// The library's table can't say which line gave what. It also allows any role and a repeated name,
+// and only warns of a short token. So each line is checked here first.
+fn read_roles(contents: [u8]) -> Map<Name, Role> {
   var roles = Map<Name, Role>()
-  for listed in tokens.names() {
+  for line in contents.utf8_lossy().lines() {
+    [listed, column, token] = line.words().list() else continue
+    if listed.starts_with("#") { continue }
+    code = column.to_int() else continue
+
+    // One that's given as `sha256:HEX` is always long enough.
+    if token.size < min_token_size {
+      fail config.exit_error(2, "{listed} needs a token of at least {min_token_size} bytes")
+    }
+
     name = Name.of(listed) else fail config.exit_error(
       2,
       "the name {listed} isn't 1 to 32 lower-case letters, digits, dots, dashes or underscores",
     )
-    [role] = Role.all.filter(role => tokens.names_with(role.code).has(listed))
+    role = Role.all.first_where(role => role.code == code)
       else fail config.exit_error(2, "{listed} needs one role: 1 student, 2 adviser or 3 chair")
 
-    // Two people with one name would share a ranking. A name is in this list once for each token.
-    if tokens.names_with(role.code).count(other => other == listed) > 1 {
+    // Two people with one name would share a ranking.
+    if roles.has(name) {
       fail config.exit_error(2, "{listed} is listed twice, and each person needs their own name")
     }
 
     roles[name] = role
   }
 
-  Directory { tokens, roles }
+  roles
+}
+
+pub fn load(file: Path) -> Directory {
+  contents = io.read(file) catch e { fail config.exit_error(2, "can't read the people file: {e}") }
+  roles = read_roles(contents)
+  with Fs = AlreadyRead { contents } { Directory { tokens: config.tokens_from_file(file), roles } }
 }
 
 pub fn Directory.log_in(self, socket: net.Conn, token: Str) -> Caller fails Refusal {
