@@ -60,6 +60,7 @@ test "a stranger gets one line, and the ones after it aren't run" {
 
 const token_a = "aaaaaaaaaaaaaaaa"
 const token_b = "bbbbbbbbbbbbbbbb"
+const token_t = "9f86d081884c7d659a2feaa0c55ad015"
 
 fn hashed(token: Str) -> Text { "sha256:{codec.hex(sha256.sha256(token))}" }
 
@@ -76,31 +77,51 @@ fn was_refused(since: Checkpoint) -> Bool {
   since.exit_codes() == [2] and not since.output().contains("listening")
 }
 
-test "a bad name or role in the people file stops the relay" {
-  file = each("Ada 1 {"a".repeat(16)}\n", "ada 4 {"a".repeat(16)}\n")
-  scenarios.run(main, autostart: false, settings: flags, files: [("people", file)], () => {
-    since = checkpoint()
-    start([])
-    expect since.exit_codes() == [2]
+// The error has to give this line, and none of the file's words that could be a name or a token.
+fn expect_refused_at(line_number: Int, file: [u8]) {
+  with_people(file, since => {
+    expect was_refused(since) and since.was_logged("line {line_number} ")
+    for word in file.utf8_lossy().words() {
+      if word.size > 2 { expect not since.was_logged(word) }
+    }
   })
+}
+
+test "a bad name or role in the people file stops the relay" {
+  expect_refused_at(1, each("Ada 1 {token_a}\n", "ada 4 {token_a}\n"))
 }
 
 test "a line whose columns are out of order stops the relay, and its token isn't logged" {
-  file = each("7391739173917391 ada 1\n", "ada 7391739173917391 1\n", "ada 7391\n")
-  scenarios.run(main, autostart: false, settings: flags, files: [("people", file)], () => {
-    since = checkpoint()
-    start([])
-    expect since.exit_codes() == [2] and not since.was_logged("7391")
+  line = each(
+    "7391739173917391 ada 1",
+    "ada 7391739173917391 1",
+    "ada 7391",
+    "{token_t} 1 ada",
+    "{token_t} ada 1",
+    "ada {token_t} 1",
+    "1 ada {token_t}",
+    "1 {token_t} ada",
+    "{token_t} 4 ada.lovelace-byron",
+    "Zm9vYmFyYmF6cXV4MTIzNA== 1 ada.lovelace-byron",
+  )
+
+  expect_refused_at(1, "{line}\n")
+}
+
+test "a token that could be a name is accepted in either column, if the other could be a token" {
+  (name, token) = each(("ada", token_t), (token_t, "ada.lovelace-byron"))
+  with_people("{name} 1 {token}\n", _ => {
+    expect send("ada", "LOGIN {token}").starts_with("OK {name} student\n")
   })
 }
 
+test "an error gives the first bad line, counting blank lines and comments" {
+  lines = ["# students", "", "ada 1 {token_a}", "bob 1 7391", "wei 1 7392", ""]
+  expect_refused_at(4, lines.join(each("\n", "\r\n")))
+}
+
 test "two people with the same name stop the relay" {
-  file = "wei 1 token-of-the-first-wei\nwei 1 token-of-the-second-wei\n"
-  scenarios.run(main, autostart: false, settings: flags, files: [("people", file)], () => {
-    since = checkpoint()
-    start([])
-    expect since.exit_codes() == [2] and since.was_logged("wei")
-  })
+  expect_refused_at(2, "wei 1 token-of-the-first-wei\nwei 1 token-of-the-second-wei\n")
 }
 
 test "a second line with someone's name or token stops the relay, and so does a bad role" {
@@ -115,7 +136,7 @@ test "a second line with someone's name or token stops the relay, and so does a 
     "ada 1 {token_a}\nada 4 {hashed(token_b)}\n",
   )
 
-  with_people(file, since => { expect was_refused(since) })
+  expect_refused_at(2, file)
 }
 
 test "a line that's commented out lists nobody" {
@@ -155,7 +176,11 @@ test "the relay starts just when each line is a different person, and a token gi
 
   with_people(lines.map(listed => listed.line()).join(""), since => {
     expect was_refused(since) == (first_bad is not none)
-    if first_bad is not none { return }
+    if first_bad is some(at) {
+      expect since.was_logged("line {at + 1} ")
+      return
+    }
+
     expect since.exit_codes().is_empty()
     for listed in lines {
       role = listed.role() else panic("the file is valid")
@@ -164,15 +189,8 @@ test "the relay starts just when each line is a different person, and a token gi
   })
 }
 
-test "a short token stops the relay, and the error names its owner but not the token" {
-  token = each("7391", "739173917391739")
-  file = "ada 1 {token}\n"
-  scenarios.run(main, autostart: false, settings: flags, files: [("people", file)], () => {
-    since = checkpoint()
-    start([])
-    expect since.exit_codes() == [2] and not since.output().contains("listening")
-    expect since.was_logged("ada") and not since.was_logged("7391")
-  })
+test "a short token stops the relay, and the error gives its line" {
+  expect_refused_at(1, "ada 1 {each("7391", "739173917391739")}\n")
 }
 
 test "a token of 16 bytes is accepted, and so is a hash, which can't be measured" {
@@ -205,7 +223,9 @@ test "however the file is written, the relay starts just when every token has 16
     first_short = sizes.find_where(size => size < 16)
     expect since.exit_codes() == if first_short is none { [] } else { [2] }
     for i, name in listed {
-      expect since.was_logged(name) == (first_short == i) and not since.was_logged(tokens[i])
+      line_number = 1 + layout.top.count("\n") + i * layout.end.count("\n")
+      expect since.was_logged("line {line_number} ") == (first_short == i)
+      expect not since.was_logged(name) and not since.was_logged(tokens[i])
       if first_short is none {
         expect send(name, "LOGIN {tokens[i]}").starts_with("OK {name} ")
       }
