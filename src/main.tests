@@ -108,6 +108,39 @@ test "a line whose columns are out of order stops the relay, and its token isn't
   expect_refused_at(1, "{line}\n")
 }
 
+// What someone might type in a column, and the columns that it's right for.
+data Typed { word: Text, fits: List<Int> }
+
+const typed_words: List<Typed> = [
+  Typed { word: "zqx", fits: [0] },
+  Typed { word: "2", fits: [0, 1] },
+  Typed { word: "7391", fits: [0] },
+  Typed { word: "7391739173917391", fits: [0, 2] },
+  Typed { word: token_t, fits: [0, 2] },
+  Typed { word: "Zm9vYmFyYmF6cXV4MTIzNA==", fits: [2] },
+  Typed { word: hashed(token_t), fits: [2] },
+  Typed { word: "sha256:{token_t}", fits: [] },
+  Typed { word: token_a, fits: [0] },  // It's the first line's token.
+]
+
+test "whatever is typed in whichever column, no error shows any part of it" {
+  columns = [each(typed_words), each(typed_words), each(typed_words)]
+  file = "ada 1 {token_a}\n{columns.map(typed => typed.word).join(" ")}\n"
+  with_people(file, since => {
+    if columns[0].fits.has(0) and columns[1].fits.has(1) and columns[2].fits.has(2) {
+      expect since.output().contains("listening")
+      return
+    }
+
+    log = since.log_lines().join("\n")
+    for word in file.replace("sha256:", "").words() {
+      for end in 3..=word.size { expect not log.contains(word[end - 3..end]) }
+    }
+
+    expect was_refused(since) and log.contains("line 2 ")
+  })
+}
+
 test "a token that could be a name is accepted in either column, if the other could be a token" {
   (name, token) = each(("ada", token_t), (token_t, "ada.lovelace-byron"))
   with_people("{name} 1 {token}\n", _ => {
