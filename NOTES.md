@@ -18,6 +18,7 @@
 12. **Requests stand.** Requests that were confirmed survive a crash, and change only when I send new ones or an interview makes one done.
 13. **One interview a round.** Nobody has two interviews in one round, and DROPIN never changes an interview that has begun.
 14. **One name, one line.** If the relay starts, each person's line has a name of its own, and its token logs in with just that line's name and role.
+15. **No token in an error.** No error about the people file shows any part of a token, whichever column it's in.
 
 ## Other rules
 - The department lists its people in a file and gives each a token. Nobody else can dial in.
@@ -44,7 +45,7 @@
 - A released student is unmatched and out of the final room, and the place is free. Everyone keeps their interviews and their list, and putting someone back in the file doesn't restore the match.
 - After a release, the student, the others in that final room and each chair are sent what STATUS would say, if they're online. Nobody else is told.
 - A release starts no round and no matching, and a round that's on goes on as it was.
-- The relay doesn't start if two lines of the people file have the same name or the same token, whatever their roles, or if a line's role isn't 1, 2 or 3.
+- A line of the people file is also refused if it isn't UTF-8, even as a comment, if its token begins with `#` or has an ASCII control character, or if it begins a token with `sha256:`, in any case, and isn't a hash. A token is repeated even if one line gives it by its hash. A file of no bytes is refused.
 - Someone who has joined can't log in under another role.
 - An adviser can't set fewer places than they've filled, and gets no interviews while they have none free.
 - Talk is never saved, and isn't kept for someone who's away.

@@ -8,8 +8,6 @@ Build it with `stet release`, which writes out/main. List the department in a fi
     for person in 'ada 1' 'bob 1' 'knuth 2' 'chair 3'; do echo "$person $(openssl rand -hex 16)"; done > people
     out/main --listen 127.0.0.1:7000 --people people --data data
 
-A token needs at least 16 bytes. Otherwise the relay exits with status 2, and names the first person whose token is too short. In place of a token, a line can have `sha256:` and the token's hash in hex. The relay can't measure such a token, so it's accepted however short it is, and it's up to you to make it a long one.
-
 People connect with any line client, such as `nc 127.0.0.1 7000`. The relay doesn't encrypt, so have those on other machines come through SSH or a TLS tunnel. Restart it after editing the people file, and use a new data folder each fall.
 
 Here is ada's side, where `>` marks what she types. The chair sends `START 2 10` once all have joined, and `MATCH` once all have ranked.
@@ -35,6 +33,15 @@ Here is ada's side, where `>` marks what she types. The chair sends `START 2 10`
     * MATCHED #knuth: ada
     > SAY #knuth When do we start?
     OK knuth
+
+### The people file
+Each line needs a name and a token that no other line has, and a role of 1, 2 or 3. A token needs at least 16 bytes. Blank lines, and those that begin with `#`, are skipped.
+
+If a line is refused, the relay exits with status 2 and never listens. The error says what's wrong with the first such line, and gives it as `line N`, counting from 1 with the blank lines and comments. For a repeat, that's the later line. It quotes nothing from the file, since a token could be in any column.
+
+There are two slips that the relay can't see:
+- **A hashed token that's too short.** In place of a token, a line can have `sha256:` and the token's hash in hex. The relay can't measure such a token, so it's accepted however short it is, and it's up to you to make it a long one.
+- **A swapped line that's valid as it stands.** If the token could be a name, as 32 hex digits could, and the name has 16 bytes or more, the line is accepted. The name then logs in, and the token is shown to others as that person's name. Give them a new token when you put the line right.
 
 ## The protocol
 A command is one line of UTF-8. Its reply is any number of items, which begin with `- `, and then `OK …` or `ERR word: explanation`. A line that begins with `* ` is a notice, and can come at any time.

@@ -1,6 +1,8 @@
 // Who may dial in, and in which role. The department lists them in a file.
+import codec
 import io
 import net
+import sha256
 import system
 import server/auth_throttle
 import server/config
@@ -8,6 +10,8 @@ import ./people { Name, Role }
 import ./refusal { Refusal }
 
 const min_token_size = 16  // A shorter one can be guessed.
+const hash_prefix = "sha256:"
+const column_gap = ascii_set(" \t")
 
 pub type Directory { tokens: config.Tokens, pub readonly roles: Map<Name, Role> }
 
@@ -32,33 +36,64 @@ AlreadyRead is Fs {
     remove
 }
 
-// The library's table can't say which line gave what. It also allows any role and a repeated name,
-// and only warns of a short token. So each line is checked here first.
-fn read_roles(contents: [u8]) -> Map<Name, Role> {
-  var roles = Map<Name, Role>()
-  for line in contents.utf8_lossy().lines() {
-    [listed, column, token] = line.words().list() else continue
-    if listed.starts_with("#") { continue }
-    code = column.to_int() else continue
+// What's wrong with a line. The roles aren't spelled out, since someone may be named "chair".
+table Fault      | explanation: Literal {
+  encoding       | "isn't UTF-8"
+  columns        | "needs just a name, a role and a token, with spaces or tabs between them"
+  bad_name       | "needs a name of 1 to 32 lower-case letters, digits, dots, dashes or underscores"
+  bad_role       | "needs a role of 1, 2 or 3 in its second column"
+  token_size     | "needs a token of at least 16 bytes in its third column"
+  token_text     | "has a token that begins with # or has a control character"
+  bad_hash       | "needs its hash to be 64 hex digits, after a prefix in lower case"
+  repeated_name  | "repeats an earlier name, and each person needs their own"
+  repeated_token | "repeats an earlier token, and each person needs their own"
+}
 
-    // One that's given as `sha256:HEX` is always long enough.
-    if token.size < min_token_size {
-      fail config.exit_error(2, "{listed} needs a token of at least {min_token_size} bytes")
-    }
+// This holds none of the line's text, since a slip can put a token in any column.
+type BadLine { number: Int, fault: Fault }
 
-    name = Name.of(listed) else fail config.exit_error(
-      2,
-      "the name {listed} isn't 1 to 32 lower-case letters, digits, dots, dashes or underscores",
-    )
-    role = Role.all.first_where(role => role.code == code)
-      else fail config.exit_error(2, "{listed} needs one role: 1 student, 2 adviser or 3 chair")
+data Person { name: Name, role: Role, token_hash: List<u8> }
+
+fn parse_token_hash(column: Str) -> List<u8> fails Fault {
+  if column.lower_ascii().starts_with(hash_prefix) {
+    hex = column.strip_prefix(hash_prefix) else fail Fault.bad_hash
+    if hex.size != 64 { fail Fault.bad_hash }
+    return codec.from_hex(hex) else fail Fault.bad_hash
+  }
+
+  if column.size < min_token_size { fail Fault.token_size }
+  has_control = column.bytes.any(byte => byte < ' ' or byte == 0x7f)
+  if column.starts_with("#") or has_control { fail Fault.token_text }
+  copy sha256.sha256(column)[..]
+}
+
+// Returns none for a blank line or a comment.
+fn parse_person(line: [u8]) -> Person? fails Fault {
+  text = (line.utf8() else fail Fault.encoding).trim()
+  if text.is_empty() or text.starts_with("#") { return none }
+
+  [name, role, token] =
+    text.split_in(column_gap).filter(column => not column.is_empty()) else fail Fault.columns
+  code = role.bytes.parse_digits(10)
+  Person {
+    name: Name.of(name) else fail Fault.bad_name,
+    role: Role.all.first_where(known => known.code == code) else fail Fault.bad_role,
+    token_hash: parse_token_hash(token),
+  }
+}
+
+// The library allows any role, a repeated name and a short token, and its errors don't say which
+// part of a line is wrong. So this refuses those lines first, along with any that it would.
+fn read_roles(lines: [[u8]]) -> Map<Name, Role> fails BadLine uses nothing {
+  var roles = Map<Name, Role>(), token_hashes = Set<List<u8>>()
+  for at, line in lines {
+    number = at + 1
+    person = (parse_person(line) catch fault { fail BadLine { number, fault } }) else continue
 
     // Two people with one name would share a ranking.
-    if roles.has(name) {
-      fail config.exit_error(2, "{listed} is listed twice, and each person needs their own name")
-    }
-
-    roles[name] = role
+    if roles.has(person.name) { fail BadLine { number, fault: :repeated_name } }
+    if not token_hashes.add(person.token_hash) { fail BadLine { number, fault: :repeated_token } }
+    roles[person.name] = person.role
   }
 
   roles
@@ -66,7 +101,11 @@ fn read_roles(contents: [u8]) -> Map<Name, Role> {
 
 pub fn load(file: Path) -> Directory {
   contents = io.read(file) catch e { fail config.exit_error(2, "can't read the people file: {e}") }
-  roles = read_roles(contents)
+  lines = (contents.strip_prefix("\u{feff}") else contents[..]).split('\n').list()
+  roles = read_roles(lines) catch bad {
+    fail config.exit_error(2, "line {bad.number} of the people file {bad.fault.explanation}")
+  }
+
   with Fs = AlreadyRead { contents } { Directory { tokens: config.tokens_from_file(file), roles } }
 }
 

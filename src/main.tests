@@ -148,6 +148,41 @@ test "a token that could be a name is accepted in either column, if the other co
   })
 }
 
+test "an error says what's wrong with its line" {
+  (line, fault) = each(
+    ("bob 1", "needs just a name, a role and a token"),
+    ("bob 1 {token_b} #new", "needs just a name, a role and a token"),
+    ("bob\u{c}1 {token_b}", "needs just a name, a role and a token"),
+    ("{"b".repeat(33)} 1 {token_b}", "needs a name of 1 to 32 lower-case letters"),
+    ("bob +1 {token_b}", "needs a role of 1, 2 or 3"),
+    ("bob student {token_b}", "needs a role of 1, 2 or 3"),
+    ("bob 1 7391", "needs a token of at least 16 bytes"),
+    ("bob 1 #{token_b}", "has a token that begins with #"),
+    ("bob 1 {token_b}\u{1b}", "has a token that begins with # or has a control character"),
+    ("bob 1 {token_b}\u{7f}", "has a token that begins with # or has a control character"),
+    ("bob 1 {hashed(token_b)}00", "needs its hash to be 64 hex digits"),
+    ("bob 1 sha256:{"z".repeat(64)}", "needs its hash to be 64 hex digits"),
+    ("bob 1 {hashed(token_b).upper_ascii()}", "needs its hash to be 64 hex digits"),
+    ("ada 2 {token_b}", "repeats an earlier name"),
+    ("bob 1 sha256:{codec.hex(sha256.sha256(token_a)).upper_ascii()}", "repeats an earlier token"),
+  )
+
+  with_people("ada 1 {token_a}\n{line}\n", since => {
+    expect was_refused(since) and since.was_logged("error: line 2 of the people file {fault}")
+  })
+}
+
+test "a line that isn't UTF-8 is refused by its number, even if it's a comment" {
+  expect_refused_at(2, concat(["ada 1 {token_a}\n", each("#", "bob 1 {token_b}"), [0xe9], "\n"]))
+}
+
+test "a role may have leading zeros, and a token any printable text" {
+  token = each("a#{token_a}", "sha512:{token_a}", "{token_a}\u{a0}\u{fffd}")
+  with_people("ada 01 {token}", _ => {
+    expect send("ada", "LOGIN {token}").starts_with("OK ada student\n")
+  })
+}
+
 test "an error gives the first bad line, counting blank lines and comments" {
   lines = ["# students", "", "ada 1 {token_a}", "bob 1 7391", "wei 1 7392", ""]
   expect_refused_at(4, lines.join(each("\n", "\r\n")))
