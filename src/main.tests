@@ -269,6 +269,23 @@ test "a token of 16 bytes is accepted, and so is a hash, which can't be measured
   })
 }
 
+test "a token of 506 bytes logs in" {
+  token = "t".repeat(506)
+  end = each("", "\r")
+  with_people("ada 1 {token}\n", _ => {
+    expect send("ada", "LOGIN {token}{end}").starts_with("OK ada student\n")
+  })
+}
+
+test "a token of 507 bytes stops the relay" { expect_refused_at(1, "ada 1 {"t".repeat(507)}\n") }
+
+test "the hash of a token that's too long is accepted, since it can't be measured" {
+  token = "t".repeat(507)
+  with_people("ada 1 {hashed(token)}\n", _ => {
+    expect send("ada", "LOGIN {token}") == "* BYE that line is too long\n"
+  })
+}
+
 // Ways to write a people file. `gap` is between a line's words, and `end` follows each line.
 data Layout { top: Text = "", indent: Text = "", gap: Text = " ", end: Text = "\n" }
 
