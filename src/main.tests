@@ -279,6 +279,21 @@ test "a token of 506 bytes logs in" {
 
 test "a token of 507 bytes stops the relay" { expect_refused_at(1, "ada 1 {"t".repeat(507)}\n") }
 
+test "whatever its size, a token is either refused at the start or can log in" {
+  size = each(1..=600)
+  letter = each("t", "é")
+  token = letter.repeat(size / letter.size) + "t".repeat(size % letter.size)
+  with_people("ada 1 {token}\n", since => {
+    if not was_refused(since) {
+      for connection, end in ["", "\r"] {
+        expect send("{connection}", "LOGIN {token}{end}").starts_with("OK ada student\n")
+      }
+    }
+
+    expect was_refused(since) == not (16 <= size <= 506)
+  })
+}
+
 test "the hash of a token that's too long is accepted, since it can't be measured" {
   token = "t".repeat(507)
   with_people("ada 1 {hashed(token)}\n", _ => {
