@@ -35,12 +35,12 @@ Here is ada's side, where `>` marks what she types. The chair sends `START 2 10`
     OK knuth
 
 ### The people file
-Each line needs a name and a token that no other line has, and a role of 1, 2 or 3. A token needs at least 16 bytes. Blank lines, and those that begin with `#`, are skipped.
+Each line needs a name and a token that no other line has, and a role of 1, 2 or 3. A token needs 16 to 506 bytes. Blank lines, and those that begin with `#`, are skipped.
 
 If a line is refused, the relay exits with status 2 and never listens. The error says what's wrong with the first such line, and gives it as `line N`, counting from 1 with the blank lines and comments. For a repeat, that's the later line. It quotes nothing from the file, since a token could be in any column.
 
 There are two slips that the relay can't see:
-- **A hashed token that's too short.** In place of a token, a line can have `sha256:` and the token's hash in hex. The relay can't measure such a token, so it's accepted however short it is, and it's up to you to make it a long one.
+- **A hashed token that's too short or too long.** In place of a token, a line can have `sha256:` and the token's hash in hex. The relay can't measure such a token, so it's up to you to give it 16 to 506 bytes. A shorter one is accepted, and could be guessed. A longer one is accepted too, but can never log in.
 - **A swapped line that's valid as it stands.** If the token could be a name, as 32 hex digits could, and the name has 16 bytes or more, the line is accepted. The name then logs in, and the token is shown to others as that person's name. Give them a new token when you put the line right.
 
 ## The protocol

@@ -10,6 +10,7 @@ import ./people { Name, Role }
 import ./refusal { Refusal }
 
 const min_token_size = 16  // A shorter one can be guessed.
+pub const max_token_size = 506
 const hash_prefix = "sha256:"
 const column_gap = ascii_set(" \t")
 
@@ -42,7 +43,7 @@ table Fault      | explanation: Literal {
   columns        | "needs just a name, a role and a token, with spaces or tabs between them"
   bad_name       | "needs a name of 1 to 32 lower-case letters, digits, dots, dashes or underscores"
   bad_role       | "needs a role of 1, 2 or 3 in its second column"
-  token_size     | "needs a token of at least 16 bytes in its third column"
+  token_size     | "needs a token of 16 to 506 bytes in its third column"
   token_text     | "has a token that begins with # or has a control character"
   bad_hash       | "needs its hash to be 64 hex digits, after a prefix in lower case"
   repeated_name  | "repeats an earlier name, and each person needs their own"
@@ -61,7 +62,7 @@ fn parse_token_hash(column: Str) -> List<u8> fails Fault {
     return codec.from_hex(hex) else fail Fault.bad_hash
   }
 
-  if column.size < min_token_size { fail Fault.token_size }
+  if not (min_token_size <= column.size <= max_token_size) { fail Fault.token_size }
   has_control = column.bytes.any(byte => byte < ' ' or byte == 0x7f)
   if column.starts_with("#") or has_control { fail Fault.token_text }
   copy sha256.sha256(column)[..]
@@ -82,8 +83,8 @@ fn parse_person(line: [u8]) -> Person? fails Fault {
   }
 }
 
-// The library allows any role, a repeated name and a short token, and its errors don't say which
-// part of a line is wrong. So this refuses those lines first, along with any that it would.
+// The library allows any role, a repeated name and a token of any size, and its errors don't say
+// which part of a line is wrong. So this refuses those lines first, along with any that it would.
 fn read_roles(lines: [[u8]]) -> Map<Name, Role> fails BadLine uses nothing {
   var roles = Map<Name, Role>(), token_hashes = Set<List<u8>>()
   for at, line in lines {

@@ -156,7 +156,7 @@ test "an error says what's wrong with its line" {
     ("{"b".repeat(33)} 1 {token_b}", "needs a name of 1 to 32 lower-case letters"),
     ("bob +1 {token_b}", "needs a role of 1, 2 or 3"),
     ("bob student {token_b}", "needs a role of 1, 2 or 3"),
-    ("bob 1 7391", "needs a token of at least 16 bytes"),
+    ("bob 1 7391", "needs a token of 16 to 506 bytes"),
     ("bob 1 #{token_b}", "has a token that begins with #"),
     ("bob 1 {token_b}\u{1b}", "has a token that begins with # or has a control character"),
     ("bob 1 {token_b}\u{7f}", "has a token that begins with # or has a control character"),

@@ -6,7 +6,7 @@ import server/rate
 import server/rules
 import server/saved_state
 import ./commands
-import ./directory { Caller, Directory }
+import ./directory { Caller, Directory, max_token_size }
 import ./hub
 import ./people { Name, Role }
 import ./protocol { Query, Request }
@@ -14,7 +14,7 @@ import ./refusal { Refusal }
 import ./state as saved { database, State }
 import ./views
 
-const max_login_size = 512
+const max_login_size = "LOGIN ".size + max_token_size
 
 // Far more than anyone types. It keeps one person from flooding a partner off the line, or the
 // disk.
