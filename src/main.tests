@@ -843,6 +843,37 @@ fn people_without(names: [Str]) -> Text {
   people_file.lines().filter(line => not names.has(line.cut(' ').0)).join("\n")
 }
 
+test "a name keeps the role that it joined in, and the refusal says what the chair can do" {
+  others = people_without(["knuth"])
+  with_people("{others}\nknuth 1 token-of-the-person-knuth\n", _ => {
+    for name in ["ada", "knuth"] { _ = log_in(name) }
+    join_with_logic(["ada", "knuth"])
+
+    restart_with("{others}\nknuth {each(2, 3)} token-of-the-person-knuth\n")
+    expect log_in("knuth")
+      == "ERR changed_role: you joined in another role, so ask the chair to restore it or list you "
+        + "under a new name\n"
+
+    restart_with("{others}\nknuth 1 token-of-the-person-knuth\n")
+    expect log_in("knuth").starts_with("OK knuth student\n")
+
+    restart_with("{others}\nd.knuth 2 token-of-the-person-knuth\n")
+    expect log_in("knuth").starts_with("OK d.knuth adviser\n* WELCOME ")
+    _ = log_in("ada")
+    join_with_logic(["knuth"])
+    expect send("chair", "WHO") == """
+      - d.knuth adviser here interviews=0 places=1 free=1
+      - ada student here interviews=0
+      - knuth student left interviews=0
+      OK
+
+      """
+
+    _ = send("chair", "START 1 10")
+    expect receive("ada") == "* INTERVIEW 1 600s d.knuth: logic\n"
+  })
+}
+
 test "the chair isn't told to count on people who have left" {
   with_server(() => {
     finish_interviews()
