@@ -46,7 +46,7 @@
 - After a release, the student, the others in that final room and each chair are sent what STATUS would say, if they're online. Nobody else is told.
 - A release starts no round and no matching, and a round that's on goes on as it was.
 - A line of the people file is also refused if it isn't UTF-8, even as a comment, if its token begins with `#` or has an ASCII control character, or if it begins a token with `sha256:`, in any case, and isn't a hash. A token is repeated even if one line gives it by its hash. A file of no bytes is refused.
-- Someone who has joined can't log in under another role.
+- A name keeps the role that it joined in, so its token can't log in while it's listed in another. Until it joins, its role can be changed freely.
 - An adviser can't set fewer places than they've filled, and gets no interviews while they have none free.
 - Talk is never saved, and isn't kept for someone who's away.
 - A second login ends the first. A client that falls 128 KB behind is disconnected.

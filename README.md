@@ -43,6 +43,10 @@ There are two slips that the relay can't see:
 - **A hashed token that's too short or too long.** In place of a token, a line can have `sha256:` and the token's hash in hex. The relay can't measure such a token, so it's up to you to give it 16 to 506 bytes. A shorter one is accepted, and could be guessed. A longer one is accepted too, but can never log in.
 - **A swapped line that's valid as it stands.** If the token could be a name, as 32 hex digits could, and the name has 16 bytes or more, the line is accepted. The name then logs in, and the token is shown to others as that person's name. Give them a new token when you put the line right.
 
+**A name keeps the role that it joined in.** If it's then listed in another, its login gets `ERR changed_role`. There are two remedies, each followed by a restart:
+- Restore the old role in the file, and they carry on with all that they had.
+- List them under a new name, in place of the old line. They can keep their token. The new name starts afresh, with no interviews, lists or match, and has to JOIN. `WHO` shows the old one as `left`, and `RELEASE` can undo any match that it had.
+
 ## The protocol
 A command is one line of UTF-8. Its reply is any number of items, which begin with `- `, and then `OK …` or `ERR word: explanation`. A line that begins with `* ` is a notice, and can come at any time.
 

@@ -5,7 +5,7 @@ pub table Refusal | explanation: Str {
   token           | "that token isn't known"
   busy            | "you're going too fast, so wait a moment"
   role            | "that command isn't for your role"
-  changed_role    | "you joined in another role, so ask the chair"
+  changed_role    | "you joined in another role, so ask the chair to restore it or list you under a new name"
   interests       | "give 1 to 10 topics of up to 60 bytes, with commas between them"
   places          | "give a number of places, from 0 to 1000"
   not_joined      | "JOIN first, with your research interests"
