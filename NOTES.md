@@ -21,7 +21,7 @@
 15. **No token in an error.** No error about the people file shows any part of a token, whichever column it's in.
 
 ## Other rules
-- The department lists its people in a file and gives each a token. Nobody else can dial in.
+- The department lists its people in a file and gives each a token. Nobody else can dial in. A name is one person for as long as the data folder lasts, whatever its token.
 - The chair starts the first rounds with START, and calls each matching with MATCH. Rounds end by the clock, or by END.
 - An interview is only given to people who are online when it begins, with its round or by DROPIN. It counts from then, even if one side drops, and they can log in again and go on.
 - Between students with equally few interviews, whoever joined first goes first when a round is planned. A second JOIN only replaces their topics.

@@ -43,6 +43,8 @@ There are two slips that the relay can't see:
 - **A hashed token that's too short or too long.** In place of a token, a line can have `sha256:` and the token's hash in hex. The relay can't measure such a token, so it's up to you to give it 16 to 506 bytes. A shorter one is accepted, and could be guessed. A longer one is accepted too, but can never log in.
 - **A swapped line that's valid as it stands.** If the token could be a name, as 32 hex digits could, and the name has 16 bytes or more, the line is accepted. The name then logs in, and the token is shown to others as that person's name. Give them a new token when you put the line right.
 
+**A name is one person for as long as the data folder lasts.** A new token keeps all that they had, including their ranking and their requests, so that's how to replace a lost one. Taking someone out of the file erases nothing, so always give a newcomer a name that hasn't been used with that folder.
+
 **A name keeps the role that it joined in.** If it's then listed in another, its login gets `ERR changed_role`. There are two remedies, each followed by a restart:
 - Restore the old role in the file, and they carry on with all that they had.
 - List them under a new name, in place of the old line. They can keep their token. The new name starts afresh, with no interviews, lists or match, and has to JOIN. `WHO` shows the old one as `left`, and `RELEASE` can undo any match that it had.
@@ -107,7 +109,7 @@ The proofs assume that the relay has read the people file and each command corre
 - **Requests stay private.** As long as the same people interview each other, no reply or notice that I get depends on anyone else's requests, or on whether they have any.
 - **Rooms are private.** I can speak in just the interview or the final room that I'm in, and my message is addressed to nobody but the members of the room that I named. Whoever I'm interviewing is interviewing me.
 
-The first two also cover commands and notices that are added later. They leave out the checks on each save, which are given the lists but read none. They don't stop anyone from guessing by who is matched, who meets whom, or how long a reply takes. The time that an accepted MATCH takes depends on the rankings, and the chair can measure it, though a refused one never reads them. Whoever can read the data folder can read the rankings and the requests.
+The first two also cover commands and notices that are added later. They leave out the checks on each save, which are given the lists but read none. They don't stop anyone from guessing by who is matched, who meets whom, or how long a reply takes. The time that an accepted MATCH takes depends on the rankings, and the chair can measure it, though a refused one never reads them. Whoever can read the data folder can read the rankings and the requests. Whoever can edit the people file, or read a token in it, can log in as that person and read both of their lists.
 
 ### Who may do what
 - **Only the chair's START, END, MATCH and RELEASE are run.**

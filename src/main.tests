@@ -843,6 +843,29 @@ fn people_without(names: [Str]) -> Text {
   people_file.lines().filter(line => not names.has(line.cut(' ').0)).join("\n")
 }
 
+test "a new token keeps all that its name had, and a new name has nothing" {
+  others = people_without(["ada"])
+  with_people("ada 1 {token_a}\n{others}", _ => {
+    _ = send("ada", "LOGIN {token_a}")
+    for name in ["knuth", "chair"] { _ = log_in(name) }
+    join_with_logic(["ada", "knuth"])
+    for line in ["START 1 10", "END 1"] { expect send("chair", line).starts_with("OK\n") }
+    for line in ["RANK knuth", "ASK knuth"] { expect send("ada", line).ends_with("OK\n") }
+
+    is_taken_out_first = each(false, true)
+    if is_taken_out_first { restart_with(others) }
+    restart_with("ada 1 {token_t}\nada.b 1 {token_b}\n{others}")
+    expect send("lost", "LOGIN {token_a}").starts_with("ERR token:")
+    expect send("ada", "LOGIN {token_t}").starts_with("OK ada student\n")
+    expect send("ada", "RANK") == "- knuth\nOK\n"
+    expect send("ada", "ASK") == "- knuth waiting\nOK\n"
+
+    expect send("ada.b", "LOGIN {token_b}").starts_with("OK ada.b student\n")
+    join_with_logic(["ada.b"])
+    for line in ["RANK", "ASK"] { expect send("ada.b", line) == "OK\n" }
+  })
+}
+
 test "a name keeps the role that it joined in, and the refusal says what the chair can do" {
   others = people_without(["knuth"])
   with_people("{others}\nknuth 1 token-of-the-person-knuth\n", _ => {
