@@ -1,8 +1,5 @@
 # Notes
 
-## Open questions
-- **Should DROPIN be allowed to pass a waiting student who has had fewer interviews?** Its ticket gives an idle adviser to any student who sends it, but doesn't mention rule 6. Say liskov dials in late while bob, with one interview, and cy, with none, both sit out. If bob got her, cy would sit out while an adviser she could see interviewed someone who has had more. Rule 6 is kept, so bob gets another adviser or `ERR wait`. The cost is that liskov stays idle if cy stays online and never sends DROPIN. To allow it, limit rule 6 to how a round is planned.
-
 ## Rules that must always hold
 1. **Stable.** In each matching, no student and adviser who ranked each other would both rather have each other than what they got. A later matching is among the unmatched students and the places that are left, and doesn't reopen an earlier one. That goes on through any releases, as do the next two rules.
 2. **Places.** No adviser ever has more students than the places that they offered, over all matchings together.
@@ -28,7 +25,7 @@
 - A round tries the first requests of the students who get an interview, then their second requests, and so on, each time in the order of their turns. It grants one that isn't done if the two may meet, neither has a grant in this round, and all of those students can still have an interview with every grant kept.
 - A student with no grant gets one of the remaining advisers: one they've never met if one is free, then one with the most shared topics, and then the one who has given the fewest interviews. They may be moved to another so that one more student gets an interview.
 - An unmatched student with no interview in the round that's on can begin one by DROPIN, for the rest of that round. The adviser has joined, is online, has a free place and no interview in this round, and hasn't met them since the last matching. The choice is as for a student with no grant, and then by name, and requests play no part.
-- DROPIN passes over an adviser whom another student could drop in on now, if that student has had fewer interviews than the sender. Between students with equally few, whoever sends it first goes first.
+- DROPIN passes over an adviser whom another student could drop in on now, if that student has had fewer interviews than the sender, even when that leaves several advisers idle. Between students with equally few, whoever sends it first goes first.
 - DROPIN is refused with `ERR role`, `stopping`, `not_joined` or `wait`, in that order. As with other commands, `ERR arguments` comes before those.
 - After a DROPIN, just those two are sent INTERVIEW, unless the round is over by then. The round's clock and the series stay as they were. It counts like any other interview, so it makes a request done and both rankings due, even if they were sent earlier in that round.
 - Topics are shared if they're the same apart from case and spacing.
