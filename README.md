@@ -87,7 +87,7 @@ DROPIN chooses among the advisers who are online, have a free place and no inter
 There's room for 1,000 students and 200 advisers. If all of them meet and rank each other, planning a round takes about 0.1 s, a matching 0.5 s, a DROPIN up to 0.04 s, and the relay 150 to 230 MB at its peak. To let them all in at once, allow it 2,048 open files and 1 GB, since it keeps room for each to fall behind.
 
 ## What's proved
-The proofs assume that the relay has read the people file and each command correctly, and knows who is online. Those parts are [only tested](#whats-only-tested).
+The proofs assume that the relay has read each line of the people file and each command correctly, and knows who is online. Those parts are [only tested](#whats-only-tested).
 
 ### Matches
 - **Each matching is stable.** No student and adviser in it who listed each other would both prefer each other to what they got in it. It takes in the unmatched students and the free places, of those who have joined and are still in the people file. Earlier matches aren't reopened.
@@ -113,12 +113,15 @@ The first two also cover commands and notices that are added later. They leave o
 
 ### Who may do what
 - **Only the chair's START, END, MATCH and RELEASE are run.**
-- **People act only as themselves.** A login gives the name that the token is listed under, and the role that was loaded for that name. Once I log in again, any line that's then read from my old connection isn't run. That the people file can't give one name to two people isn't proved.
+- **People act only as themselves.** A login gives the name that the token is listed under, and the role that was loaded for that name. Once I log in again, any line that's then read from my old connection isn't run.
+- **Each line of the people file is a different person.** If the file loads, no two lines have the same name or the same token, and each name is loaded with the role on its own line. Reading a line's columns, and finding the line that a token is on, are only tested.
 - **A change only succeeds once it's saved.** The save holds just what its command did, and the clock does nothing but end a round, as END would. That a failed save is answered with `ERR` is only tested.
 
 ### What's only tested
 The proofs trust Stet's store to do what it says, and don't cover a call that panics. These are only tested:
-- Loading the people file, refusing short tokens, and parsing commands.
+- Which lines of the people file are valid, that a valid file loads, and that its errors give the right line and quote nothing.
+- That a new token keeps what its name had, and that a name keeps its role.
+- Parsing commands.
 - Who counts as online: that everyone who's connected does, and that someone who has hung up doesn't.
 - What replies and notices say, including WHO, TOTALS, ADVISERS and ASK's states, and who is sent each notice.
 - That replies, notices and messages arrive, in order, on the right person's connection.
@@ -128,7 +131,7 @@ The proofs trust Stet's store to do what it says, and don't cover a call that pa
 ## The code
 - **matching** and **seating** are the two algorithms, with their claims, and **granting** is the part of seating that uses requests. Their lemmas are in src/proofs/.
 - **roster**, **schedule**, **requests** and **rankings** are the saved data, which **state** puts together and **commands** changes. Most code only gets its `Public` part, which has no requests or rankings.
-- **talk** handles a connection, with **directory** for logins, **protocol** for parsing, and **views** and **rooms** for who is told what.
+- **talk** handles a connection, with **directory** for the people file and logins, **protocol** for parsing, and **views** and **rooms** for who is told what.
 - **fair_turns** says what a fair round is, and **privacy** proves that the views and commands hide the lists and the requests. Neither is run.
 - **hub** holds who is online and their outboxes, and **timekeeper** ends the rounds.
 - test/full_department.py drives the built relay with 1,200 people, and slow/everyone_meets.sh does so for 1,000 rounds.

@@ -86,8 +86,40 @@ fn parse_person(line: [u8]) -> Person? fails Fault {
 // The library allows any role, a repeated name and a token of any size, and its errors don't say
 // which part of a line is wrong. So this refuses those lines first, along with any that it would.
 fn read_roles(lines: [[u8]]) -> Map<Name, Role> fails BadLine uses nothing {
+  // No two lines have the same name or the same token.
+  claim if succeeds {
+    every later in 0..lines.size {
+      every earlier in 0..later {
+        if parse_person(lines[earlier]) is some(one) and parse_person(lines[later]) is some(other) {
+          one.name != other.name and one.token_hash != other.token_hash
+        }
+      }
+    }
+  }
+
+  // Each name has the role on its own line.
+  claim if succeeds {
+    every line in lines {
+      if parse_person(line) is some(person) { result.get(person.name) == person.role }
+    }
+  }
+
   var roles = Map<Name, Role>(), token_hashes = Set<List<u8>>()
   for at, line in lines {
+    invariant every earlier in 0..at {
+      if parse_person(lines[earlier]) is some(one) {
+        roles.get(one.name) == one.role and token_hashes.has(one.token_hash)
+      }
+    }
+
+    invariant every later in 0..at {
+      every earlier in 0..later {
+        if parse_person(lines[earlier]) is some(one) and parse_person(lines[later]) is some(other) {
+          one.name != other.name and one.token_hash != other.token_hash
+        }
+      }
+    }
+
     number = at + 1
     person = (parse_person(line) catch fault { fail BadLine { number, fault } }) else continue
 
@@ -101,6 +133,10 @@ fn read_roles(lines: [[u8]]) -> Map<Name, Role> fails BadLine uses nothing {
 }
 
 pub fn load(file: Path) -> Directory {
+  claim if succeeds {
+    any read_roles(_) returned checked { identical(result.roles, checked) }
+  }
+
   contents = io.read(file) catch e { fail config.exit_error(2, "can't read the people file: {e}") }
   lines = (contents.strip_prefix("\u{feff}") else contents[..]).split('\n').list()
   roles = read_roles(lines) catch bad {
