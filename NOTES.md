@@ -14,7 +14,7 @@
 11. **Private requests.** Nobody else, not even the chair, is shown my requests, or whether I have any. Two lists of requests that give the same interviews look the same to everyone else.
 12. **Requests stand.** Requests that were confirmed survive a crash, and change only when I send new ones or an interview makes one done.
 13. **One interview a round.** Nobody has two interviews in one round, and DROPIN never changes an interview that has begun.
-14. **One name, one line.** If the relay starts, each person's line has a name of its own, and its token logs in with just that line's name and role.
+14. **One name, one line.** If the relay starts, each person's line has a name of its own, and its token logs in with just that line's name and role. Its login is still refused if that name joined in another role, or if it's a hashed token that's too long to send.
 15. **No token in an error.** No error about the people file shows any part of a token, whichever column it's in.
 
 ## Other rules

@@ -39,9 +39,9 @@ Each line needs a name and a token that no other line has, and a role of 1, 2 or
 
 If a line is refused, the relay exits with status 2 and never listens. The error says what's wrong with the first such line, and gives it as `line N`, counting from 1 with the blank lines and comments. For a repeat, that's the later line. It quotes nothing from the file, since a token could be in any column.
 
-There are two slips that the relay can't see:
+The relay can't see these slips:
 - **A hashed token that's too short or too long.** In place of a token, a line can have `sha256:` and the token's hash in hex. The relay can't measure such a token, so it's up to you to give it 16 to 506 bytes. A shorter one is accepted, and could be guessed. A longer one is accepted too, but can never log in.
-- **A swapped line that's valid as it stands.** If the token could be a name, as 32 hex digits could, and the name has 16 bytes or more, the line is accepted. The name then logs in, and the token is shown to others as that person's name. Give them a new token when you put the line right.
+- **A swapped line that's valid as it stands.** If the token could be a name, as 32 hex digits could, and the name has 16 bytes or more, the line is accepted. The name then works as the token, and the token is shown to others as that person's name. Give them a new token when you put the line right.
 
 **A name is one person for as long as the data folder lasts.** A new token keeps all that they had, including their ranking and their requests, so that's how to replace a lost one. Taking someone out of the file erases nothing, so always give a newcomer a name that hasn't been used with that folder.
 
@@ -114,7 +114,7 @@ The first two also cover commands and notices that are added later. They leave o
 ### Who may do what
 - **Only the chair's START, END, MATCH and RELEASE are run.**
 - **People act only as themselves.** A login gives the name that the token is listed under, and the role that was loaded for that name. Once I log in again, any line that's then read from my old connection isn't run.
-- **Each line of the people file is a different person.** If the file loads, no two lines have the same name or the same token, and each name is loaded with the role on its own line. Reading a line's columns, and finding the line that a token is on, are only tested.
+- **Each line of the people file is a different person.** If the file loads, no two lines have the same name or the same token, and each name is loaded with the role on its own line. Splitting the file into lines and columns, and finding the line that a token is on, are only tested.
 - **A change only succeeds once it's saved.** The save holds just what its command did, and the clock does nothing but end a round, as END would. That a failed save is answered with `ERR` is only tested.
 
 ### What's only tested
