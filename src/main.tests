@@ -12,18 +12,67 @@ with scenarios
 
 const flags: [Str; 6] = ["--listen", "127.0.0.1:8090", "--people", "people", "--data", "data"]
 
+// ## The cast
+
+const everyone: [Str; 7] = ["ada", "bob", "cy", "hopper", "knuth", "liskov", "chair"]
+
 const people_file = """
   ada 1 token-of-the-person-ada
   bob 1 token-of-the-person-bob
   cy 1 token-of-the-person-cy
+  hopper 2 token-of-the-person-hopper
   knuth 2 token-of-the-person-knuth
   liskov 2 token-of-the-person-liskov
   chair 3 token-of-the-person-chair
   """
 
-fn with_server(scenario: fn()) {
-  scenarios.run(main, settings: flags, files: [("people", people_file)], scenario)
+fn everyone_but(names: [Str]) -> List<Str> { everyone.filter(name => not names.has(name)) }
+
+fn people_without(names: [Str]) -> Text {
+  people_file.lines().filter(line => not names.has(line.cut(' ').0)).join("\n")
 }
+
+// ## Starting and stopping
+
+// The relay is started on this file, which it may refuse. The scenario gets the moment before that.
+fn with_people(file: [u8], scenario: fn(Checkpoint)) {
+  scenarios.run(main, autostart: false, settings: flags, files: [("people", file)], () => {
+    since = checkpoint()
+    start([])
+    scenario(since)
+  })
+}
+
+// The relay starts on new data, and the whole cast logs in.
+fn with_everyone(scenario: fn()) {
+  with_people(people_file, _ => {
+    log_in_all(everyone)
+    scenario()
+  })
+}
+
+type Stop = shutdown | crash | power_cut | already_stopped
+
+// Starts the relay again on the same data and this people file. Just those who return log in.
+fn restart(stop: Stop, file: Str = people_file, returning: [Str] = everyone) {
+  match stop {
+    :shutdown => send_sigterm()
+    :crash => kill()
+    :power_cut => power_loss()
+    :already_stopped => {}
+  }
+
+  skip_notices()  // `close` only takes a connection that has been used.
+  for name in everyone { close(name) }
+  write_file("people", file)
+  start([])
+  log_in_all(returning)
+}
+
+// The people file loses these people, and everyone else logs in again.
+fn carry_on_without(gone: [Str]) { restart(:shutdown, people_without(gone), everyone_but(gone)) }
+
+// ## Clients
 
 // Sends a line on the named connection, which stays open, and returns what arrives.
 fn send(connection: Str, line: Str) -> Text {
@@ -34,8 +83,22 @@ fn receive(connection: Str) -> Text { write_bytes(connection, "", 100ms).bytes()
 
 fn log_in(name: Str) -> Text { send(name, "LOGIN token-of-the-person-{name}") }
 
+fn log_in_all(names: [Str]) {
+  for name in names { expect log_in(name).starts_with("OK ") }
+}
+
+fn skip_notices() {
+  for name in everyone { _ = receive(name) }
+}
+
+fn expect_no_notices() {
+  for name in everyone { expect receive(name) == "" }
+}
+
+// ## Logging in
+
 test "students and advisers log in and join, but the chair can't join" {
-  with_server(() => {
+  with_people(people_file, _ => {
     expect log_in("ada")
       == "OK ada student\n* WELCOME JOIN with your research interests, then see ADVISERS and ASK to "
         + "meet some, or ask for HELP\n"
@@ -49,7 +112,7 @@ test "students and advisers log in and join, but the chair can't join" {
 
 test "a stranger gets one line, and the ones after it aren't run" {
   (line, reason) = each(("LOGIN guess", "token"), ("JOIN algorithms", "login"))
-  with_server(() => {
+  with_people(people_file, _ => {
     reply = write_bytes("stranger", "{line}\nLOGIN token-of-the-person-ada\n", 1s)
     expect reply.bytes().starts_with("ERR {reason}:") and not reply.bytes().contains("OK")
     expect reply.is_closed()
@@ -63,15 +126,6 @@ const token_b = "bbbbbbbbbbbbbbbb"
 const token_t = "9f86d081884c7d659a2feaa0c55ad015"
 
 fn hashed(token: Str) -> Text { "sha256:{codec.hex(sha256.sha256(token))}" }
-
-// The relay is started on this file, which it may refuse. The scenario gets the moment before that.
-fn with_people(file: [u8], scenario: fn(Checkpoint)) {
-  scenarios.run(main, autostart: false, settings: flags, files: [("people", file)], () => {
-    since = checkpoint()
-    start([])
-    scenario(since)
-  })
-}
 
 fn was_refused(since: Checkpoint) -> Bool {
   since.exit_codes() == [2] and not since.output().contains("listening")
@@ -336,8 +390,7 @@ test "however the file is written, the relay starts just when every token has 16
 // ## Sessions
 
 test "a write that can't be saved says so" {
-  with_server(() => {
-    _ = log_in("ada")
+  with_everyone(() => {
     set_disk_fault(:full)
     expect send("ada", "JOIN logic") == "ERR down: that wasn't saved\n"
     set_disk_fault(:ok)
@@ -346,8 +399,7 @@ test "a write that can't be saved says so" {
 }
 
 test "a shutdown doesn't wait for an idle client" {
-  with_server(() => {
-    _ = log_in("ada")
+  with_everyone(() => {
     since = checkpoint()
     send_sigterm()
     expect since.exit_codes() == [0]
@@ -356,8 +408,7 @@ test "a shutdown doesn't wait for an idle client" {
 }
 
 test "only the chair sees who has joined, and who is here" {
-  with_server(() => {
-    for name in ["ada", "bob", "cy", "knuth", "chair"] { _ = log_in(name) }
+  with_everyone(() => {
     expect send("knuth", "PLACES 2").starts_with("ERR not_joined:")
     for name in ["ada", "bob", "cy", "knuth"] { _ = send(name, "JOIN Logic, algorithms") }
     expect send("knuth", "PLACES 2") == "OK\n"
@@ -378,8 +429,7 @@ test "only the chair sees who has joined, and who is here" {
 }
 
 test "a second login takes over from the first" {
-  with_server(() => {
-    for name in ["ada", "chair"] { _ = log_in(name) }
+  with_everyone(() => {
     expect send("laptop", "LOGIN token-of-the-person-ada").starts_with("OK ada student\n")
     expect receive("ada") == "* BYE you logged in somewhere else\n"
     expect send("laptop", "JOIN logic").starts_with("OK\n")
@@ -389,14 +439,11 @@ test "a second login takes over from the first" {
 
 // ## Rounds
 
-const everyone: [Str; 6] = ["ada", "bob", "cy", "knuth", "liskov", "chair"]
-
 const ranking_notice =
   "* RANKING MET lists whom you've met, and RANK takes their names, best first\n"
 
-// Three students and two advisers dial in and join, and the chair dials in.
+// The three students join, and so do knuth and liskov.
 fn gather() {
-  for name in everyone { _ = log_in(name) }
   for (name, topic) in [
     ("ada", "types"),
     ("bob", "algorithms"),
@@ -409,7 +456,7 @@ fn gather() {
 }
 
 test "rounds run by the clock, and whoever sat out goes next" {
-  with_server(() => {
+  with_everyone(() => {
     gather()
     expect send("ada", "START 2 1").starts_with("ERR role:")
     expect send("chair", "START 2 1") == "OK\n* ROUND 1 60s\n"
@@ -427,8 +474,7 @@ test "rounds run by the clock, and whoever sat out goes next" {
 }
 
 test "a student who corrects her topics keeps her turn" {
-  with_server(() => {
-    for name in ["ada", "bob", "knuth", "chair"] { _ = log_in(name) }
+  with_everyone(() => {
     for (name, topic) in [("ada", "logic"), ("bob", "logic"), ("ada", "sets"), ("knuth", "logic")] {
       expect send(name, "JOIN {topic}") == "OK\n"
     }
@@ -440,7 +486,7 @@ test "a student who corrects her topics keeps her turn" {
 }
 
 test "when the chair and the clock both end a round, the next one isn't skipped" {
-  with_server(() => {
+  with_everyone(() => {
     gather()
     _ = send("chair", "START 3 1")
     set_disk_fault(:slow(2s))
@@ -457,13 +503,11 @@ test "when the chair and the clock both end a round, the next one isn't skipped"
 }
 
 test "after a restart, the round goes on with the same partners and its full time" {
-  with_server(() => {
+  with_everyone(() => {
     gather()
     _ = send("chair", "START 1 1")
     wait(50s)
-    power_loss()
-    close("ada")
-    start([])
+    restart(:power_cut, returning: [])
     expect log_in("ada") == "OK ada student\n* INTERVIEW 1 60s liskov: types\n"
     wait(1m)
     expect receive("ada") == ranking_notice
@@ -471,7 +515,7 @@ test "after a restart, the round goes on with the same partners and its full tim
 }
 
 test "a round that can't be ended for a full disk ends once there's room" {
-  with_server(() => {
+  with_everyone(() => {
     gather()
     _ = send("chair", "START 2 1")
     set_disk_fault(:full)
@@ -485,10 +529,6 @@ test "a round that can't be ended for a full disk ends once there's room" {
 
 // ## Talking
 
-fn skip_notices() {
-  for name in everyone { _ = receive(name) }
-}
-
 // Afterward, ada is with liskov, bob is with knuth, and cy is sitting out.
 fn begin_first_round() {
   gather()
@@ -497,7 +537,7 @@ fn begin_first_round() {
 }
 
 test "what's said in an interview reaches the partner and nobody else" {
-  with_server(() => {
+  with_everyone(() => {
     begin_first_round()
     expect send("ada", "SAY liskov Do you take thesis students?") == "OK liskov\n"
     expect receive("liskov") == "* FROM ada: Do you take thesis students?\n"
@@ -508,12 +548,12 @@ test "what's said in an interview reaches the partner and nobody else" {
       expect send(name, "SAY {room} psst").starts_with("ERR room:")
     }
 
-    for name in everyone { expect receive(name) == "" }
+    expect_no_notices()
   })
 }
 
 test "a line that's sent as the round ends reaches the old partner in time, or nobody" {
-  with_server(() => {
+  with_everyone(() => {
     begin_first_round()
     (reply, _) = simulate(
       only: [],
@@ -529,7 +569,7 @@ test "a line that's sent as the round ends reaches the old partner in time, or n
 }
 
 test "a speaker is told if their partner is away, and can go on when they're back" {
-  with_server(() => {
+  with_everyone(() => {
     begin_first_round()
     close("liskov")
     wait(1s)
@@ -551,7 +591,7 @@ fn talk_at_liskov(bursts: Int) -> Int {
 }
 
 test "a flood is slowed, and a partner who never reads is dropped without holding up the speaker" {
-  with_server(() => {
+  with_everyone(() => {
     begin_first_round()
     flood = "SAY liskov {"x".repeat(1000)}\n".repeat(60)
     replies = send("ada", flood)
@@ -569,7 +609,7 @@ test "a flood is slowed, and a partner who never reads is dropped without holdin
 }
 
 test "someone who was dropped for falling behind is away, and gets no interview" {
-  with_server(() => {
+  with_everyone(() => {
     begin_first_round()
     expect talk_at_liskov(4) < 200
     expect send("chair", "WHO").contains("- liskov adviser away ")
@@ -588,7 +628,7 @@ fn finish_interviews() {
 }
 
 test "people rank only those they've met, and a list that's refused leaves the old one" {
-  with_server(() => {
+  with_everyone(() => {
     begin_first_round()
     expect send("ada", "MET") == "- liskov: types\nOK\n"
     expect send("ada", "RANK liskov") == "OK\n"
@@ -602,7 +642,7 @@ test "people rank only those they've met, and a list that's refused leaves the o
 }
 
 test "the chair sees whose ranking is due, until it's sent and again after a new interview" {
-  with_server(() => {
+  with_everyone(() => {
     begin_first_round()
     expect send("chair", "WHO").contains("- ada student here interviews=1 ranking=due\n")
     _ = send("ada", "RANK liskov")
@@ -616,8 +656,7 @@ test "the chair sees whose ranking is due, until it's sent and again after a new
 fn seen_by_others(owner: Str, line: Str) -> Text {
   expect send(owner, line) == "OK\n"
   var seen = ""
-  for name in everyone {
-    if name == owner { continue }
+  for name in everyone_but([owner]) {
     seen.add(send(name, "STATUS\nMET\nWHO\nRANK\nRANK {owner}\nRANK\nUNRANK\nMET {owner}"))
   }
 
@@ -626,7 +665,7 @@ fn seen_by_others(owner: Str, line: Str) -> Text {
 
 test "whatever my list says, everyone else is told the same" {
   (owner, first, second) = each(("ada", "knuth", "liskov"), ("knuth", "ada", "bob"))
-  with_server(() => {
+  with_everyone(() => {
     finish_interviews()
     _ = seen_by_others(owner, "UNRANK")  // This leaves the others' lists as each later call will.
     seen = seen_by_others(owner, "RANK {first} {second}")
@@ -640,8 +679,7 @@ test "whatever my list says, everyone else is told the same" {
 // The commands come from HELP, so that new ones are tried too.
 fn seen_by_knuth_and_chair(line: Str) -> Text {
   var seen = ""
-  with_server(() => {
-    for name in ["ada", "knuth", "chair"] { _ = log_in(name) }
+  with_everyone(() => {
     for name in ["ada", "knuth"] { _ = send(name, "JOIN logic") }
     _ = send("chair", "START 1 10\nEND 1")
     expect send("ada", line).ends_with("OK\n")
@@ -667,7 +705,7 @@ test "no command tells an adviser or the chair whether a student listed that adv
 }
 
 test "whatever fails, a ranking is the old one or the new one, and a confirmed one is kept" {
-  with_server(() => {
+  with_everyone(() => {
     finish_interviews()
     _ = send("ada", "RANK knuth")
     reply = simulate(() => send("ada", "RANK liskov knuth"))
@@ -680,7 +718,7 @@ test "whatever fails, a ranking is the old one or the new one, and a confirmed o
 }
 
 test "a line from a connection that's been replaced can't undo what the new one did" {
-  with_server(() => {
+  with_everyone(() => {
     begin_first_round()
     _ = talk_at_liskov(2)  // Her connection is now stuck partway through sending this.
     _ = send("laptop", "LOGIN token-of-the-person-liskov")
@@ -709,7 +747,7 @@ fn send_rankings() {
 }
 
 test "everyone hears their outcome, and whoever is unmatched gets more interviews" {
-  with_server(() => {
+  with_everyone(() => {
     finish_interviews()
     send_rankings()
     expect send("knuth", "MATCH").starts_with("ERR role:")
@@ -733,7 +771,7 @@ test "everyone hears their outcome, and whoever is unmatched gets more interview
 }
 
 test "an adviser who withdraws their last place is still told when their interview ends" {
-  with_server(() => {
+  with_everyone(() => {
     finish_interviews()
     send_rankings()
     _ = send("chair", "MATCH")
@@ -745,7 +783,7 @@ test "an adviser who withdraws their last place is still told when their intervi
 }
 
 test "there's no matching before the interviews, or during them" {
-  with_server(() => {
+  with_everyone(() => {
     gather()
     expect send("chair", "MATCH").starts_with("ERR not_started:")
     _ = send("chair", "START 1 10")
@@ -757,7 +795,7 @@ test "there's no matching before the interviews, or during them" {
 }
 
 test "someone who was away is matched, and gets their interviews when they're back" {
-  with_server(() => {
+  with_everyone(() => {
     finish_interviews()
     send_rankings()
     for name in ["ada", "cy"] {
@@ -774,7 +812,7 @@ test "someone who was away is matched, and gets their interviews when they're ba
 }
 
 test "a change that races with the matching counts in full, or comes too late" {
-  with_server(() => {
+  with_everyone(() => {
     finish_interviews()
     send_rankings()
     replies = simulate(
@@ -791,7 +829,7 @@ test "a change that races with the matching counts in full, or comes too late" {
 }
 
 test "whatever fails, a matching happens whole or not at all, and one that was announced is kept" {
-  with_server(() => {
+  with_everyone(() => {
     finish_interviews()
     send_rankings()
     heard = simulate(() => send("chair", "MATCH") + receive("ada"))
@@ -806,7 +844,7 @@ test "whatever fails, a matching happens whole or not at all, and one that was a
 
 test "a shutdown doesn't cost anyone their interviews, whatever the chair sends during it" {
   (command, next_round) = each(("END 1", 2), ("MATCH", 4))
-  with_server(() => {
+  with_everyone(() => {
     if command == "MATCH" { finish_interviews() } else { begin_first_round() }
 
     // The end of the chair's line arrives once the shutdown has sent the advisers away.
@@ -821,40 +859,25 @@ test "a shutdown doesn't cost anyone their interviews, whatever the chair sends 
     )
     expect reply.starts_with("ERR stopping:")
 
-    for name in everyone { close(name) }
-    start([])
-    for name in everyone { _ = log_in(name) }
+    restart(:already_stopped)
     expect send("chair", command).ends_with("* ROUND {next_round} 600s\n")
   })
 }
 
 // ## People who leave
 
-fn restart_with(file: Str) {
-  skip_notices()  // This opens any connection that isn't open, so that each can be closed.
-  send_sigterm()
-  for name in everyone { close(name) }
-  write_file("people", file)
-  start([])
-  _ = log_in("chair")
-}
-
-fn people_without(names: [Str]) -> Text {
-  people_file.lines().filter(line => not names.has(line.cut(' ').0)).join("\n")
-}
-
 test "a new token keeps all that its name had, and a new name has nothing" {
   others = people_without(["ada"])
   with_people("ada 1 {token_a}\n{others}", _ => {
     _ = send("ada", "LOGIN {token_a}")
-    for name in ["knuth", "chair"] { _ = log_in(name) }
+    log_in_all(["knuth", "chair"])
     join_with_logic(["ada", "knuth"])
     for line in ["START 1 10", "END 1"] { expect send("chair", line).starts_with("OK\n") }
     for line in ["RANK knuth", "ASK knuth"] { expect send("ada", line).ends_with("OK\n") }
 
     is_taken_out_first = each(false, true)
-    if is_taken_out_first { restart_with(others) }
-    restart_with("ada 1 {token_t}\nada.b 1 {token_b}\n{others}")
+    if is_taken_out_first { restart(:shutdown, others, ["chair"]) }
+    restart(:shutdown, "ada 1 {token_t}\nada.b 1 {token_b}\n{others}", ["chair"])
     expect send("lost", "LOGIN {token_a}").starts_with("ERR token:")
     expect send("ada", "LOGIN {token_t}").starts_with("OK ada student\n")
     expect send("ada", "RANK") == "- knuth\nOK\n"
@@ -869,18 +892,18 @@ test "a new token keeps all that its name had, and a new name has nothing" {
 test "a name keeps the role that it joined in, and the refusal says what the chair can do" {
   others = people_without(["knuth"])
   with_people("{others}\nknuth 1 token-of-the-person-knuth\n", _ => {
-    for name in ["ada", "knuth"] { _ = log_in(name) }
+    log_in_all(["ada", "knuth"])
     join_with_logic(["ada", "knuth"])
 
-    restart_with("{others}\nknuth {each(2, 3)} token-of-the-person-knuth\n")
+    restart(:shutdown, "{others}\nknuth {each(2, 3)} token-of-the-person-knuth\n", ["chair"])
     expect log_in("knuth")
       == "ERR changed_role: you joined in another role, so ask the chair to restore it or list you "
         + "under a new name\n"
 
-    restart_with("{others}\nknuth 1 token-of-the-person-knuth\n")
+    restart(:shutdown, "{others}\nknuth 1 token-of-the-person-knuth\n", ["chair"])
     expect log_in("knuth").starts_with("OK knuth student\n")
 
-    restart_with("{others}\nd.knuth 2 token-of-the-person-knuth\n")
+    restart(:shutdown, "{others}\nd.knuth 2 token-of-the-person-knuth\n", ["chair"])
     expect log_in("knuth").starts_with("OK d.knuth adviser\n* WELCOME ")
     _ = log_in("ada")
     join_with_logic(["knuth"])
@@ -898,10 +921,10 @@ test "a name keeps the role that it joined in, and the refusal says what the cha
 }
 
 test "the chair isn't told to count on people who have left" {
-  with_server(() => {
+  with_everyone(() => {
     finish_interviews()
     _ = send("liskov", "PLACES 5")
-    restart_with(people_without(["ada", "liskov"]))
+    restart(:shutdown, people_without(["ada", "liskov"]), ["chair"])
     expect send("chair", "MATCH").contains("* TOTALS matched=0 unmatched=2 free_places=1\n")
     expect send("chair", "WHO") == """
       - knuth adviser away interviews=3 ranking=due places=1 free=1
@@ -921,7 +944,7 @@ test "whoever leaves or changes role, the chair's counts are of those whom a mat
   new_line = each("", "\n{gone} {if is_student { 2 } else { 1 }} token-of-the-person-{gone}")
   students = 3 - Int(is_student)
   places = 2 * Int(gone != "knuth") + Int(gone != "liskov")
-  with_server(() => {
+  with_everyone(() => {
     finish_interviews()
     _ = send("knuth", "PLACES 2")
     for name in ["ada", "bob", "cy", "knuth", "liskov"] {
@@ -929,7 +952,7 @@ test "whoever leaves or changes role, the chair's counts are of those whom a mat
       if name != gone { expect send(name, "RANK {list}") == "OK\n" }
     }
 
-    restart_with(people_without([gone]) + new_line)
+    restart(:shutdown, people_without([gone]) + new_line, ["chair"])
     expect not send("chair", "WHO").contains("due")
 
     // Everyone who's left would take anyone, so only one side can have any left over.
@@ -952,10 +975,9 @@ fn match_everyone() {
 }
 
 test "a student whose adviser has left can be released, and is interviewed again" {
-  with_server(() => {
+  with_everyone(() => {
     match_everyone()
-    restart_with(people_without(["knuth"]))
-    for name in ["ada", "liskov"] { _ = log_in(name) }
+    restart(:shutdown, people_without(["knuth"]), ["ada", "liskov", "chair"])
     expect send("liskov", "PLACES 2") == "OK\n"
     expect send("chair", "START 1 10").starts_with("ERR nobody:")
     expect send("chair", "RELEASE ada").starts_with("OK\n")
@@ -966,13 +988,10 @@ test "a student whose adviser has left can be released, and is interviewed again
 
 test "RELEASE is refused for the sender's role, and then for a shutdown, whatever it names" {
   line = each("RELEASE ada", "RELEASE", "RELEASE ada bob", "RELEASE #knuth")
-  with_server(() => {
+  with_everyone(() => {
     match_everyone()
-    restart_with(people_without(["knuth"]))
-    for name in ["ada", "liskov"] {
-      _ = log_in(name)
-      expect send(name, line).starts_with("ERR role:")
-    }
+    carry_on_without(["knuth"])
+    for name in ["ada", "liskov"] { expect send(name, line).starts_with("ERR role:") }
 
     _ = write_bytes("chair", line, 10ms)
     (_, reply) = tasks.all(
@@ -990,10 +1009,10 @@ test "whoever leaves or changes role, the chair can undo all of their matches an
   gone = ["ada", "cy", "knuth", "liskov"].filter(_ => each(false, true))
   new_role = each(0, 3)
   new_lines = gone.map(name => "\n{name} {new_role} token-of-the-person-{name}").join("")
-  with_server(() => {
+  with_everyone(() => {
     match_everyone()
     before = saved_matches()
-    restart_with(people_without(gone) + if new_role == 0 { "" } else { new_lines })
+    restart(:shutdown, people_without(gone) + if new_role == 0 { "" } else { new_lines }, ["chair"])
     expect saved_matches() == before
 
     var kept = List<Text>(), unmatched = 0, free_places = 0
@@ -1011,7 +1030,7 @@ test "whoever leaves or changes role, the chair can undo all of their matches an
 
     totals = "matched={kept.size} unmatched={unmatched} free_places={free_places}"
     expect send("chair", "STATUS").contains("* TOTALS {totals}\n")
-    restart_with(people_file)
+    restart(:shutdown, people_file, ["chair"])
     expect saved_matches() == kept.join(", ")
   })
 }
@@ -1021,28 +1040,8 @@ const unmatched_notice = "* UNMATCHED you have no match so far\n"
 const chairs_ranking_notice =
   "* RANKING WHO shows whose ranking is due, and MATCH runs the matching\n"
 
-// Starts the relay with just these people in the file, and logs them all in. Returns what each
-// gets.
-fn start_with(names: [Str]) -> List<Text> {
-  lines = names.map(name => {
-    role = if name is "ada" | "bob" | "cy" { 1 } else if name is "chair" { 3 } else { 2 }
-    "{name} {role} token-of-the-person-{name}\n"
-  })
-
-  write_file("people", lines.join(""))
-  start([])
-  names.map(name => log_in(name))
-}
-
-fn close_all(names: [Str]) {
-  for name in names { close(name) }
-}
-
-const department: [Str; 5] = ["ada", "bob", "knuth", "hopper", "chair"]
-
 test "a student leaves and then an adviser, and the one who stayed finds another" {
-  scenarios.run(main, autostart: false, settings: flags, () => {
-    _ = start_with(department)
+  with_everyone(() => {
     for name in ["ada", "bob", "knuth"] { _ = send(name, "JOIN logic") }
     _ = send("knuth", "PLACES 2")
     _ = send("chair", "START 2 10\nEND 1\nEND 2")
@@ -1050,7 +1049,7 @@ test "a student leaves and then an adviser, and the one who stayed finds another
     _ = send("knuth", "RANK ada bob")
     _ = send("chair", "MATCH")
     expect receive("ada") == "* MATCHED #knuth: ada bob\n"
-    for name in department { _ = receive(name) }
+    skip_notices()
 
     // While everyone is in the file, nobody can be released.
     expect send("chair", "RELEASE ada") == Refusal.final.line()
@@ -1059,12 +1058,10 @@ test "a student leaves and then an adviser, and the one who stayed finds another
     }
 
     expect send("ada", "RELEASE ada") == Refusal.role.line()
-    for name in department { expect receive(name) == "" }
+    expect_no_notices()
 
     // Bob leaves.
-    send_sigterm()
-    close_all(department)
-    _ = start_with(["ada", "knuth", "hopper", "chair"])
+    carry_on_without(["bob"])
     expect send("chair", "RELEASE bob")
       == "OK\n* TOTALS matched=1 unmatched=0 free_places=1\n{chairs_ranking_notice}"
     expect receive("ada") == "* MATCHED #knuth: ada\n"
@@ -1077,9 +1074,7 @@ test "a student leaves and then an adviser, and the one who stayed finds another
     expect send("chair", "RELEASE ada").starts_with("ERR final:")
 
     // Knuth leaves too.
-    send_sigterm()
-    close_all(["ada", "knuth", "hopper", "chair"])
-    _ = start_with(["ada", "hopper", "chair"])
+    carry_on_without(["bob", "knuth"])
     _ = send("hopper", "JOIN logic")
     expect send("chair", "RELEASE ada")
       == "OK\n* TOTALS matched=0 unmatched=1 free_places=1\n{chairs_ranking_notice}"
@@ -1095,34 +1090,21 @@ test "a student leaves and then an adviser, and the one who stayed finds another
     for name in ["ada", "hopper"] { expect receive(name) == "* MATCHED #hopper: ada\n" }
 
     // They both come back.
-    kill()
-    close_all(["ada", "hopper", "chair"])
-    greetings = start_with(department)
-    expect greetings[0].contains("* MATCHED #hopper: ada\n")
-    expect greetings[1].contains(unmatched_notice) and greetings[2].contains(unmatched_notice)
-    expect greetings[4].contains("* TOTALS matched=1 unmatched=1 free_places=2\n")
+    restart(:crash, returning: [])
+    expect log_in("ada").contains("* MATCHED #hopper: ada\n")
+    for name in ["bob", "knuth"] { expect log_in(name).contains(unmatched_notice) }
+    expect log_in("chair").contains("* TOTALS matched=1 unmatched=1 free_places=2\n")
   })
-}
-
-// The people file loses one person, and everyone else logs in again. Returns their names.
-fn carry_on_without(gone: Str) -> List<Text> {
-  restart_with(people_without([gone]))
-  staying = everyone.filter(name => name != gone).map(name => "{name}")
-  for name in staying {
-    if name != "chair" { _ = log_in(name) }
-  }
-
-  staying
 }
 
 test "a release sends the final room and the chair their STATUS, and nobody else anything" {
   (student, room) = each(("ada", "ada bob knuth"), ("cy", "cy liskov"))
   gone = each(student, room.cut_last(' ').1 else room)
-  with_server(() => {
+  with_everyone(() => {
     match_everyone()
-    staying = carry_on_without(gone)
+    carry_on_without([gone])
     reply = send("chair", "RELEASE {student}")
-    for name in staying {
+    for name in everyone_but([gone]) {
       heard = if name == "chair" { reply.trim_prefix("OK\n") } else { receive(name) }
       is_told = name == "chair" or room.words().has(name)
       expect heard == if is_told { send(name, "STATUS").trim_suffix("OK\n") } else { "" }
@@ -1131,9 +1113,9 @@ test "a release sends the final room and the chair their STATUS, and nobody else
 }
 
 test "a round goes on through a release, with the same partners and the same clock" {
-  with_server(() => {
+  with_everyone(() => {
     match_everyone()
-    _ = carry_on_without("knuth")
+    carry_on_without(["knuth"])
     _ = send("liskov", "PLACES 3")
     _ = send("chair", "RELEASE ada\nSTART 2 1")
     skip_notices()
@@ -1149,10 +1131,10 @@ test "a round goes on through a release, with the same partners and the same clo
 }
 
 test "when two chairs release a student who's talking, one does, and the room hears in order" {
-  with_server(() => {
+  with_everyone(() => {
     match_everyone()
-    restart_with(people_without(["knuth"]) + "\ndean 3 token-of-the-person-dean")
-    for name in ["ada", "bob", "dean"] { _ = log_in(name) }
+    file = people_without(["knuth"]) + "\ndean 3 token-of-the-person-dean"
+    restart(:shutdown, file, ["ada", "bob", "chair", "dean"])
     lines = [("chair", "RELEASE ada"), ("dean", "RELEASE ada"), ("ada", "SAY #knuth bye")]
     replies = simulate(only: [], () => tasks.map(lines, ((name, line)) => send(name, line)))
 
@@ -1164,9 +1146,9 @@ test "when two chairs release a student who's talking, one does, and the room he
 }
 
 test "a release that can't be saved isn't announced" {
-  with_server(() => {
+  with_everyone(() => {
     match_everyone()
-    _ = carry_on_without("knuth")
+    carry_on_without(["knuth"])
     set_disk_fault(:full)
     expect send("chair", "RELEASE ada") == "ERR down: that wasn't saved\n"
     set_disk_fault(:ok)
@@ -1175,9 +1157,9 @@ test "a release that can't be saved isn't announced" {
 }
 
 test "whatever fails, a release that was confirmed or announced is kept, and no other match goes" {
-  with_server(() => {
+  with_everyone(() => {
     match_everyone()
-    _ = carry_on_without("knuth")
+    carry_on_without(["knuth"])
     heard = simulate(() => send("chair", "RELEASE ada") + receive("ada"))
 
     _ = send("laptop", "LOGIN token-of-the-person-chair")
@@ -1202,7 +1184,7 @@ fn all_lists(names: [Text]) -> List<Text> {
 
 // All that the others are sent, in order, once each has tried every way to ask or to talk.
 fn probe(owner: Str) -> Text {
-  others = everyone.filter(name => name != owner)
+  others = everyone_but([owner])
   var seen = ""
   for name in others { seen.add("{name}: {receive(name)}") }
   for name in others {
@@ -1226,7 +1208,7 @@ fn saved_matches() -> Text {
 // result, and all that everyone else was sent.
 fn year_with(others_lists: [(Str, Str)], owner: Str, list: Str) -> (Text, Text) {
   var matches = "", seen = ""
-  with_server(() => {
+  with_everyone(() => {
     finish_interviews()
     for (name, line) in others_lists { expect not send(name, line).contains("ERR") }
     expect send(owner, if list == "" { "UNRANK" } else { "RANK{list}" }) == "OK\n"
@@ -1235,10 +1217,8 @@ fn year_with(others_lists: [(Str, Str)], owner: Str, list: Str) -> (Text, Text) 
       matches.add("{saved_matches()}\n")
     }
 
-    power_loss()
-    for name in everyone { close(name) }
-    start([])
-    for name in everyone.filter(name => name != owner) { seen.add(log_in(name)) }
+    restart(:power_cut, returning: [])
+    for name in everyone_but([owner]) { seen.add(log_in(name)) }
     seen.add(probe(owner))
   })
 
@@ -1274,7 +1254,7 @@ test "two lists that give the same matches give everyone else the same lines, in
 // ## Final rooms
 
 test "a final room holds an adviser and their students, apart from any interview" {
-  with_server(() => {
+  with_everyone(() => {
     finish_interviews()
     send_rankings()
     expect send("knuth", "SAY #knuth anyone?").starts_with("ERR room:")
@@ -1295,7 +1275,7 @@ test "a final room holds an adviser and their students, apart from any interview
       expect send(name, "SAY {room} psst").starts_with("ERR room:")
     }
 
-    for name in everyone { expect receive(name) == "" }
+    expect_no_notices()
 
     _ = send("knuth", "RANK cy")
     _ = send("chair", "END 4\nMATCH")
@@ -1306,7 +1286,7 @@ test "a final room holds an adviser and their students, apart from any interview
 }
 
 test "people who talk at once are all heard, in the same order by everyone" {
-  with_server(() => {
+  with_everyone(() => {
     finish_interviews()
     _ = send("knuth", "PLACES 3\nRANK ada bob cy")
     for name in ["ada", "bob", "cy"] { _ = send(name, "RANK knuth") }
@@ -1321,16 +1301,6 @@ test "people who talk at once are all heard, in the same order by everyone" {
 }
 
 // ## Browsing the advisers
-
-const all_seven: [Str; 7] = ["ada", "bob", "cy", "hopper", "knuth", "liskov", "chair"]
-
-// The relay starts on new data, and all seven log in.
-fn with_all_seven(scenario: fn()) {
-  scenarios.run(main, autostart: false, settings: flags, () => {
-    _ = start_with(all_seven)
-    scenario()
-  })
-}
 
 fn join_with_logic(names: [Str]) {
   for name in names { expect send(name, "JOIN logic").ends_with("OK\n") }
@@ -1348,7 +1318,7 @@ const knuth_item = "- knuth here free=2: algorithms, typesetting\n"
 const liskov_item = "- liskov away free=0: systems\n"
 
 test "anyone can list the advisers, by shared topics and then by name" {
-  with_all_seven(() => {
+  with_everyone(() => {
     expect send("ada", "ADVISERS") == "OK\n"
     introduce_advisers()
     for name in ["ada", "chair"] {
@@ -1363,7 +1333,7 @@ test "anyone can list the advisers, by shared topics and then by name" {
 }
 
 test "a search finds part of a topic, apart from case and spacing" {
-  with_all_seven(() => {
+  with_everyone(() => {
     introduce_advisers()
     _ = send("ada", "JOIN algorithms")
     expect send("ada", "ADVISERS TYPE") == "{knuth_item}{hopper_item}OK\n"
@@ -1381,11 +1351,10 @@ test "a search finds part of a topic, apart from case and spacing" {
 
 test "the list marks whom the sender has met, counts free places, and omits those who have left" {
   new_line = each("", "\nliskov 1 token-of-the-person-liskov")
-  with_server(() => {
+  with_everyone(() => {
     match_everyone()
     _ = send("knuth", "PLACES 5")
-    restart_with(people_without(["liskov"]) + new_line)
-    _ = log_in("ada")
+    restart(:shutdown, people_without(["liskov"]) + new_line, ["ada", "chair"])
     expect send("ada", "ADVISERS") == "- knuth away free=3 met: algorithms\nOK\n"
     expect send("chair", "ADVISERS") == "- knuth away free=3: algorithms\nOK\n"
   })
@@ -1394,7 +1363,7 @@ test "the list marks whom the sender has met, counts free places, and omits thos
 // ## Requests
 
 test "requests are refused in order, a refusal changes nothing, and nobody gets a notice" {
-  with_all_seven(() => {
+  with_everyone(() => {
     introduce_advisers()
     for line in ["ASK knuth", "ASK", "UNASK", "ASK ,", "ASK #knuth", "ASK a b c d e f"] {
       expect send("ada", line) == Refusal.not_joined.line()
@@ -1419,16 +1388,16 @@ test "requests are refused in order, a refusal changes nothing, and nobody gets 
 
     expect send("ada", "ASK") == "- liskov full\n- hopper waiting\nOK\n"
     expect send("ada", "RANK hopper") == Refusal.not_met.line()
-    for name in all_seven.filter(name => name != "liskov") { expect receive(name) == "" }
+    for name in everyone_but(["liskov"]) { expect receive(name) == "" }
     expect send("ada", "UNASK\nASK") == "OK\nOK\n"
   })
 }
 
 test "only a later interview makes a request done, which comes before left, and that before full" {
-  with_server(() => {
+  with_everyone(() => {
     begin_first_round()
     expect send("ada", "ASK liskov knuth\nASK") == "OK\n- liskov waiting\n- knuth waiting\nOK\n"
-    for name in everyone { expect receive(name) == "" }
+    expect_no_notices()
     expect send("ada", "SAY liskov hi") == "OK liskov\n"
 
     _ = send("chair", "END 1")
@@ -1436,15 +1405,14 @@ test "only a later interview makes a request done, which comes before left, and 
     skip_notices()
     expect send("ada", "ASK") == "- liskov full\n- knuth done\nOK\n"
 
-    restart_with(people_without(["knuth", "liskov"]))
-    _ = log_in("ada")
+    carry_on_without(["knuth", "liskov"])
     expect send("ada", "ASK") == "- liskov left\n- knuth done\nOK\n"
   })
 }
 
 test "whatever fails, requests are the old ones or the new ones, and confirmed ones are kept" {
   (line, shown) = each(("ASK liskov knuth", "- liskov waiting\n- knuth waiting\n"), ("UNASK", ""))
-  with_server(() => {
+  with_everyone(() => {
     gather()
     _ = send("ada", "ASK knuth")
     reply = simulate(() => send("ada", line))
@@ -1467,12 +1435,10 @@ fn partners(students: [Str]) -> Text {
 }
 
 test "a request survives a crash, is granted once, and counts again when it's sent again" {
-  with_all_seven(() => {
+  with_everyone(() => {
     introduce_advisers()
     _ = send("ada", "JOIN algorithms\nASK Liskov, hopper")
-    kill()
-    close_all(all_seven)
-    _ = start_with(all_seven)
+    restart(:crash)
 
     _ = send("chair", "START 2 10")
     expect receive("ada") == "* INTERVIEW 1 600s hopper: compilers, type theory\n"
@@ -1493,8 +1459,8 @@ test "a request survives a crash, is granted once, and counts again when it's se
 
 test "first requests come before second ones, whether the chair or the clock begins the round" {
   by_clock = each(false, true)
-  with_all_seven(() => {
-    join_with_logic(all_seven[..6])
+  with_everyone(() => {
+    join_with_logic(everyone_but(["chair"]))
     for (name, list) in [("ada", "knuth"), ("bob", "knuth liskov"), ("cy", "liskov")] {
       _ = send(name, "ASK {list}")
     }
@@ -1508,7 +1474,7 @@ test "first requests come before second ones, whether the chair or the clock beg
 }
 
 test "a request waits if granting it would cost another student their interview" {
-  with_all_seven(() => {
+  with_everyone(() => {
     join_with_logic(["bob", "hopper"])
     _ = send("chair", "START 1 10\nEND 1")
     join_with_logic(["ada", "knuth"])
@@ -1523,12 +1489,10 @@ test "a request waits if granting it would cost another student their interview"
 }
 
 test "a request for someone who has left is passed over, and UNASK leaves the round alone" {
-  with_all_seven(() => {
+  with_everyone(() => {
     join_with_logic(["ada", "hopper", "knuth", "liskov"])
     _ = send("ada", "ASK knuth liskov")
-    send_sigterm()
-    close_all(all_seven)
-    _ = start_with(all_seven.filter(name => name != "knuth"))
+    carry_on_without(["knuth"])
 
     expect send("ada", "ADVISERS")
       == "- hopper here free=1: logic\n- liskov here free=1: logic\nOK\n"
@@ -1541,7 +1505,7 @@ test "a request for someone who has left is passed over, and UNASK leaves the ro
 }
 
 test "requests that race with the start of a round count in it, or are still waiting" {
-  with_all_seven(() => {
+  with_everyone(() => {
     join_with_logic(["ada", "bob", "hopper", "knuth", "liskov"])
     lines = [("ada", "ASK liskov"), ("chair", "START 1 10"), ("bob", "ASK liskov")]
     _ = simulate(only: [], () => tasks.map(lines, ((name, line)) => send(name, line)))
@@ -1558,7 +1522,7 @@ test "requests that race with the start of a round count in it, or are still wai
 // before, during and after two rounds, apart from those that would change the rounds.
 fn seen_around_bob(line: Str) -> Text {
   var seen = ""
-  with_all_seven(() => {
+  with_everyone(() => {
     join_with_logic(["ada", "bob", "knuth"])
     expect send("bob", line) == "OK\n"
     for (step, notice) in [
@@ -1569,7 +1533,7 @@ fn seen_around_bob(line: Str) -> Text {
     ] {
       seen.add(send("chair", step))
       expect receive("bob") == notice
-      for name in all_seven.filter(name => name != "bob") {
+      for name in everyone_but(["bob"]) {
         help = send(name, "HELP")
         seen.add(help)
         for verb in help.lines().filter_map(item => "{(try item.strip_prefix("- ")).cut(' ').0}") {
@@ -1592,20 +1556,6 @@ test "nobody else can tell that a student has a request, if it changes no interv
 
 // ## Dropping in
 
-fn skip_all_notices() {
-  for name in all_seven { _ = receive(name) }
-}
-
-fn expect_no_notices() {
-  for name in all_seven { expect receive(name) == "" }
-}
-
-fn crash_and_log_in() {
-  kill()
-  close_all(all_seven)
-  _ = start_with(all_seven)
-}
-
 fn quit(name: Str) {
   expect send(name, "QUIT").ends_with("OK\n")
   close(name)
@@ -1616,11 +1566,11 @@ fn begin_with_knuth_idle() {
   join_with_logic(["ada", "hopper"])
   _ = send("knuth", "JOIN algorithms")
   _ = send("chair", "START 2 10")
-  skip_all_notices()
+  skip_notices()
 }
 
 test "DROPIN is refused in order, and a refusal changes nothing and sends no notice" {
-  with_all_seven(() => {
+  with_everyone(() => {
     expect send("ada", "DROPIN") == Refusal.not_joined.line()
     for name in ["knuth", "chair"] { expect send(name, "DROPIN") == Refusal.role.line() }
     join_with_logic(["ada", "hopper"])
@@ -1630,7 +1580,7 @@ test "DROPIN is refused in order, and a refusal changes nothing and sends no not
     expect_no_notices()
 
     _ = send("chair", "START 2 10")
-    skip_all_notices()
+    skip_notices()
     expect send("ada", "DROPIN") == Refusal.wait.line()
     expect send("bob", "DROPIN") == Refusal.not_joined.line()
     expect_no_notices()
@@ -1639,7 +1589,7 @@ test "DROPIN is refused in order, and a refusal changes nothing and sends no not
 }
 
 test "a latecomer drops in, and the interview counts like any other, even after a crash" {
-  with_all_seven(() => {
+  with_everyone(() => {
     begin_with_knuth_idle()
     wait(2s)
     join_with_logic(["bob"])
@@ -1651,7 +1601,7 @@ test "a latecomer drops in, and the interview counts like any other, even after 
     join_with_logic(["cy"])
     expect send("cy", "DROPIN") == Refusal.wait.line()
 
-    crash_and_log_in()
+    restart(:crash)
     expect partners(["ada", "bob", "cy"]) == "hopper knuth -"
     expect send("chair", "END 1").starts_with("OK\n")
     expect receive("bob") == "* ROUND 2 600s\n"
@@ -1681,7 +1631,7 @@ test "a latecomer drops in, and the interview counts like any other, even after 
 }
 
 test "a DROPIN leaves the round's clock and the length of the series alone" {
-  with_all_seven(() => {
+  with_everyone(() => {
     begin_with_knuth_idle()
     wait(9m)
     join_with_logic(["bob", "liskov"])
@@ -1695,10 +1645,9 @@ test "a DROPIN leaves the round's clock and the length of the series alone" {
 }
 
 test "a student who's released during a round can drop in, and the two are told only of that" {
-  with_server(() => {
+  with_everyone(() => {
     match_everyone()
-    restart_with(people_without(["knuth"]) + "\nhopper 2 token-of-the-person-hopper")
-    for name in ["ada", "bob", "cy", "hopper", "liskov"] { _ = log_in(name) }
+    carry_on_without(["knuth"])
     join_with_logic(["hopper"])
     _ = send("chair", "RELEASE ada\nSTART 1 10\nRELEASE bob")
     _ = send("liskov", "PLACES 2")
@@ -1713,7 +1662,7 @@ test "a student who's released during a round can drop in, and the two are told 
 test "during a shutdown, DROPIN is refused for the sender's role, and then for that" {
   (name, refusal) =
     each(("knuth", Refusal.role), ("bob", Refusal.stopping), ("cy", Refusal.stopping))
-  with_all_seven(() => {
+  with_everyone(() => {
     begin_with_knuth_idle()
     join_with_logic(["bob"])
     _ = write_bytes(name, "DROPIN", 10ms)
@@ -1729,7 +1678,7 @@ test "during a shutdown, DROPIN is refused for the sender's role, and then for t
 }
 
 test "requests play no part in a DROPIN, and two who have met don't meet again" {
-  with_all_seven(() => {
+  with_everyone(() => {
     join_with_logic(["ada", "hopper"])
     _ = send("knuth", "JOIN algorithms")
     _ = send("liskov", "JOIN systems")
@@ -1750,7 +1699,7 @@ test "requests play no part in a DROPIN, and two who have met don't meet again" 
 
 test "a DROPIN makes a request done and both rankings due, unless they're sent after it" {
   is_sent_first = each(true, false)
-  with_all_seven(() => {
+  with_everyone(() => {
     begin_with_knuth_idle()
     join_with_logic(["bob"])
     if not is_sent_first { _ = send("bob", "DROPIN") }
@@ -1758,7 +1707,7 @@ test "a DROPIN makes a request done and both rankings due, unless they're sent a
     for name in ["ada", "bob", "hopper", "knuth"] { expect send(name, "UNRANK").ends_with("OK\n") }
     expect send("bob", "DROPIN").starts_with(if is_sent_first { "OK\n" } else { "ERR wait:" })
 
-    crash_and_log_in()
+    restart(:crash)
     (state, due) = if is_sent_first { ("done", " ranking=due") } else { ("waiting", "") }
     expect send("bob", "ASK") == "- knuth {state}\n- hopper waiting\nOK\n"
     expect send("chair", "WHO") == """
@@ -1774,7 +1723,7 @@ test "a DROPIN makes a request done and both rankings due, unless they're sent a
 
 test "a DROPIN leaves a request that was done done, and one for an earlier partner waiting" {
   (is_asked_first, state) = each((true, "done"), (false, "waiting"))
-  with_all_seven(() => {
+  with_everyone(() => {
     join_with_logic(["ada", "bob", "hopper", "knuth"])
     _ = send("knuth", "PLACES 0")
     _ = send("ada", "ASK hopper knuth")
@@ -1788,7 +1737,7 @@ test "a DROPIN leaves a request that was done done, and one for an earlier partn
 }
 
 test "a DROPIN can't pass a waiting student who has had fewer interviews" {
-  with_all_seven(() => {
+  with_everyone(() => {
     join_with_logic(["bob", "ada", "cy", "hopper"])
     _ = send("chair", "START 3 10\nEND 1")
     join_with_logic(["knuth", "liskov"])
@@ -1802,7 +1751,7 @@ test "a DROPIN can't pass a waiting student who has had fewer interviews" {
 }
 
 test "when two students drop in at once, one gets the idle adviser, who is told once" {
-  with_all_seven(() => {
+  with_everyone(() => {
     begin_with_knuth_idle()
     join_with_logic(["bob", "cy"])
     replies = simulate(only: [], () => tasks.map(["bob", "cy"], name => send(name, "DROPIN")))
@@ -1815,7 +1764,7 @@ test "when two students drop in at once, one gets the idle adviser, who is told 
 }
 
 test "a DROPIN that races with the end of the round counts for the next one, or comes too late" {
-  with_all_seven(() => {
+  with_everyone(() => {
     begin_with_knuth_idle()
     _ = send("bob", "JOIN algorithms")
     lines = [("bob", "DROPIN"), ("chair", "END 1")]
@@ -1828,7 +1777,7 @@ test "a DROPIN that races with the end of the round counts for the next one, or 
 }
 
 test "a DROPIN that can't be saved isn't announced" {
-  with_all_seven(() => {
+  with_everyone(() => {
     begin_with_knuth_idle()
     join_with_logic(["bob"])
     set_disk_fault(:full)
@@ -1840,7 +1789,7 @@ test "a DROPIN that can't be saved isn't announced" {
 }
 
 test "whatever fails, a DROPIN is saved whole or not at all, and one that was confirmed is kept" {
-  with_all_seven(() => {
+  with_everyone(() => {
     begin_with_knuth_idle()
     _ = send("bob", "JOIN logic\nASK knuth")
     heard = simulate(() => send("bob", "DROPIN") + receive("knuth"))
