@@ -95,6 +95,122 @@ fn expect_no_notices() {
   for name in everyone { expect receive(name) == "" }
 }
 
+fn quit(name: Str) {
+  expect send(name, "QUIT").ends_with("OK\n")
+  close(name)
+}
+
+// Each sends their line at the same moment, in every order that the relay could take them in.
+fn send_at_once(lines: [(Str, Str)]) -> List<Text> {
+  simulate(only: [], () => tasks.map(lines, ((name, line)) => send(name, line)))
+}
+
+// A shutdown waits for a line that has begun to arrive. This one ends once the shutdown is under
+// way, and has hung up on those in `sent_away`.
+fn send_during_shutdown(name: Str, line: Str, sent_away: [Str] = []) -> Text {
+  _ = write_bytes(name, line, 10ms)
+  (_, reply) = tasks.all(
+    () => send_sigterm(),
+    () => {
+      wait(100ms)
+      for other in sent_away { expect send(other, "MET").contains("* BYE") }
+      send(name, "")
+    },
+  )
+
+  reply
+}
+
+// ## What people are told
+
+const ranking_notice =
+  "* RANKING MET lists whom you've met, and RANK takes their names, best first\n"
+
+const unmatched_notice = "* UNMATCHED you have no match so far\n"
+
+const chairs_ranking_notice =
+  "* RANKING WHO shows whose ranking is due, and MATCH runs the matching\n"
+
+// The saved matches, such as "ada adviser=liskov", and nothing else that WHO shows.
+fn saved_matches() -> Text {
+  lines = send("chair", "WHO").lines().filter(line => line.contains("adviser="))
+  lines
+    .map(line => "{line.words().list()[1]} {line.words().list().last() else ""}")
+    .sorted()
+    .join(", ")
+}
+
+// The adviser whom each of these students is with now, or "-" for one who has no interview.
+fn partners(students: [Str]) -> Text {
+  students
+    .map(name => {
+      _ = receive(name)
+      notice = send(name, "STATUS").cut_text("* INTERVIEW ").1 else return "-"
+      "{notice.words().list()[2].trim_suffix(":")}"
+    })
+    .join(" ")
+}
+
+// A test that takes its commands from HELP tries new ones too.
+fn verbs_in(help: Str) -> List<Text> {
+  help.lines().filter_map(item => "{(try item.strip_prefix("- ")).cut(' ').0}")
+}
+
+// All that these people are sent, as they try each verb with each of the arguments.
+fn try_each(names: [Str], verbs: [Text], arguments: [Str]) -> Text {
+  var seen = ""
+  for verb in verbs {
+    for name in names {
+      seen.add(send(name, arguments.map(it => "{verb} {it}").join("\n")))
+      wait(1s)  // so that nobody is refused for going too fast
+    }
+  }
+
+  seen
+}
+
+// ## Stages of a year
+
+fn join_with_logic(names: [Str]) {
+  for name in names { expect send(name, "JOIN logic").ends_with("OK\n") }
+}
+
+// The three students join, and so do knuth and liskov.
+fn gather() {
+  for (name, topic) in [
+    ("ada", "types"),
+    ("bob", "algorithms"),
+    ("cy", "types"),
+    ("knuth", "algorithms"),
+    ("liskov", "types"),
+  ] {
+    expect send(name, "JOIN {topic}") == "OK\n"
+  }
+}
+
+// Afterward, ada is with liskov, bob is with knuth, and cy is sitting out.
+fn begin_first_round() {
+  gather()
+  _ = send("chair", "START 3 10")
+  skip_notices()
+}
+
+// Afterward, every student has met both advisers.
+fn finish_interviews() {
+  begin_first_round()
+  for round in 1..=3 { expect send("chair", "END {round}").starts_with("OK\n") }
+  skip_notices()
+}
+
+// Afterward, ada and bob fill Knuth's two places, cy has Liskov's one, and the rounds are over.
+fn match_everyone() {
+  finish_interviews()
+  _ = send("knuth", "PLACES 2\nRANK ada bob cy")
+  _ = send("liskov", "RANK cy ada bob")
+  for name in ["ada", "bob", "cy"] { _ = send(name, "RANK liskov knuth") }
+  expect send("chair", "MATCH").contains("* TOTALS matched=3 ")
+}
+
 // ## Logging in
 
 test "students and advisers log in and join, but the chair can't join" {
@@ -439,22 +555,6 @@ test "a second login takes over from the first" {
 
 // ## Rounds
 
-const ranking_notice =
-  "* RANKING MET lists whom you've met, and RANK takes their names, best first\n"
-
-// The three students join, and so do knuth and liskov.
-fn gather() {
-  for (name, topic) in [
-    ("ada", "types"),
-    ("bob", "algorithms"),
-    ("cy", "types"),
-    ("knuth", "algorithms"),
-    ("liskov", "types"),
-  ] {
-    expect send(name, "JOIN {topic}") == "OK\n"
-  }
-}
-
 test "rounds run by the clock, and whoever sat out goes next" {
   with_everyone(() => {
     gather()
@@ -529,13 +629,6 @@ test "a round that can't be ended for a full disk ends once there's room" {
 
 // ## Talking
 
-// Afterward, ada is with liskov, bob is with knuth, and cy is sitting out.
-fn begin_first_round() {
-  gather()
-  _ = send("chair", "START 3 10")
-  skip_notices()
-}
-
 test "what's said in an interview reaches the partner and nobody else" {
   with_everyone(() => {
     begin_first_round()
@@ -555,10 +648,7 @@ test "what's said in an interview reaches the partner and nobody else" {
 test "a line that's sent as the round ends reaches the old partner in time, or nobody" {
   with_everyone(() => {
     begin_first_round()
-    (reply, _) = simulate(
-      only: [],
-      () => tasks.all(() => send("ada", "SAY liskov secret"), () => send("chair", "END 1")),
-    )
+    reply = send_at_once([("ada", "SAY liskov secret"), ("chair", "END 1")])[0]
 
     heard = receive("liskov")
     expect heard.starts_with("* FROM ada: secret\n") == reply.contains("OK liskov")
@@ -620,13 +710,6 @@ test "someone who was dropped for falling behind is away, and gets no interview"
 
 // ## Ranking
 
-// Afterward, every student has met both advisers.
-fn finish_interviews() {
-  begin_first_round()
-  for round in 1..=3 { expect send("chair", "END {round}").starts_with("OK\n") }
-  skip_notices()
-}
-
 test "people rank only those they've met, and a list that's refused leaves the old one" {
   with_everyone(() => {
     begin_first_round()
@@ -676,7 +759,6 @@ test "whatever my list says, everyone else is told the same" {
 }
 
 // What knuth and the chair are sent once ada has sent `line`, as they try each command but MATCH.
-// The commands come from HELP, so that new ones are tried too.
 fn seen_by_knuth_and_chair(line: Str) -> Text {
   var seen = ""
   with_everyone(() => {
@@ -685,14 +767,8 @@ fn seen_by_knuth_and_chair(line: Str) -> Text {
     expect send("ada", line).ends_with("OK\n")
 
     help = send("knuth", "HELP") + send("chair", "HELP")
-    verbs = help.lines().filter_map(item => "{(try item.strip_prefix("- ")).cut(' ').0}")
-    seen.add(help)
-    for verb in verbs.filter(verb => verb is not "MATCH" | "QUIT") + ["QUIT"] {
-      for name in ["knuth", "chair"] {
-        seen.add(send(name, ["ada", "ada hi", "1", "1 10", ""].map(it => "{verb} {it}").join("\n")))
-        wait(1s)
-      }
-    }
+    verbs = verbs_in(help).filter(verb => verb is not "MATCH" | "QUIT") + ["QUIT"]
+    seen.add(help + try_each(["knuth", "chair"], verbs, ["ada", "ada hi", "1", "1 10", ""]))
   })
 
   seen
@@ -815,13 +891,7 @@ test "a change that races with the matching counts in full, or comes too late" {
   with_everyone(() => {
     finish_interviews()
     send_rankings()
-    replies = simulate(
-      only: [],
-      () => tasks.map(
-        [("liskov", "PLACES 0"), ("chair", "MATCH"), ("bob", "UNRANK")],
-        ((name, line)) => send(name, line),
-      ),
-    )
+    replies = send_at_once([("liskov", "PLACES 0"), ("chair", "MATCH"), ("bob", "UNRANK")])
 
     adviser = if replies[0].contains("ERR taken:") { "liskov" } else { "knuth" }
     expect send("ada", "STATUS").contains("* MATCHED #{adviser}: ada")
@@ -847,16 +917,7 @@ test "a shutdown doesn't cost anyone their interviews, whatever the chair sends 
   with_everyone(() => {
     if command == "MATCH" { finish_interviews() } else { begin_first_round() }
 
-    // The end of the chair's line arrives once the shutdown has sent the advisers away.
-    _ = write_bytes("chair", command, 10ms)
-    (_, reply) = tasks.all(
-      () => send_sigterm(),
-      () => {
-        wait(100ms)
-        for name in ["knuth", "liskov"] { expect send(name, "MET").contains("* BYE") }
-        send("chair", "")
-      },
-    )
+    reply = send_during_shutdown("chair", command, sent_away: ["knuth", "liskov"])
     expect reply.starts_with("ERR stopping:")
 
     restart(:already_stopped)
@@ -965,15 +1026,6 @@ test "whoever leaves or changes role, the chair's counts are of those whom a mat
 
 // ## Releases
 
-// Afterward, ada and bob fill Knuth's two places, cy has Liskov's one, and the rounds are over.
-fn match_everyone() {
-  finish_interviews()
-  _ = send("knuth", "PLACES 2\nRANK ada bob cy")
-  _ = send("liskov", "RANK cy ada bob")
-  for name in ["ada", "bob", "cy"] { _ = send(name, "RANK liskov knuth") }
-  expect send("chair", "MATCH").contains("* TOTALS matched=3 ")
-}
-
 test "a student whose adviser has left can be released, and is interviewed again" {
   with_everyone(() => {
     match_everyone()
@@ -993,15 +1045,7 @@ test "RELEASE is refused for the sender's role, and then for a shutdown, whateve
     carry_on_without(["knuth"])
     for name in ["ada", "liskov"] { expect send(name, line).starts_with("ERR role:") }
 
-    _ = write_bytes("chair", line, 10ms)
-    (_, reply) = tasks.all(
-      () => send_sigterm(),
-      () => {
-        wait(100ms)
-        send("chair", "")
-      },
-    )
-    expect reply.starts_with("ERR stopping:")
+    expect send_during_shutdown("chair", line).starts_with("ERR stopping:")
   })
 }
 
@@ -1034,11 +1078,6 @@ test "whoever leaves or changes role, the chair can undo all of their matches an
     expect saved_matches() == kept.join(", ")
   })
 }
-
-const unmatched_notice = "* UNMATCHED you have no match so far\n"
-
-const chairs_ranking_notice =
-  "* RANKING WHO shows whose ranking is due, and MATCH runs the matching\n"
 
 test "a student leaves and then an adviser, and the one who stayed finds another" {
   with_everyone(() => {
@@ -1136,7 +1175,7 @@ test "when two chairs release a student who's talking, one does, and the room he
     file = people_without(["knuth"]) + "\ndean 3 token-of-the-person-dean"
     restart(:shutdown, file, ["ada", "bob", "chair", "dean"])
     lines = [("chair", "RELEASE ada"), ("dean", "RELEASE ada"), ("ada", "SAY #knuth bye")]
-    replies = simulate(only: [], () => tasks.map(lines, ((name, line)) => send(name, line)))
+    replies = send_at_once(lines)
 
     for i, name in ["chair", "dean"] { expect (replies[i] + receive(name)).count("* TOTALS") == 1 }
     expect replies.count(reply => reply.contains("ERR not_matched:")) == 1
@@ -1193,15 +1232,6 @@ fn probe(owner: Str) -> Text {
   }
 
   seen
-}
-
-// The saved matches, such as "ada adviser=liskov", and nothing else that WHO shows.
-fn saved_matches() -> Text {
-  lines = send("chair", "WHO").lines().filter(line => line.contains("adviser="))
-  lines
-    .map(line => "{line.words().list()[1]} {line.words().list().last() else ""}")
-    .sorted()
-    .join(", ")
 }
 
 // Plays two matchings and a restart, with the owner's list replaced. Returns each matching's
@@ -1293,7 +1323,7 @@ test "people who talk at once are all heard, in the same order by everyone" {
     _ = send("chair", "MATCH")
     skip_notices()
 
-    _ = simulate(only: [], () => tasks.map(["ada", "bob"], name => send(name, "SAY #knuth hi")))
+    _ = send_at_once([("ada", "SAY #knuth hi"), ("bob", "SAY #knuth hi")])
     heard = receive("knuth")
     expect heard.trim().lines().sorted() == ["* ROOM #knuth ada: hi", "* ROOM #knuth bob: hi"]
     expect receive("cy") == heard
@@ -1301,10 +1331,6 @@ test "people who talk at once are all heard, in the same order by everyone" {
 }
 
 // ## Browsing the advisers
-
-fn join_with_logic(names: [Str]) {
-  for name in names { expect send(name, "JOIN logic").ends_with("OK\n") }
-}
 
 // Afterward, Liskov is away and has no places.
 fn introduce_advisers() {
@@ -1423,17 +1449,6 @@ test "whatever fails, requests are the old ones or the new ones, and confirmed o
   })
 }
 
-// The adviser whom each of these students is with now, or "-" for one who has no interview.
-fn partners(students: [Str]) -> Text {
-  students
-    .map(name => {
-      _ = receive(name)
-      notice = send(name, "STATUS").cut_text("* INTERVIEW ").1 else return "-"
-      "{notice.words().list()[2].trim_suffix(":")}"
-    })
-    .join(" ")
-}
-
 test "a request survives a crash, is granted once, and counts again when it's sent again" {
   with_everyone(() => {
     introduce_advisers()
@@ -1508,7 +1523,7 @@ test "requests that race with the start of a round count in it, or are still wai
   with_everyone(() => {
     join_with_logic(["ada", "bob", "hopper", "knuth", "liskov"])
     lines = [("ada", "ASK liskov"), ("chair", "START 1 10"), ("bob", "ASK liskov")]
-    _ = simulate(only: [], () => tasks.map(lines, ((name, line)) => send(name, line)))
+    _ = send_at_once(lines)
 
     expect partners(["ada", "bob"]) is "hopper knuth" | "liskov hopper" | "hopper liskov"
     for name in ["ada", "bob"] {
@@ -1535,12 +1550,8 @@ fn seen_around_bob(line: Str) -> Text {
       expect receive("bob") == notice
       for name in everyone_but(["bob"]) {
         help = send(name, "HELP")
-        seen.add(help)
-        for verb in help.lines().filter_map(item => "{(try item.strip_prefix("- ")).cut(' ').0}") {
-          if verb is "JOIN" | "MATCH" | "QUIT" { continue }
-          seen.add(send(name, ["bob", "bob hi", "knuth", ""].map(it => "{verb} {it}").join("\n")))
-          wait(1s)
-        }
+        verbs = verbs_in(help).filter(verb => verb is not "JOIN" | "MATCH" | "QUIT")
+        seen.add(help + try_each([name], verbs, ["bob", "bob hi", "knuth", ""]))
       }
     }
   })
@@ -1555,11 +1566,6 @@ test "nobody else can tell that a student has a request, if it changes no interv
 }
 
 // ## Dropping in
-
-fn quit(name: Str) {
-  expect send(name, "QUIT").ends_with("OK\n")
-  close(name)
-}
 
 // Afterward, ada is with hopper, knuth is idle, and nobody else has joined.
 fn begin_with_knuth_idle() {
@@ -1665,15 +1671,7 @@ test "during a shutdown, DROPIN is refused for the sender's role, and then for t
   with_everyone(() => {
     begin_with_knuth_idle()
     join_with_logic(["bob"])
-    _ = write_bytes(name, "DROPIN", 10ms)
-    (_, reply) = tasks.all(
-      () => send_sigterm(),
-      () => {
-        wait(100ms)
-        send(name, "")
-      },
-    )
-    expect reply.starts_with(refusal.line())
+    expect send_during_shutdown(name, "DROPIN").starts_with(refusal.line())
   })
 }
 
@@ -1754,7 +1752,7 @@ test "when two students drop in at once, one gets the idle adviser, who is told 
   with_everyone(() => {
     begin_with_knuth_idle()
     join_with_logic(["bob", "cy"])
-    replies = simulate(only: [], () => tasks.map(["bob", "cy"], name => send(name, "DROPIN")))
+    replies = send_at_once([("bob", "DROPIN"), ("cy", "DROPIN")])
 
     expect replies.sorted() == [Refusal.wait.line(), "OK\n* INTERVIEW 1 599s knuth: algorithms\n"]
     winner = if replies[0].starts_with("OK") { "bob" } else { "cy" }
@@ -1768,7 +1766,7 @@ test "a DROPIN that races with the end of the round counts for the next one, or 
     begin_with_knuth_idle()
     _ = send("bob", "JOIN algorithms")
     lines = [("bob", "DROPIN"), ("chair", "END 1")]
-    replies = simulate(only: [], () => tasks.map(lines, ((name, line)) => send(name, line)))
+    replies = send_at_once(lines)
 
     expect partners(["ada", "bob"]) == "knuth hopper"
     first = if replies[0].contains("OK\n") { "- knuth: algorithms\n" } else { "" }
