@@ -241,7 +241,9 @@ const token_a = "aaaaaaaaaaaaaaaa"
 const token_b = "bbbbbbbbbbbbbbbb"
 const token_t = "9f86d081884c7d659a2feaa0c55ad015"
 
-fn hashed(token: Str) -> Text { "sha256:{codec.hex(sha256.sha256(token))}" }
+fn hex_hash(token: Str) -> Text { codec.hex(sha256.sha256(token)) }
+
+fn hashed(token: Str) -> Text { "sha256:{hex_hash(token)}" }
 
 fn was_refused(since: Checkpoint) -> Bool {
   since.exit_codes() == [2] and not since.output().contains("listening")
@@ -257,12 +259,13 @@ fn expect_refused_at(line_number: Int, file: [u8]) {
   })
 }
 
-test "a bad name or role in the people file stops the relay" {
-  expect_refused_at(1, each("Ada 1 {token_a}\n", "ada 4 {token_a}\n"))
-}
-
-test "a line whose columns are out of order stops the relay, and its token isn't logged" {
+test "a bad name, role or token stops the relay, and so do columns that are out of order" {
   line = each(
+    "Ada 1 {token_a}",
+    "ada 4 {token_a}",
+    "ada 1 7391",
+    "ada 1 739173917391739",
+    "ada 1 {"t".repeat(507)}",
     "7391739173917391 ada 1",
     "ada 7391739173917391 1",
     "ada 7391",
@@ -311,13 +314,6 @@ test "whatever is typed in whichever column, no error shows any part of it" {
   })
 }
 
-test "a token that could be a name is accepted in either column, if the other could be a token" {
-  (name, token) = each(("ada", token_t), (token_t, "ada.lovelace-byron"))
-  with_people("{name} 1 {token}\n", _ => {
-    expect send("ada", "LOGIN {token}").starts_with("OK {name} student\n")
-  })
-}
-
 test "an error says what's wrong with its line" {
   (line, fault) = each(
     ("bob 1", "needs just a name, a role and a token"),
@@ -334,7 +330,7 @@ test "an error says what's wrong with its line" {
     ("bob 1 sha256:{"z".repeat(64)}", "needs its hash to be 64 hex digits"),
     ("bob 1 {hashed(token_b).upper_ascii()}", "needs its hash to be 64 hex digits"),
     ("ada 2 {token_b}", "repeats an earlier name"),
-    ("bob 1 sha256:{codec.hex(sha256.sha256(token_a)).upper_ascii()}", "repeats an earlier token"),
+    ("bob 1 sha256:{hex_hash(token_a).upper_ascii()}", "repeats an earlier token"),
   )
 
   with_people("ada 1 {token_a}\n{line}\n", since => {
@@ -346,24 +342,14 @@ test "a line that isn't UTF-8 is refused by its number, even if it's a comment" 
   expect_refused_at(2, concat(["ada 1 {token_a}\n", each("#", "bob 1 {token_b}"), [0xe9], "\n"]))
 }
 
-test "a role may have leading zeros, and a token any printable text" {
-  token = each("a#{token_a}", "sha512:{token_a}", "{token_a}\u{a0}\u{fffd}")
-  with_people("ada 01 {token}", _ => {
-    expect send("ada", "LOGIN {token}").starts_with("OK ada student\n")
-  })
-}
-
 test "an error gives the first bad line, counting blank lines and comments" {
   lines = ["# students", "", "ada 1 {token_a}", "bob 1 7391", "wei 1 7392", ""]
   expect_refused_at(4, lines.join(each("\n", "\r\n")))
 }
 
-test "two people with the same name stop the relay" {
-  expect_refused_at(2, "wei 1 token-of-the-first-wei\nwei 1 token-of-the-second-wei\n")
-}
-
 test "a second line with someone's name or token stops the relay, and so does a bad role" {
   file = each(
+    "wei 1 token-of-the-first-wei\nwei 1 token-of-the-second-wei\n",
     "ada 1 {token_a}\nada 4 {token_b}\n",
     "grace 3 {token_a}\ngrace 0 {token_b}\n",
     "chair 3 {token_a}\nchair 0 {token_b}\n",
@@ -427,27 +413,25 @@ test "the relay starts just when each line is a different person, and a token gi
   })
 }
 
-test "a short token stops the relay, and the error gives its line" {
-  expect_refused_at(1, "ada 1 {each("7391", "739173917391739")}\n")
-}
+test "an odd line that's valid is accepted, and its token logs in" {
+  (line, name, token) = each(
+    // A token that could be a name fits either column, if the other could be a token.
+    ("ada 1 {token_t}", "ada", token_t),
+    ("{token_t} 1 ada.lovelace-byron", token_t, "ada.lovelace-byron"),
+    // A role may have leading zeros, and a token any printable text.
+    ("ada 01 a#{token_a}", "ada", "a#{token_a}"),
+    ("ada 01 sha512:{token_a}", "ada", "sha512:{token_a}"),
+    ("ada 01 {token_a}\u{a0}\u{fffd}", "ada", "{token_a}\u{a0}\u{fffd}"),
+    // A token needs 16 bytes, unless it's given by its hash, which can't be measured.
+    ("ada 1 7391739173917391", "ada", "7391739173917391"),
+    ("ada 1 {hashed("7391".repeat(8))}", "ada", "7391".repeat(8)),
+    ("ada 1 {hashed("7391")}", "ada", "7391"),
+  )
 
-test "a token of 16 bytes is accepted, and so is a hash, which can't be measured" {
-  (token, is_hashed) = each(("7391739173917391", false), ("7391".repeat(8), true), ("7391", true))
-  listed = if is_hashed { "sha256:{codec.hex(sha256.sha256(token))}" } else { token }
-  scenarios.run(main, settings: flags, files: [("people", "ada 1 {listed}\n")], () => {
-    expect send("ada", "LOGIN {token}").starts_with("OK ada student\n")
+  with_people("{line}{each("\n", "")}", _ => {
+    expect send("ada", "LOGIN {token}").starts_with("OK {name} student\n")
   })
 }
-
-test "a token of 506 bytes logs in" {
-  token = "t".repeat(506)
-  end = each("", "\r")
-  with_people("ada 1 {token}\n", _ => {
-    expect send("ada", "LOGIN {token}{end}").starts_with("OK ada student\n")
-  })
-}
-
-test "a token of 507 bytes stops the relay" { expect_refused_at(1, "ada 1 {"t".repeat(507)}\n") }
 
 test "whatever its size, a token is either refused at the start or can log in" {
   size = each(1..=600)
@@ -487,9 +471,7 @@ test "however the file is written, the relay starts just when every token has 16
   tokens = ["Q".repeat(sizes[0]), "é".repeat(7) + "Q".repeat(sizes[1] - 14), "Z".repeat(sizes[2])]
   lines = List.filled_by(3, i => [listed[i], "{i + 1}", tokens[i]].join(layout.gap))
   file = layout.top + layout.indent + lines.join(layout.end + layout.indent) + each(layout.end, "")
-  scenarios.run(main, autostart: false, settings: flags, files: [("people", file)], () => {
-    since = checkpoint()
-    start([])
+  with_people(file, since => {
     first_short = sizes.find_where(size => size < 16)
     expect since.exit_codes() == if first_short is none { [] } else { [2] }
     for i, name in listed {
