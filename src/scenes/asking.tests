@@ -54,6 +54,14 @@ test "a search finds part of a topic, apart from case and spacing" {
   })
 }
 
+test "case is only ignored letter for letter" {
+  with_everyone(() => {
+    _ = send("knuth", "JOIN Maßtheorie, Économie")
+    expect send("ada", "ADVISERS ÉCONOMIE") == "- knuth here free=1: maßtheorie, économie\nOK\n"
+    expect send("ada", "ADVISERS MASSTHEORIE") == "OK\n"
+  })
+}
+
 test "the list marks whom the sender has met, counts free places, and omits those who have left" {
   new_line = each("", "\nliskov 1 token-of-the-person-liskov")
   with_everyone(() => {

@@ -69,6 +69,29 @@ test "a name keeps the role that it joined in, and the refusal says what the cha
   })
 }
 
+test "a name's role can be changed until it joins" {
+  with_people("{people_without(["knuth"])}\nknuth 1 token-of-the-person-knuth\n", _ => {
+    expect log_in("knuth").starts_with("OK knuth student\n")
+    restart(:shutdown, people_file, ["chair"])
+    expect log_in("knuth").starts_with("OK knuth adviser\n")
+    join_with_logic(["knuth"])
+    expect send("chair", "WHO") == "- knuth adviser here interviews=0 places=1 free=1\nOK\n"
+  })
+}
+
+test "a student whose interviewer leaves loses that round, even if another adviser is idle" {
+  with_everyone(() => {
+    join_with_logic(["ada", "hopper", "knuth"])
+    _ = send("chair", "START 2 10")
+    restart(:shutdown, people_without(["hopper"]), ["knuth", "chair"])
+    expect log_in("ada") == "OK ada student\n* INTERVIEW 1 600s hopper: logic\n"
+    expect send("ada", "SAY hopper hi") == Refusal.away.line()
+    expect send("ada", "DROPIN") == Refusal.wait.line()
+    _ = send("chair", "END 1")
+    expect receive("ada") == "* INTERVIEW 2 600s knuth: logic\n"
+  })
+}
+
 test "the chair isn't told to count on people who have left" {
   with_everyone(() => {
     finish_interviews()

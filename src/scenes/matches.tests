@@ -1,8 +1,9 @@
 // From the rankings to the final rooms.
 import server/scenarios { close }
 import ./helpers {
-  begin_first_round, expect_no_notices, finish_interviews, gather, log_in, ranking_notice, receive,
-  restart, send, send_at_once, send_during_shutdown, skip_notices, talk_at_liskov, with_everyone,
+  begin_first_round, expect_no_notices, finish_interviews, gather, join_with_logic, log_in,
+  ranking_notice, receive, restart, send, send_at_once, send_during_shutdown, skip_notices,
+  talk_at_liskov, with_everyone,
 }
 
 with scenarios
@@ -121,6 +122,24 @@ test "there's no matching before the interviews, or during them" {
     _ = send("liskov", "RANK ada")
     expect send("chair", "MATCH").starts_with("ERR interviewing:")
     expect not send("chair", "WHO").contains("adviser=")
+  })
+}
+
+test "MATCH doesn't wait for a ranking that's due, and a late one can't win the place back" {
+  with_everyone(() => {
+    join_with_logic(["ada", "bob", "knuth"])
+    _ = send("chair", "START 2 10\nEND 1\nEND 2")
+    _ = send("knuth", "RANK ada bob")
+    _ = send("bob", "RANK knuth")
+    expect send("chair", "WHO").contains("- ada student here interviews=1 ranking=due\n")
+    expect send("chair", "MATCH").starts_with("OK\n")
+    expect send("ada", "RANK knuth").ends_with("OK\n")
+    expect send("chair", "MATCH").starts_with("OK\n")
+
+    skip_notices()
+    expect send("bob", "STATUS").contains("* MATCHED #knuth: bob\n")
+    expect send("ada", "STATUS").contains("* UNMATCHED you have no match so far\n")
+    expect send("chair", "STATUS").contains("* TOTALS matched=1 unmatched=1 free_places=0\n")
   })
 }
 

@@ -132,6 +132,16 @@ test "a second line with someone's name or token stops the relay, and so does a 
   expect_refused_at(2, file)
 }
 
+test "a file of no bytes stops the relay, but one with just a comment lists nobody" {
+  with_people("", since => {
+    expect was_refused(since) and since.was_logged("the file is empty")
+  })
+
+  with_people("# nobody\n", _ => {
+    expect send("stranger", "LOGIN {token_a}").starts_with("ERR token:")
+  })
+}
+
 test "a line that's commented out lists nobody" {
   with_people("ada 1 {token_a}\n#ada 4 {token_b}\n", _ => {
     expect send("first", "LOGIN {token_a}").starts_with("OK ada student\n")

@@ -1,8 +1,8 @@
 // Rounds of interviews, and what people say in them.
 import server/scenarios { close, set_disk_fault, wait }
 import ./helpers {
-  begin_first_round, expect_no_notices, gather, log_in, ranking_notice, receive, restart, send,
-  send_at_once, talk_at_liskov, with_everyone,
+  begin_first_round, chairs_ranking_notice, expect_no_notices, gather, log_in, log_in_all,
+  ranking_notice, receive, restart, send, send_at_once, talk_at_liskov, with_everyone,
 }
 
 with scenarios
@@ -68,6 +68,18 @@ test "after a restart, the round goes on with the same partners and its full tim
   })
 }
 
+test "a series ends if nobody has dialed back in when an interrupted round runs out" {
+  with_everyone(() => {
+    gather()
+    _ = send("chair", "START 3 1")
+    restart(:crash, returning: ["chair"])
+    wait(1m)
+    expect receive("chair") == chairs_ranking_notice
+    log_in_all(["cy", "knuth"])
+    expect send("chair", "START 2 1") == "OK\n* ROUND 2 60s\n"
+  })
+}
+
 test "a round that can't be ended for a full disk ends once there's room" {
   with_everyone(() => {
     gather()
@@ -96,6 +108,14 @@ test "what's said in an interview reaches the partner and nobody else" {
     }
 
     expect_no_notices()
+  })
+}
+
+test "each line of a pasted message is a command" {
+  with_everyone(() => {
+    begin_first_round()
+    expect send("liskov", "SAY ada Good to meet you.\nJoin us on Friday") == "OK ada\nOK\n"
+    expect send("ada", "MET") == "* FROM liskov: Good to meet you.\n- liskov: us on friday\nOK\n"
   })
 }
 

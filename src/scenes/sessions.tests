@@ -1,5 +1,6 @@
 // Logging in, and being connected.
 import server/scenarios { checkpoint, close, send_sigterm, set_disk_fault, write_bytes }
+import ../refusal { Refusal }
 import ./helpers { log_in, people_file, receive, send, with_everyone, with_people }
 
 with scenarios
@@ -23,6 +24,25 @@ test "a stranger gets one line, and the ones after it aren't run" {
     reply = write_bytes("stranger", "{line}\nLOGIN token-of-the-person-ada\n", 1s)
     expect reply.bytes().starts_with("ERR {reason}:") and not reply.bytes().contains("OK")
     expect reply.is_closed()
+  })
+}
+
+test "someone who hasn't joined gets each command's own answer, and still hasn't joined" {
+  with_everyone(() => {
+    for line in ["RANK", "MET", "UNRANK"] { expect send("ada", line) == "OK\n" }
+    for (line, refusal) in [
+      ("ASK", Refusal.not_joined),
+      ("RANK knuth", Refusal.not_met),
+      ("SAY knuth hi", Refusal.room),
+      ("START", Refusal.plan),
+      ("END x", Refusal.round),
+      ("END 1", Refusal.role),
+      ("RELEASE", Refusal.role),
+    ] {
+      expect send("ada", line) == refusal.line()
+    }
+
+    expect send("chair", "WHO") == "OK\n"
   })
 }
 
