@@ -6,15 +6,16 @@ import server/rate
 import server/rules
 import server/saved_state
 import ./commands
-import ./directory { Caller, Directory, max_token_size }
+import ./directory { Caller, Directory }
 import ./hub
 import ./people { Name, Role }
+import ./people_file
 import ./protocol { Query, Request }
 import ./refusal { Refusal }
 import ./state as saved { database, State }
 import ./views
 
-const max_login_size = "LOGIN ".size + max_token_size
+const max_login_size = "LOGIN ".size + people_file.max_token_size
 
 // Far more than anyone types. It keeps one person from flooding a partner off the line, or the
 // disk.
