@@ -3,9 +3,11 @@
 import shared_state { SharedState, Table, Tx, Visitor }
 import tasks
 import ./directory { Caller }
+import ./news
 import ./people { Name, Role }
 import ./refusal { Refusal }
 import ./rooms { Message, Room }
+import ./schedule { Stage }
 import ./state as saved { Progress, Public }
 import ./views
 
@@ -23,8 +25,7 @@ pub type Hub {
   roles: Frozen<Map<Name, Role>>,  // From the people file.
   lines: Table<Name, Line> = Table(),
   sessions: Int = 0,
-  announced: Progress? = none,
-  paired: Frozen<Set<Name>> = Frozen.of(Set()),  // Who was in an interview when that was announced.
+  announced: Frozen<Public>? = none,  // The latest state that people have been told about.
 
   // This isn't saved, so a round that a restart interrupts gets its full time again.
   round_ends: MonotonicTime? = none,
@@ -63,35 +64,39 @@ fn Hub.tell(edit self, edit tx: Tx, name: Name, text: Str) {
 
 // ## Announcements
 
-// Tells everyone about the saved stage, and those whom a release or a DROPIN concerns about that,
-// unless they've been told. It compares states, so nothing is missed if the task that made a change
-// is stopped right after it.
+// Tells people what has changed since the last announcement. It compares states, so nothing is
+// missed if the task that made a change is stopped right after it.
 fn Hub.catch_up(edit self, edit tx: Tx, state: Public) {
   // A round keeps its time, whatever else is announced during it.
-  claim if (old @announced)?.stage == state.schedule.stage() { @round_ends == old @round_ends }
+  claim if (old @announced)?.schedule.stage() == state.schedule.stage() {
+    @round_ends == old @round_ends
+  }
 
-  progress = state.progress()
-  if @announced == progress { return }
-  is_new_stage = @announced?.stage != progress.stage
-  is_new_matching = @announced?.stage.matchings != progress.stage.matchings
-  touched = state.roster.touched_by_releases(@announced?.releases else 0)
-  was_paired = replace(edit @paired, Frozen.of(state.paired()))
-  @announced = progress
-  if is_new_stage {
-    @round_ends = match progress.stage.phase {
-      :interviewing(plan, _) => Clock.monotonic() + 1m * plan.minutes
-      :not_started | :ranking(_) => none
-    }
+  if @announced?.progress() == state.progress() { return }
+  @set_clock(state.schedule.stage())
+  updates = match replace(edit @announced, Frozen.of(copy state)) {
+    some(before) => news.between(before, state)
+    none => news.for_everyone(:status)
   }
 
   for name in @lines.keys() {
     caller = @lines.at(name).caller
-    is_touched = if caller.role is :chair { not touched.is_empty() } else { touched.has(name) }
-    is_newly_paired = @paired.has(name) and not was_paired.has(name)
-    if not is_new_stage and not is_touched and not is_newly_paired { continue }
-    has_outcome = is_new_matching or is_touched
-    outcome = if has_outcome { views.outcome_notice(state, caller, @roles) } else { "" }
-    @tell(edit tx, name, outcome + views.stage_notice(state, caller, @time_left()))
+    notices = match updates.update_for(caller) {
+      :nothing => continue
+      :stage => views.stage_notice(state, caller, @time_left())
+      :status => views.status(state, caller, @roles, @time_left())
+    }
+
+    @tell(edit tx, name, notices)
+  }
+}
+
+// A round's time runs from when it's first announced.
+fn Hub.set_clock(edit self, stage: Stage) {
+  if @announced?.schedule.stage() == stage { return }
+  @round_ends = match stage.phase {
+    :interviewing(plan, _) => Clock.monotonic() + 1m * plan.minutes
+    :not_started | :ranking(_) => none
   }
 }
 
@@ -108,12 +113,11 @@ pub fn announce() -> (Progress, Duration) {
   })
 }
 
-// The notices that say where one person stands.
 pub fn status(caller: Caller) -> Text {
   (_, time_left) = announce()
   state = saved.latest()
   roles = shared_state.read(Lines, hub => hub.roles)
-  views.outcome_notice(state, caller, roles) + views.stage_notice(state, caller, time_left)
+  views.status(state, caller, roles, time_left)
 }
 
 // ## Talking

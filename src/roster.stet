@@ -29,7 +29,9 @@ pub type Roster {
   pub readonly placements: store.Table<Name, Placement, store.InMemory, PlacementIndexes> =
     store.Table(),
 
-  // The releases since the relay started, numbered from 0.
+  // The releases since the relay started, numbered from 0. `State.rules` won't save a change that
+  // undoes a match unless it adds one here that excuses it, since that check isn't given the people
+  // file. Nothing else depends on these.
   pub readonly releases: store.Table<Int, Release, store.Unsaved> = store.Table(),
 }
 
@@ -208,18 +210,6 @@ pub fn Roster.release(edit self, student: Name, roles: Map<Name, Role>) fails Re
   }
 
   @releases.insert(@releases.size(), Release { student, adviser, student_role, adviser_role })
-}
-
-// The students who were released, from the release with this number on, and those who are left in
-// their final rooms.
-pub fn Roster.touched_by_releases(self, first: Size) -> Set<Name> {
-  var names = Set<Name>()
-  for number in first..@releases.size() {
-    release = @releases.get(number) else panic("releases are numbered in order")
-    names.extend([release.student, release.adviser] + @students_of(release.adviser))
-  }
-
-  names
 }
 
 proof fn same_size(a: SpecMap<Name, Placement>, b: SpecMap<Name, Placement>) {

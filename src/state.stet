@@ -34,25 +34,15 @@ pub fn latest() -> Public fails nothing uses saved_state.Store {
   database.state().public()
 }
 
-// Someone has to be told whenever this changes.
-pub data Progress { stage: Stage, releases: Size, interviews: Size }
+// There's news whenever this changes. Within a stage, matches only go and interviews only come.
+pub data Progress { stage: Stage, matches: Size, interviews: Size }
 
 pub fn Public.progress(self) -> Progress {
   Progress {
     stage: @schedule.stage(),
-    releases: @roster.releases.size(),
+    matches: @roster.placements.size(),
     interviews: @schedule.total_interviews(),
   }
-}
-
-// Everyone who is in an interview now.
-pub fn Public.paired(self) -> Set<Name> {
-  var names = Set<Name>()
-  for adviser in @roster.advisers.all().keys() {
-    if @schedule.partner(adviser) is some(student) { names.extend([adviser, student]) }
-  }
-
-  names
 }
 
 pub fn watch_progress(known: Progress) -> saved_state.Watch uses saved_state.Store, tasks, Clock {

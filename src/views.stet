@@ -9,6 +9,11 @@ import ./roster { Roster }
 import ./schedule { Schedule }
 import ./state { Public, State }
 
+// The notices that say where one person stands.
+pub fn status(state: Public, caller: Caller, roles: Map<Name, Role>, time_left: Duration) -> Text {
+  outcome_notice(state, caller, roles) + stage_notice(state, caller, time_left)
+}
+
 // The notice that says how the matchings so far have turned out for a person.
 pub fn outcome_notice(state: Public, caller: Caller, roles: Map<Name, Role>) -> Text {
   if state.schedule.matchings == 0 { return "" }
@@ -144,13 +149,13 @@ fn roll(
     presence = if not is_listed { "left" } else if online.has(name) { "here" } else { "away" }
     is_due = is_listed and roster.is_looking(name) and not is_up_to_date(schedule, name, round)
     ranking = if is_due { " ranking=due" } else { "" }
-    status = "{presence} interviews={schedule.interview_count(name)}{ranking}"
+    summary = "{presence} interviews={schedule.interview_count(name)}{ranking}"
     if roster.advisers.get(name) is some(adviser) {
       free = if is_listed { roster.free_places(name) } else { 0 }
-      lines.push("{name} adviser {status} places={adviser.places} free={free}")
+      lines.push("{name} adviser {summary} places={adviser.places} free={free}")
     } else {
       placed = roster.placements.get(name).map(it => " adviser={it.adviser}") else ""
-      lines.push("{name} student {status}{placed}")
+      lines.push("{name} student {summary}{placed}")
     }
   }
 
