@@ -36,6 +36,14 @@ pub fn Request.is_open_to(self, role: Role) -> Bool {
   }
 }
 
+// A shutdown sends people away, so they'd miss any interview that began then, or news of a match.
+pub fn Command.is_barred_in_shutdown(self) -> Bool {
+  match self {
+    :drop_in | :start(_) | :end_round(_) | :run_matching | :release(_) => true
+    :join(_) | :set_places(_) | :rank(_) | :ask(_) => false
+  }
+}
+
 // Each line of HELP begins with an example, and goes to those who may send that.
 const usage: List<(Text, Text)> = [
   ("JOIN logic, type theory", "gives your research interests"),

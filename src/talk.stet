@@ -133,8 +133,7 @@ fn run(caller: Caller, request: Request, directory: Directory) -> Text {
 
   match request {
     :command(command) => {
-      is_barred_in_shutdown = caller.role is :chair or command is :drop_in
-      if is_barred_in_shutdown and listener.is_stopping() { fail Refusal.stopping }
+      if command.is_barred_in_shutdown() and listener.is_stopping() { fail Refusal.stopping }
       online = hub.online()
       database.change(rules.no_caller(), (state, _) => {
         // What's saved is just what the command made of the state, and nothing if it's refused.

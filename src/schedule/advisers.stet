@@ -36,7 +36,7 @@ fn Schedule.options(self, student: Name, interests: Interests, hosts: [Host]) ->
         == (has_host(hosts[..at], name) and not @has_met_since_matching(student, name))
     }
 
-    if last_met.get(host.name) is some(round) and round > @round_at_matching { continue }
+    if @is_since_matching(last_met.get(host.name)) { continue }
     shared_topics = host.interests.count(topic => topics.has(topic))
     scored.push((last_met.has(host.name), -shared_topics, host.interviews, host.name))
   }

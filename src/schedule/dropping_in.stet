@@ -56,7 +56,7 @@ fn Schedule.fair_options(
     if advisers.is_empty() { break }
     if not @is_waiting(other, roster, online) or @interview_count(other) >= turns { continue }
     last_met = @latest_meetings(other)
-    advisers.retain(adviser => last_met.get(adviser) is some(round) and round > @round_at_matching)
+    advisers.retain(adviser => @is_since_matching(last_met.get(adviser)))
   }
 
   advisers

@@ -27,8 +27,13 @@ pub fn Schedule.latest_round_of(self, name: Name) -> Int? {
   round
 }
 
+// Whether there was an interview, and its round came after the latest matching.
+fn Schedule.is_since_matching(self, round: Int?) -> Bool {
+  round is some(it) and it > @round_at_matching
+}
+
 pub fn Schedule.has_interview_since_matching(self, name: Name) -> Bool {
-  @latest_round_of(name) is some(round) and round > @round_at_matching
+  @is_since_matching(@latest_round_of(name))
 }
 
 // Everyone whom this person has met, or is meeting now, in the order of their first interviews.
