@@ -130,7 +130,7 @@ The proofs trust Stet's store to do what it says, and don't cover a call that pa
 
 ## The code
 - **matching** and **seating** are the two algorithms, with their claims, and **granting** is the part of seating that uses requests. Their lemmas are in src/proofs/.
-- **roster**, **schedule**, **requests** and **rankings** are the saved data, which **state** puts together and **commands** changes. Most code only gets its `Public` part, which has no requests or rankings.
+- **roster**, **schedule**, **requests** and **rankings** are the saved data, which **state** puts together and **commands** changes. Most code only gets its `Public` part, which has no requests or rankings. **cutoffs** says whether either of those was sent before an interview.
 - **talk** handles a connection, with **directory** for logins, **people_file** for that file's format, **protocol** for parsing, and **views** and **rooms** for who is told what.
 - **schedule** has its parts in src/schedule/. Of those, **fair_turns** says what a fair round is, and **privacy** proves that the views and commands hide the lists and the requests. Neither is run.
 - **hub** holds who is online and their outboxes, **news** works out who has to hear of a change, and **timekeeper** ends the rounds.

@@ -58,7 +58,7 @@ pub fn run(
     if name == caller.name and command is :ask(names) and succeeds {
       state.requests.holds(name, names, state.schedule.round)
     } else if name == caller.name and command is :drop_in and succeeds {
-      state.requests.is_backdated(old state.requests, name, state.schedule.round)
+      state.requests.is_cut_off_before(old state.requests, name, state.schedule.round)
     } else {
       state.requests.is_same_for(old state.requests, name)
     }
@@ -108,9 +108,9 @@ pub fn run(
   claim every name: Name {
     if command is :drop_in
         and succeeds
-        and state.rankings.round_sent(name) is some(sent)
+        and state.rankings.cutoff_of(name) is some(cutoff)
         and (name == caller.name or state.schedule.is_meeting(caller.name, name)) {
-      sent < state.schedule.round
+      cutoff < state.schedule.round
     }
   }
 
@@ -140,9 +140,9 @@ pub fn run(
     :ask(names) => state.requests.submit(caller, names, state.schedule.round, state.roster, roles)
     :drop_in => {
       adviser = state.schedule.drop_in(caller.name, state.roster, online)
-      state.requests.backdate(caller.name, state.schedule.round)
-      state.rankings.backdate(caller.name, state.schedule.round)
-      state.rankings.backdate(adviser, state.schedule.round)
+      state.requests.note_drop_in(caller.name, state.schedule.round)
+      state.rankings.note_drop_in(caller.name, state.schedule.round)
+      state.rankings.note_drop_in(adviser, state.schedule.round)
     }
     :start(plan) => state.schedule.start(plan, state.roster, online, state.requests)
     :end_round(round) => state.schedule.end_round(round, state.roster, online, state.requests)

@@ -1,6 +1,7 @@
 // Everyone's private list. No other module can read the table, so keep this one small: whatever it
 // returns is all that can ever be shown.
 import server/store
+import ./cutoffs { Cutoff }
 import ./directory { Caller }
 import ./matching { Market, Match, Opening }
 import ./people { Name, Role }
@@ -10,8 +11,10 @@ import ./schedule { Schedule }
 
 data Ranking {
   names: List<Name>,  // Best first.
-  round: Size,        // Its owner's interviews in later rounds began after it was sent.
+  cutoff: Cutoff,
 }
+
+Ranking is store.Row { cutoff as "round" }
 
 pub type Rankings { lists: store.Table<Name, Ranking> = store.Table() }
 
@@ -22,10 +25,10 @@ pub fn Rankings.new() -> Rankings { Rankings {} }
 // Only claims can call this.
 pub spec fn Rankings.saved_list(self, name: Name) -> List<Name>? { @lists.row(name)?.names }
 
-// The viewer has the same list in both. Everyone else's may differ in all but when it was sent.
+// The viewer has the same list in both. Everyone else's may differ in all but its cutoff.
 pub spec fn Rankings.looks_like(self, other: Rankings, viewer: Name) -> Bool {
   @saved_list(viewer) == other.saved_list(viewer)
-    and every name: Name { @lists.row(name)?.round == other.lists.row(name)?.round }
+    and every name: Name { @lists.row(name)?.cutoff == other.lists.row(name)?.cutoff }
 }
 
 // Replaces the caller's list. Whether it's accepted doesn't depend on anyone else's.
@@ -38,22 +41,20 @@ pub fn Rankings.submit(edit self, caller: Caller, names: [Name], schedule: Sched
   met = schedule.met(caller.name)
   if not names.all(name => met.has(name)) { fail Refusal.not_met }
   if Set.of(names).size < names.size { fail Refusal.repeated }
-  @lists.put(caller.name, Ranking { names: copy names, round: schedule.round })
+  @lists.put(caller.name, Ranking { names: copy names, cutoff: schedule.round })
 }
 
-// Someone has begun an interview partway through `round`, so a list that they sent earlier in that
-// round now counts as sent before it.
-pub fn Rankings.backdate(edit self, name: Name, round: Size) {
+pub fn Rankings.note_drop_in(edit self, name: Name, round: Size) {
   claim every other: Name {
     @saved_list(other) == (old self).saved_list(other)
-      and if other == name and (old self).round_sent(name) is some(sent) {
-        @round_sent(name) == min(sent, round - 1)
+      and if other == name and (old self).cutoff_of(name) is some(cutoff) {
+        @cutoff_of(name) == min(cutoff, round - 1)
       } else {
-        @round_sent(other) == (old self).round_sent(other)
+        @cutoff_of(other) == (old self).cutoff_of(other)
       }
   }
 
-  _ = @lists.update(name, list => { list.round = min(list.round, round - 1) })
+  _ = @lists.update(name, list => { list.cutoff = cutoffs.after_drop_in(list.cutoff, round) })
 }
 
 // This takes a Caller and not a name, so a list is only given to whoever showed its owner's token.
@@ -63,8 +64,8 @@ pub fn Rankings.own_list(self, caller: Caller) -> List<Name> {
   @list_of(caller.name)
 }
 
-// The round in which this person's list counts as sent, if they've sent one.
-pub fn Rankings.round_sent(self, name: Name) -> Size? { @lists.get(name)?.round }
+// This is none if they haven't sent a ranking.
+pub fn Rankings.cutoff_of(self, name: Name) -> Cutoff? { @lists.get(name)?.cutoff }
 
 fn Rankings.list_of(self, name: Name) -> List<Name> { @lists.get(name)?.names else [] }
 

@@ -1,5 +1,6 @@
 // The advisers whom each student has asked to meet. These are as private as the rankings.
 import server/store
+import ./cutoffs { Cutoff }
 import ./directory { Caller }
 import ./people { Name, Role }
 import ./refusal { Refusal }
@@ -9,8 +10,10 @@ import ./schedule { Schedule }
 // Which requests are done follows from the interviews, so planning a round never writes here.
 data RequestList {
   advisers: List<Name>,  // Most wanted first.
-  round: Size,           // The student's interviews in later rounds began after it was sent.
+  cutoff: Cutoff,
 }
+
+RequestList is store.Row { cutoff as "round" }
 
 pub type Requests { lists: store.Table<Name, RequestList> = store.Table() }
 
@@ -21,7 +24,7 @@ pub fn Requests.new() -> Requests { Requests {} }
 // This student's saved list is just these names, and was sent in this round.
 pub spec fn Requests.holds(self, student: Name, names: [Name?], round: Int) -> Bool {
   @lists.row(student) is some(list)
-    and list.round == round
+    and list.cutoff == round
     and list.advisers.size == names.size
     and every at, adviser in list.advisers { names[at] == adviser }
 }
@@ -30,12 +33,12 @@ pub spec fn Requests.is_same_for(self, other: Requests, student: Name) -> Bool {
   @lists.row(student) == other.lists.row(student)
 }
 
-// This student's list is as it was in `before`, but counts as sent before this round.
-pub spec fn Requests.is_backdated(self, before: Requests, student: Name, round: Int) -> Bool {
+// This student's list is as it was in `before`, but its cutoff is before this round.
+pub spec fn Requests.is_cut_off_before(self, before: Requests, student: Name, round: Int) -> Bool {
   sent = before.lists.row(student) else return @lists.row(student) is none
   @lists.row(student) is some(list)
     and list.advisers == sent.advisers
-    and list.round == min(sent.round, round - 1)
+    and list.cutoff == min(sent.cutoff, round - 1)
 }
 
 // Replaces the caller's list. `round` is the latest one, and a none is a word that wasn't a name.
@@ -67,13 +70,11 @@ pub fn Requests.submit(
   }
 
   if Set.of(advisers).size < advisers.size { fail Refusal.repeated }
-  @lists.put(caller.name, RequestList { advisers, round })
+  @lists.put(caller.name, RequestList { advisers, cutoff: round })
 }
 
-// A student has begun an interview partway through `round`, so a list that they sent earlier in
-// that round now counts as sent before it.
-pub fn Requests.backdate(edit self, student: Name, round: Size) {
-  _ = @lists.update(student, list => { list.round = min(list.round, round - 1) })
+pub fn Requests.note_drop_in(edit self, student: Name, round: Size) {
+  _ = @lists.update(student, list => { list.cutoff = cutoffs.after_drop_in(list.cutoff, round) })
 }
 
 pub data Request { adviser: Name, is_done: Bool }
@@ -86,7 +87,7 @@ pub fn Requests.list_of(self, student: Name, schedule: Schedule) -> List<Request
   claim if @lists.row(student) is some(sent) {
     every request in result {
       request.is_done == any round: Int {
-        round > sent.round and schedule.partner_in(student, round) == request.adviser
+        round > sent.cutoff and schedule.partner_in(student, round) == request.adviser
       }
     }
   }
@@ -94,6 +95,7 @@ pub fn Requests.list_of(self, student: Name, schedule: Schedule) -> List<Request
   list = @lists.get(student) else return []
   last_met = schedule.latest_meetings(student)
   list.advisers.map(adviser => {
-    Request { adviser, is_done: last_met.get(adviser) is some(round) and round > list.round }
+    is_done = last_met.get(adviser) is some(round) and cutoffs.was_sent_before(list.cutoff, round)
+    Request { adviser, is_done }
   })
 }

@@ -1,5 +1,6 @@
 // What people are shown of the saved state.
 import unicode
+import ./cutoffs { Cutoff }
 import ./directory { Caller }
 import ./people { Name, Role }
 import ./protocol { Query }
@@ -131,23 +132,23 @@ fn request_state(request: Request, roster: Roster, roles: Map<Name, Role>) -> Te
 // The chair's list of all who have joined.
 fn who(state: State, online: Set<Name>, roles: Map<Name, Role>) -> Text {
   names = state.roster.advisers.all().keys() + state.roster.students.all().keys()
-  sent_in = names.map(name => (name, state.rankings.round_sent(name)))
-  roll(state.roster, state.schedule, online, roles, sent_in)
+  joined = names.map(name => (name, state.rankings.cutoff_of(name)))
+  roll(state.roster, state.schedule, online, roles, joined)
 }
 
-// This isn't given the rankings, so all that it can show of them is when each was sent.
+// This isn't given the rankings, so all that it can show of them is each one's cutoff.
 fn roll(
   roster: Roster,
   schedule: Schedule,
   online: Set<Name>,
   roles: Map<Name, Role>,
-  sent_in: [(Name, Size?)],
+  joined: [(Name, Cutoff?)],
 ) -> Text {
   var lines = List<Text>()
-  for (name, round) in sent_in {
+  for (name, cutoff) in joined {
     is_listed = roster.is_listed(name, roles)
     presence = if not is_listed { "left" } else if online.has(name) { "here" } else { "away" }
-    is_due = is_listed and roster.is_looking(name) and not is_up_to_date(schedule, name, round)
+    is_due = is_listed and roster.is_looking(name) and not is_up_to_date(schedule, name, cutoff)
     ranking = if is_due { " ranking=due" } else { "" }
     summary = "{presence} interviews={schedule.interview_count(name)}{ranking}"
     if roster.advisers.get(name) is some(adviser) {
@@ -163,9 +164,9 @@ fn roll(
 }
 
 // Whether this person has sent a list, even an empty one, since their latest interview began.
-fn is_up_to_date(schedule: Schedule, name: Name, sent_in: Size?) -> Bool {
+fn is_up_to_date(schedule: Schedule, name: Name, cutoff: Cutoff?) -> Bool {
   latest = schedule.latest_round_of(name) else return true
-  sent_in is some(round) and round >= latest
+  cutoff is some(it) and not cutoffs.was_sent_before(it, latest)
 }
 
 fn topics(state: Public, name: Name) -> Text { state.roster.interests(name).join(", ") }
