@@ -203,10 +203,10 @@ fn Rankings.market(self, roster: Roster, roles: Map<Name, Role>) -> Market {
   }
 
   var market = Market { students: Map(), advisers: Map() }
-  for name, role in roles {
-    if role is :student and roster.students.has(name) and not roster.placements.has(name) {
+  for name, _ in roles {
+    if roster.has_student(name, roles) and not roster.placements.has(name) {
       market.students[name] = @list_of(name)
-    } else if role is :adviser and roster.advisers.has(name) {
+    } else if roster.has_adviser(name, roles) {
       market.advisers[name] = Opening { places: roster.free_places(name), ranking: @list_of(name) }
     }
   }

@@ -44,14 +44,23 @@ pub fn Roster.role_of(self, name: Name) -> Role? {
   if @students.has(name) { :student } else if @advisers.has(name) { :adviser } else { none }
 }
 
-// Whether a person has joined, and the people file still has them in that role.
-pub fn Roster.is_listed(self, name: Name, roles: Map<Name, Role>) -> Bool {
-  @role_of(name) is some(role) and roles.get(name) == role
+// Someone has left once the people file no longer has them in the role that they joined in.
+fn has_left(name: Name, joined_as: Role, roles: Map<Name, Role>) -> Bool {
+  roles.get(name) != joined_as
+}
+
+// Whether this is a student who has joined and hasn't left.
+pub fn Roster.has_student(self, name: Name, roles: Map<Name, Role>) -> Bool {
+  @students.has(name) and not has_left(name, :student, roles)
 }
 
 // Whether this is an adviser who has joined and hasn't left.
 pub fn Roster.has_adviser(self, name: Name, roles: Map<Name, Role>) -> Bool {
-  @advisers.has(name) and roles.get(name) == :adviser
+  @advisers.has(name) and not has_left(name, :adviser, roles)
+}
+
+pub fn Roster.has_person(self, name: Name, roles: Map<Name, Role>) -> Bool {
+  @has_student(name, roles) or @has_adviser(name, roles)
 }
 
 // Someone who hasn't joined comes after all who have.
@@ -196,8 +205,9 @@ pub fn Roster.release(edit self, student: Name, roles: Map<Name, Role>) fails Re
   claim if succeeds { @drops_just(old self, student) } else { identical(self, old self) }
 
   adviser = @placements.get(student)?.adviser else fail Refusal.not_matched
-  (student_role, adviser_role) = (roles.get(student), roles.get(adviser))
-  if student_role == :student and adviser_role == :adviser { fail Refusal.final }
+  if not has_left(student, :student, roles) and not has_left(adviser, :adviser, roles) {
+    fail Refusal.final
+  }
 
   spec before = self
   @placements.remove(student)
@@ -209,6 +219,7 @@ pub fn Roster.release(edit self, student: Name, roles: Map<Name, Role>) fails Re
     )
   }
 
+  (student_role, adviser_role) = (roles.get(student), roles.get(adviser))
   @releases.insert(@releases.size(), Release { student, adviser, student_role, adviser_role })
 }
 

@@ -29,7 +29,7 @@ pub fn outcome_notice(state: Public, caller: Caller, roles: Map<Name, Role>) -> 
 
 fn totals_notice(roster: Roster, roles: Map<Name, Role>) -> Text {
   matched = roster.placements.size()
-  looking = roles.keys().filter(name => roster.is_listed(name, roles) and roster.is_looking(name))
+  looking = roles.keys().filter(name => roster.has_person(name, roles) and roster.is_looking(name))
   unmatched = looking.count(name => roster.students.has(name))
   free_places = looking.sum(name => roster.free_places(name))
   "* TOTALS matched={matched} unmatched={unmatched} free_places={free_places}\n"
@@ -146,13 +146,13 @@ fn roll(
 ) -> Text {
   var lines = List<Text>()
   for (name, cutoff) in joined {
-    is_listed = roster.is_listed(name, roles)
-    presence = if not is_listed { "left" } else if online.has(name) { "here" } else { "away" }
-    is_due = is_listed and roster.is_looking(name) and not is_up_to_date(schedule, name, cutoff)
+    has_left = not roster.has_person(name, roles)
+    presence = if has_left { "left" } else if online.has(name) { "here" } else { "away" }
+    is_due = not has_left and roster.is_looking(name) and not is_up_to_date(schedule, name, cutoff)
     ranking = if is_due { " ranking=due" } else { "" }
     summary = "{presence} interviews={schedule.interview_count(name)}{ranking}"
     if roster.advisers.get(name) is some(adviser) {
-      free = if is_listed { roster.free_places(name) } else { 0 }
+      free = if has_left { 0 } else { roster.free_places(name) }
       lines.push("{name} adviser {summary} places={adviser.places} free={free}")
     } else {
       placed = roster.placements.get(name).map(it => " adviser={it.adviser}") else ""
