@@ -13,7 +13,7 @@ pub fn run(
   online: Set<Name>,
   roles: Map<Name, Role>,
 ) fails Refusal {
-  // **Stable, and by consent,** in terms of the saved lists and the saved matches alone.
+  // **Stable, and by consent,** in terms of the saved rankings and the saved matches alone.
   claim if command is :run_matching and succeeds {
     (old state).rankings.leaves_stable(old state.roster, state.roster, roles)
       and (old state).rankings.has_consent(old state.roster, state.roster, roles)
@@ -40,15 +40,15 @@ pub fn run(
       and identical(state, State { ..old state, roster: state.roster })
   }
 
-  // A refusal leaves no trace, so it could be timed over and over to learn what the lists say.
-  claim if fails { Rankings.list_of never called }
+  // A refusal leaves no trace, so it could be timed over and over to learn what the rankings say.
+  claim if fails { Rankings.ranking_of never called }
 
-  // A list only changes when its owner sends one, and is then just what they sent.
+  // A ranking only changes when its owner sends one, and is then just what they sent.
   claim every name: Name {
     if name == caller.name and command is :rank(names) and succeeds {
-      state.rankings.saved_list(name) is some(list) and list == names
+      state.rankings.saved_ranking(name) is some(list) and list == names
     } else {
-      state.rankings.saved_list(name) == (old state).rankings.saved_list(name)
+      state.rankings.saved_ranking(name) == (old state).rankings.saved_ranking(name)
     }
   }
 
@@ -104,7 +104,7 @@ pub fn run(
       and state.schedule.pairs_just(old state.schedule, caller.name, adviser)
   }
 
-  // No list that either of the two has already sent counts as sent after their interview began.
+  // No ranking that either of the two has already sent counts as sent after their interview began.
   claim every name: Name {
     if command is :drop_in
         and succeeds
@@ -147,7 +147,7 @@ pub fn run(
     :start(plan) => state.schedule.start(plan, state.roster, online, state.requests)
     :end_round(round) => state.schedule.end_round(round, state.roster, online, state.requests)
     :run_matching => {
-      _ = state.schedule.finished_series()  // Any refusal has to come before the lists are read.
+      _ = state.schedule.finished_series()  // Any refusal has to come before the rankings are read.
       state.rankings.run_matching(edit state.roster, roles)
       state.schedule.follow_matching(state.roster, online, state.requests)
     }

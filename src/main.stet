@@ -29,9 +29,9 @@ claim never uses saved_state.Store except [
   saved_state.Database.attend,
 ]
 
-// Nor is a list shown outside its owner's connection, or a matching tried that isn't MATCH's.
-claim never uses rankings.Rankings.own_list except [views.own_list]
-claim never uses views.own_list except [talk.run]
+// Nor is a ranking shown outside its owner's connection, or a matching tried that isn't MATCH's.
+claim never uses rankings.Rankings.own_ranking except [views.own_ranking]
+claim never uses views.own_ranking except [talk.run]
 claim never uses matching.deferred_acceptance except [commands.run]
 
 // The claims on `commands.run` would miss a change that was saved some other way.

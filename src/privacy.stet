@@ -1,6 +1,7 @@
-// Proves that nobody's list or requests show in what anyone else is told. Nothing calls this code.
+// Proves that nobody's ranking or requests show in what anyone else is told. Nothing calls this
+// code.
 //
-// Take two years that differ only in other people's lists. They look alike to me at the start,
+// Take two years that differ only in other people's rankings. They look alike to me at the start,
 // every command keeps them alike unless a matching comes out differently, and while they're alike
 // I'm told the same in both. The claims are about every Query and Command, so they cover new ones.
 // main.stet keeps the rankings and the requests from all other code.
@@ -13,27 +14,27 @@ import ./rooms
 import ./state { State }
 import ./views
 
-spec fn look_alike(a: State, b: State, viewer: Name) -> Bool {
+spec fn differ_only_in_others_rankings(a: State, b: State, viewer: Name) -> Bool {
   identical(a, State { ..b, rankings: a.rankings }) and a.rankings.looks_like(b.rankings, viewer)
 }
 
 // ## Replies and notices
 
-pub proof fn notices_hide_lists(
+pub proof fn notices_hide_rankings(
   a: State,
   b: State,
   viewer: Caller,
   time_left: Duration,
   roles: Map<Name, Role>,
 ) {
-  require look_alike(a, b, viewer.name)
+  require differ_only_in_others_rankings(a, b, viewer.name)
   claim views.outcome_notice(a.public(), viewer, roles)
     == views.outcome_notice(b.public(), viewer, roles)
   claim views.stage_notice(a.public(), viewer, time_left)
     == views.stage_notice(b.public(), viewer, time_left)
 }
 
-pub proof fn replies_hide_lists(
+pub proof fn replies_hide_rankings(
   a: State,
   b: State,
   viewer: Caller,
@@ -41,7 +42,7 @@ pub proof fn replies_hide_lists(
   online: Set<Name>,
   roles: Map<Name, Role>,
 ) {
-  require look_alike(a, b, viewer.name)
+  require differ_only_in_others_rankings(a, b, viewer.name)
   claim views.answer(a, viewer, query, online, roles)
     == views.answer(b, viewer, query, online, roles)
 }
@@ -50,8 +51,14 @@ fn hearers(state: State, speaker: Name, room: rooms.Room) -> (List<Name>, Refusa
   (rooms.audience(state.public(), speaker, room) catch refusal { return ([], refusal) }, none)
 }
 
-pub proof fn rooms_hide_lists(a: State, b: State, viewer: Name, speaker: Name, room: rooms.Room) {
-  require look_alike(a, b, viewer)
+pub proof fn rooms_hide_rankings(
+  a: State,
+  b: State,
+  viewer: Name,
+  speaker: Name,
+  room: rooms.Room,
+) {
+  require differ_only_in_others_rankings(a, b, viewer)
   claim hearers(a, speaker, room) == hearers(b, speaker, room)
 }
 
@@ -70,7 +77,7 @@ fn refusal_of(
 
 // Whoever sends a command, it gets the same answer in both years and leaves them alike. For MATCH,
 // that's as long as it pairs the same people.
-pub fn commands_hide_lists(
+pub fn commands_hide_rankings(
   edit a: State,
   edit b: State,
   viewer: Name,
@@ -91,19 +98,19 @@ pub fn commands_hide_lists(
     proof same_members_sorted(ours, theirs, (x, y) => x.student < y.student)
   }
 
-  spec were_alike = look_alike(a, b, viewer)
+  spec were_alike = differ_only_in_others_rankings(a, b, viewer)
   first = refusal_of(edit a, sender, command, online, roles)
   second = refusal_of(edit b, sender, command, online, roles)
   prove if were_alike { first == second }
   prove if were_alike { identical(a.schedule, b.schedule) }
   prove if were_alike { identical(a.requests, b.requests) }
   prove if were_alike { a.rankings.looks_like(b.rankings, viewer) }
-  proof_only(not were_alike or (first == second and look_alike(a, b, viewer)))
+  proof_only(not were_alike or (first == second and differ_only_in_others_rankings(a, b, viewer)))
 }
 
-// The years also stay alike if someone else has one list accepted in the first, and another in the
-// second.
-pub fn sending_hides_list(
+// The years also stay alike if someone else has one ranking accepted in the first, and another in
+// the second.
+pub fn sending_hides_ranking(
   edit a: State,
   edit b: State,
   viewer: Name,
@@ -114,11 +121,11 @@ pub fn sending_hides_list(
 ) -> ProofOnly<Bool> fails nothing {
   claim result
 
-  spec were_alike = look_alike(a, b, viewer)
+  spec were_alike = differ_only_in_others_rankings(a, b, viewer)
   first = refusal_of(edit a, sender, :rank(lists.0), online, roles)
   second = refusal_of(edit b, sender, :rank(lists.1), online, roles)
   if sender.name == viewer or first is not none or second is not none { return proof_only(true) }
-  proof_only(not were_alike or look_alike(a, b, viewer))
+  proof_only(not were_alike or differ_only_in_others_rankings(a, b, viewer))
 }
 
 // ## Requests

@@ -21,13 +21,14 @@ pub type Command =
   | release(student: Name?)  // None if it wasn't given one name. Other refusals come before that.
 
 // A query is answered by `views.answer`.
-pub type Query = advisers(search: Text) | met | own_list | own_requests | who | help
+pub type Query = advisers(search: Text) | met | own_ranking | own_requests | who | help
 
-pub type Request = command(Command) | query(Query) | say(Room, Message) | status | quit
+// Any line that a client can send once it has logged in.
+pub type Input = command(Command) | query(Query) | say(Room, Message) | status | quit
 
-pub fn Request.is_open_to(self, role: Role) -> Bool {
+pub fn Input.is_open_to(self, role: Role) -> Bool {
   match self {
-    :command(:join(_) | :rank(_)) | :say(..) | :query(:met | :own_list) => role is not :chair
+    :command(:join(_) | :rank(_)) | :say(..) | :query(:met | :own_ranking) => role is not :chair
     :command(:ask(_) | :drop_in) | :query(:own_requests) => role is :student
     :command(:set_places(_)) => role is :adviser
     :command(:start(_) | :end_round(_) | :run_matching | :release(_)) | :query(:who) =>
@@ -71,8 +72,8 @@ const usage: List<(Text, Text)> = [
 
 pub fn help(role: Role) -> List<Text> {
   usage.filter_map(((example, meaning)) => {
-    request = parse(example) catch _ { panic("an example in HELP isn't a command") }
-    if request.is_open_to(role) { "{example.pad_end(25)}{meaning}" } else { none }
+    input = parse(example) catch _ { panic("an example in HELP isn't a command") }
+    if input.is_open_to(role) { "{example.pad_end(25)}{meaning}" } else { none }
   })
 }
 
@@ -82,12 +83,12 @@ pub fn parse_login(line: [u8]) -> Text? {
   if verb.upper_ascii() == "LOGIN" { token } else { none }
 }
 
-pub fn parse(line: [u8]) -> Request fails Refusal {
+pub fn parse(line: [u8]) -> Input fails Refusal {
   (verb, rest) = first_word(line.utf8() else fail Refusal.unknown)
   match verb.upper_ascii() {
     "JOIN" => :command(:join(parse_interests(rest) else fail Refusal.interests))
     "PLACES" => :command(:set_places(parse_places(rest) else fail Refusal.places))
-    "RANK" if rest.is_empty() => :query(:own_list)
+    "RANK" if rest.is_empty() => :query(:own_ranking)
     "RANK" => :command(:rank(parse_names(rest) else fail Refusal.not_met))
     "UNRANK" => alone(:command(:rank([])), rest)
     "ASK" if rest.is_empty() => :query(:own_requests)
@@ -113,8 +114,8 @@ pub fn parse(line: [u8]) -> Request fails Refusal {
   }
 }
 
-fn alone(take request: Request, rest: Str) -> Request fails Refusal {
-  if rest.is_empty() { request } else { fail Refusal.arguments }
+fn alone(take input: Input, rest: Str) -> Input fails Refusal {
+  if rest.is_empty() { input } else { fail Refusal.arguments }
 }
 
 fn parse_places(text: Str) -> Places? { Places.of(try text.to_int()) }

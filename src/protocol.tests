@@ -31,7 +31,7 @@ test "a message can't be empty, too long, or able to pass for the relay's own li
 expect parse("RANK Knuth, liskov") == :command(:rank(["knuth", "liskov"]))
 
 // Only UNRANK empties a list, so that a slip can't.
-expect parse("RANK") == :query(:own_list)
+expect parse("RANK") == :query(:own_ranking)
 expect parse("RANK ,") fails :not_met
 
 // The same goes for UNASK. A bad name is refused later, once the sender's role has been checked.

@@ -1,5 +1,5 @@
-// Everyone's private list. No other module can read the table, so keep this one small: whatever it
-// returns is all that can ever be shown.
+// Everyone's private ranking. No other module can read the table, so keep this one small: whatever
+// it returns is all that can ever be shown.
 import server/store
 import ./cutoffs { Cutoff }
 import ./directory { Caller }
@@ -23,15 +23,15 @@ pub Rankings is store.Tables
 pub fn Rankings.new() -> Rankings { Rankings {} }
 
 // Only claims can call this.
-pub spec fn Rankings.saved_list(self, name: Name) -> List<Name>? { @lists.row(name)?.names }
+pub spec fn Rankings.saved_ranking(self, name: Name) -> List<Name>? { @lists.row(name)?.names }
 
-// The viewer has the same list in both. Everyone else's may differ in all but its cutoff.
+// The viewer has the same ranking in both. Everyone else's may differ in all but its cutoff.
 pub spec fn Rankings.looks_like(self, other: Rankings, viewer: Name) -> Bool {
-  @saved_list(viewer) == other.saved_list(viewer)
+  @saved_ranking(viewer) == other.saved_ranking(viewer)
     and every name: Name { @lists.row(name)?.cutoff == other.lists.row(name)?.cutoff }
 }
 
-// Replaces the caller's list. Whether it's accepted doesn't depend on anyone else's.
+// Replaces the caller's ranking. Whether it's accepted doesn't depend on anyone else's.
 pub fn Rankings.submit(edit self, caller: Caller, names: [Name], schedule: Schedule) fails Refusal {
   // Any list of different people whom the caller has met is accepted, and no other.
   claim succeeds
@@ -46,7 +46,7 @@ pub fn Rankings.submit(edit self, caller: Caller, names: [Name], schedule: Sched
 
 pub fn Rankings.note_drop_in(edit self, name: Name, round: Size) {
   claim every other: Name {
-    @saved_list(other) == (old self).saved_list(other)
+    @saved_ranking(other) == (old self).saved_ranking(other)
       and if other == name and (old self).cutoff_of(name) is some(cutoff) {
         @cutoff_of(name) == min(cutoff, round - 1)
       } else {
@@ -57,23 +57,24 @@ pub fn Rankings.note_drop_in(edit self, name: Name, round: Size) {
   _ = @lists.update(name, list => { list.cutoff = cutoffs.after_drop_in(list.cutoff, round) })
 }
 
-// This takes a Caller and not a name, so a list is only given to whoever showed its owner's token.
-pub fn Rankings.own_list(self, caller: Caller) -> List<Name> {
-  claim result == (@saved_list(caller.name) else [])
+// This takes a Caller and not a name, so a ranking is only given to whoever showed its owner's
+// token.
+pub fn Rankings.own_ranking(self, caller: Caller) -> List<Name> {
+  claim result == (@saved_ranking(caller.name) else [])
 
-  @list_of(caller.name)
+  @ranking_of(caller.name)
 }
 
 // This is none if they haven't sent a ranking.
 pub fn Rankings.cutoff_of(self, name: Name) -> Cutoff? { @lists.get(name)?.cutoff }
 
-fn Rankings.list_of(self, name: Name) -> List<Name> { @lists.get(name)?.names else [] }
+fn Rankings.ranking_of(self, name: Name) -> List<Name> { @lists.get(name)?.names else [] }
 
 // ## Matching
 
-// This person's saved list has `other`, and ahead of `than` if there is one.
+// This person's saved ranking has `other`, and ahead of `than` if there is one.
 spec fn Rankings.prefers(self, name: Name, other: Name, than: Name?) -> Bool {
-  list = @saved_list(name) else return false
+  list = @saved_ranking(name) else return false
   list.has(other)
     and (if than is some(worse) {
       matching.position(list, other) < matching.position(list, worse)
@@ -116,7 +117,7 @@ pub spec fn Rankings.leaves_stable(
   }
 }
 
-// Each new match is between two who took part, and is in both of their saved lists.
+// Each new match is between two who took part, and is in both of their saved rankings.
 pub spec fn Rankings.has_consent(
   self,
   before: Roster,
@@ -164,12 +165,12 @@ pub fn Rankings.run_matching(self, edit roster: Roster, roles: Map<Name, Role>) 
 // Matches the students who have no adviser to the places that are left. `roles` is the people file
 // as it is now, so that nobody is matched with someone who has left the department.
 pub fn Rankings.new_matches(self, roster: Roster, roles: Map<Name, Role>) -> List<Match> {
-  // **Consent,** in terms of the saved lists.
+  // **Consent,** in terms of the saved rankings.
   claim every pair in result {
-    @list_of(pair.student).has(pair.adviser) and @list_of(pair.adviser).has(pair.student)
+    @ranking_of(pair.student).has(pair.adviser) and @ranking_of(pair.adviser).has(pair.student)
   }
 
-  // It's the stable matching of the saved lists that's best for the students.
+  // It's the stable matching of the saved rankings that's best for the students.
   claim matching.is_stable_matching(@market(roster, roles), result)
   claim matching.is_best_for_students(@market(roster, roles), result)
   claim matching.is_in_name_order(result)
@@ -184,7 +185,7 @@ pub fn Rankings.new_matches(self, roster: Roster, roles: Map<Name, Role>) -> Lis
 }
 
 fn Rankings.market(self, roster: Roster, roles: Map<Name, Role>) -> Market {
-  // Everyone who should take part does, with the list that they sent, and nobody else.
+  // Everyone who should take part does, with the ranking that they sent, and nobody else.
   claim every name: Name {
     result.students.has(name)
       == (roster.students.has(name)
@@ -196,18 +197,21 @@ fn Rankings.market(self, roster: Roster, roles: Map<Name, Role>) -> Market {
     result.advisers.has(name) == (roster.advisers.has(name) and roles.get(name) == :adviser)
   }
 
-  claim every name, list in result.students { list == @list_of(name) }
+  claim every name, list in result.students { list == @ranking_of(name) }
   claim every name, opening in result.advisers {
-    opening.ranking == @list_of(name)
+    opening.ranking == @ranking_of(name)
       and opening.places == roster.places_offered(name) - roster.load(name)
   }
 
   var market = Market { students: Map(), advisers: Map() }
   for name, _ in roles {
     if roster.has_student(name, roles) and not roster.placements.has(name) {
-      market.students[name] = @list_of(name)
+      market.students[name] = @ranking_of(name)
     } else if roster.has_adviser(name, roles) {
-      market.advisers[name] = Opening { places: roster.free_places(name), ranking: @list_of(name) }
+      market.advisers[name] = Opening {
+        places: roster.free_places(name),
+        ranking: @ranking_of(name),
+      }
     }
   }
 

@@ -10,7 +10,7 @@ import ./directory { Caller, Directory }
 import ./hub
 import ./people { Name, Role }
 import ./people_file
-import ./protocol { Query, Request }
+import ./protocol { Input, Query }
 import ./refusal { Refusal }
 import ./state as saved { database, State }
 import ./views
@@ -58,13 +58,13 @@ pub fn handle_connection(edit connection: listener.Connection, directory: Direct
 
     // The person may have logged in somewhere else during the waits above.
     if not session.is_current() or line.trim().is_empty() { continue }
-    request = protocol.parse(line) catch refusal {
+    input = protocol.parse(line) catch refusal {
       connection.send(refusal.line())
       continue
     }
 
-    connection.send(reply_to(caller, request, directory))
-    if request is :quit { return }
+    connection.send(reply_to(caller, input, directory))
+    if input is :quit { return }
   }
 }
 
@@ -77,8 +77,8 @@ fn log_in(socket: net.Conn, line: [u8], directory: Directory) -> Caller fails Re
   caller
 }
 
-fn reply_to(caller: Caller, request: Request, directory: Directory) -> Text {
-  run(caller, request, directory) catch e {
+fn reply_to(caller: Caller, input: Input, directory: Directory) -> Text {
+  run(caller, input, directory) catch e {
     match e {
       Refusal(refusal) => refusal.line()
       error.Error(failure) => {
@@ -90,20 +90,20 @@ fn reply_to(caller: Caller, request: Request, directory: Directory) -> Text {
   }
 }
 
-fn run(caller: Caller, request: Request, directory: Directory) -> Text {
+fn run(caller: Caller, input: Input, directory: Directory) -> Text {
   // A command is run as it was sent, for its sender, with those whom the hub says are online.
   claim before commands.run(_, sender, sent, here, roles) {
     sender == caller
-      and request == :command(sent)
+      and input == :command(sent)
       and identical(roles, directory.roles)
       and (any hub.online() returned names { identical(here, names) })
   }
 
   // All that's said is what the caller sent, to the room that they named.
-  claim before hub.say(speaker, to, text) { speaker == caller and request == :say(to, text) }
+  claim before hub.say(speaker, to, text) { speaker == caller and input == :say(to, text) }
 
-  // A list is only fetched for the person who asked.
-  claim before views.own_list(_, owner) { owner == caller }
+  // A ranking is only fetched for the person who asked.
+  claim before views.own_ranking(_, owner) { owner == caller }
 
   // Only the chair starts or ends a round, runs a matching, or releases a student.
   claim before commands.run(_, _, sent, _, _) {
@@ -114,24 +114,24 @@ fn run(caller: Caller, request: Request, directory: Directory) -> Text {
 
   // A shutdown sends people away, so interviews that were given out then would leave them out.
   claim before saved_state.Database.change {
-    request is :command(:join(_) | :set_places(_) | :rank(_) | :ask(_))
+    input is :command(:join(_) | :set_places(_) | :rank(_) | :ask(_))
       or last listener.is_stopping returned false
   }
 
   // The change below is the only one.
-  claim saved_state.Database.change.calls.size <= Int(request is :command(_))
+  claim saved_state.Database.change.calls.size <= Int(input is :command(_))
 
   // It's given the rankings, so it returns nothing.
   claim saved_state.Database.change.calls.size == saved_state.Database<State>.change<()>.calls.size
 
   // A command is only confirmed once the store has said that it's saved.
-  claim if succeeds and request is :command(_) { saved_state.Database.change returned _ }
+  claim if succeeds and input is :command(_) { saved_state.Database.change returned _ }
 
-  if not request.is_open_to(caller.role) { fail Refusal.role }
-  is_paced = caller.role is not :chair and request is not :quit
+  if not input.is_open_to(caller.role) { fail Refusal.role }
+  is_paced = caller.role is not :chair and input is not :quit
   if is_paced and not rate.spend(pace, caller.name, 1) { fail Refusal.busy }
 
-  match request {
+  match input {
     :command(command) => {
       if command.is_barred_in_shutdown() and listener.is_stopping() { fail Refusal.stopping }
       online = hub.online()

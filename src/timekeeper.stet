@@ -43,7 +43,7 @@ fn keep_time() fails error.Error {
 
   online = hub.online()
   database.change(rules.no_caller(), (state, _) => {
-    // The clock only ends the round, and leaves the lists, requests, places and matches alone.
+    // The clock only ends the round, and leaves the rankings, requests, places and matches alone.
     claim before Schedule.end_round(schedule, _, roster, _, requests) {
       identical(schedule, old state.schedule)
         and identical(roster, old state.roster)

@@ -76,7 +76,7 @@ pub fn answer(
   match query {
     :advisers(search) => advisers(state.public(), caller, search, online, roles)
     :met => met(state.public(), caller)
-    :own_list => own_list(state, caller)
+    :own_ranking => own_ranking(state, caller)
     :own_requests => own_requests(state, caller, roles)
     :who => who(state, online, roles)
     :help => listing(protocol.help(caller.role))
@@ -113,8 +113,8 @@ fn met(state: Public, caller: Caller) -> Text {
   listing(state.schedule.met(caller.name).keys().map(name => "{name}: {topics(state, name)}"))
 }
 
-fn own_list(state: State, caller: Caller) -> Text {
-  listing(state.rankings.own_list(caller).map(name => "{name}"))
+fn own_ranking(state: State, caller: Caller) -> Text {
+  listing(state.rankings.own_ranking(caller).map(name => "{name}"))
 }
 
 fn own_requests(state: State, caller: Caller, roles: Map<Name, Role>) -> Text {
@@ -163,7 +163,7 @@ fn roll(
   listing(lines)
 }
 
-// Whether this person has sent a list, even an empty one, since their latest interview began.
+// Whether this person has sent a ranking, even an empty one, since their latest interview began.
 fn is_up_to_date(schedule: Schedule, name: Name, cutoff: Cutoff?) -> Bool {
   latest = schedule.latest_round_of(name) else return true
   cutoff is some(it) and not cutoffs.was_sent_before(it, latest)
