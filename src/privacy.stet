@@ -7,6 +7,7 @@
 // main.stet keeps the rankings and the requests from all other code.
 import ./commands
 import ./directory { Caller }
+import ./matching { Match }
 import ./people { Name, Role }
 import ./protocol { Command, Query }
 import ./refusal { Refusal }
@@ -63,6 +64,8 @@ pub proof fn rooms_hide_rankings(
 }
 
 // ## Commands
+// A claim can't make a call that edits its argument. So each proof about commands is an ordinary
+// function, which runs one in both years, and whose claims compare them afterward.
 
 fn refusal_of(
   edit state: State,
@@ -75,8 +78,12 @@ fn refusal_of(
   none
 }
 
+spec fn has_same_pairs(ours: [Match], theirs: [Match]) -> Bool {
+  ours.all(pair => theirs.has(pair)) and theirs.all(pair => ours.has(pair))
+}
+
 // Whoever sends a command, it gets the same answer in both years and leaves them alike. For MATCH,
-// that's as long as it pairs the same people.
+// that's as long as it pairs the same people. Returns whether the answers were the same.
 pub fn commands_hide_rankings(
   edit a: State,
   edit b: State,
@@ -85,47 +92,51 @@ pub fn commands_hide_rankings(
   command: Command,
   online: Set<Name>,
   roles: Map<Name, Role>,
-) -> ProofOnly<Bool> fails nothing {
-  claim result
+) -> Bool fails nothing {
+  spec were_alike = differ_only_in_others_rankings(old a, old b, viewer)
+    and (command is not :run_matching
+      or has_same_pairs(
+        (old a).rankings.new_matches(old a.roster, roles),
+        (old b).rankings.new_matches(old b.roster, roles),
+      ))
+  claim if were_alike { result and differ_only_in_others_rankings(a, b, viewer) }
 
   if command is :run_matching {
     ours = a.rankings.new_matches(a.roster, roles)
     theirs = b.rankings.new_matches(b.roster, roles)
-    if not ours.all(pair => theirs.has(pair)) or not theirs.all(pair => ours.has(pair)) {
-      return proof_only(true)
+    prove if were_alike { ours == theirs } by {
+      same_members_sorted(ours, theirs, (x, y) => x.student < y.student)
     }
-
-    proof same_members_sorted(ours, theirs, (x, y) => x.student < y.student)
   }
 
-  spec were_alike = differ_only_in_others_rankings(a, b, viewer)
   first = refusal_of(edit a, sender, command, online, roles)
   second = refusal_of(edit b, sender, command, online, roles)
   prove if were_alike { first == second }
   prove if were_alike { identical(a.schedule, b.schedule) }
   prove if were_alike { identical(a.requests, b.requests) }
   prove if were_alike { a.rankings.looks_like(b.rankings, viewer) }
-  proof_only(not were_alike or (first == second and differ_only_in_others_rankings(a, b, viewer)))
+  first == second
 }
 
 // The years also stay alike if someone else has one ranking accepted in the first, and another in
-// the second.
+// the second. Returns whether both were accepted.
 pub fn sending_hides_ranking(
   edit a: State,
   edit b: State,
   viewer: Name,
   sender: Caller,
-  lists: (List<Name>, List<Name>),
+  rankings: (List<Name>, List<Name>),
   online: Set<Name>,
   roles: Map<Name, Role>,
-) -> ProofOnly<Bool> fails nothing {
-  claim result
+) -> Bool fails nothing {
+  spec were_alike = differ_only_in_others_rankings(old a, old b, viewer)
+  claim if were_alike and result and sender.name != viewer {
+    differ_only_in_others_rankings(a, b, viewer)
+  }
 
-  spec were_alike = differ_only_in_others_rankings(a, b, viewer)
-  first = refusal_of(edit a, sender, :rank(lists.0), online, roles)
-  second = refusal_of(edit b, sender, :rank(lists.1), online, roles)
-  if sender.name == viewer or first is not none or second is not none { return proof_only(true) }
-  proof_only(not were_alike or differ_only_in_others_rankings(a, b, viewer))
+  first = refusal_of(edit a, sender, :rank(rankings.0), online, roles)
+  second = refusal_of(edit b, sender, :rank(rankings.1), online, roles)
+  first is none and second is none
 }
 
 // ## Requests
@@ -134,6 +145,16 @@ pub fn sending_hides_ranking(
 
 spec fn differ_only_in_requests(a: State, b: State) -> Bool {
   identical(a, State { ..b, requests: a.requests })
+}
+
+// Everyone but the advisers has an interview in just the same rounds of both years.
+spec fn gives_same_turns(a: State, b: State) -> Bool {
+  every name: Name {
+    every round: Int {
+      a.roster.advisers.has(name)
+        or a.schedule.has_interview(name, round) == b.schedule.has_interview(name, round)
+    }
+  }
 }
 
 pub proof fn views_hide_requests(
@@ -154,7 +175,7 @@ pub proof fn views_hide_requests(
 
 // Whoever sends a command, it gets the same answer in both years, leaves the same matches and
 // rankings, and gives the same students an interview. If those are with the same advisers, the
-// years are still alike.
+// years are still alike. Returns whether the answers were the same.
 pub fn commands_hide_requests(
   edit a: State,
   edit b: State,
@@ -177,16 +198,20 @@ pub fn commands_hide_requests(
   claim if were_alike { a.schedule.differs_only_in_partners(b.schedule) }
 
   // **Requests cost nobody a turn.**
-  claim if were_alike {
-    every name: Name {
-      every round: Int {
-        a.roster.advisers.has(name)
-          or a.schedule.has_interview(name, round) == b.schedule.has_interview(name, round)
-      }
-    }
-  }
+  claim if were_alike { gives_same_turns(a, b) }
 
   first = refusal_of(edit a, sender, command, online, roles)
   second = refusal_of(edit b, sender, command, online, roles)
+  prove if were_alike { first == second }
+  prove if were_alike { identical(a.roster, b.roster) }
+
+  // Only three commands plan a round. The search is far shorter if it takes them one at a time.
+  prove if were_alike and command is not :start(_) | :end_round(_) | :run_matching {
+    identical(a.schedule, b.schedule)
+  }
+
+  prove if were_alike and command is :start(_) { gives_same_turns(a, b) }
+  prove if were_alike and command is :end_round(_) { gives_same_turns(a, b) }
+  prove if were_alike and command is :run_matching { gives_same_turns(a, b) }
   first == second
 }
