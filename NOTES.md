@@ -18,21 +18,19 @@
 15. **No token in an error.** No error about the people file shows any part of a token, whichever column it's in.
 
 ## Other rules
-- An interview is only given to people who are online when it begins. It counts from then, even if one side drops, and they can log in again and go on. Two people meet at most once between matchings, and those who are still looking may meet again after one.
+- An interview is only given to people who are online when it begins. It counts from then, even if one side drops, and they can log in again and go on. Two people meet at most once between matchings.
 - A round grants a request that isn't done if the two may meet, neither has a grant in this round, and every student who gets an interview can still have one with every grant kept. A student with no grant gets one of the remaining advisers: one they've never met if one is free, then one with the most shared topics, and then the one who has given the fewest interviews. They may be moved to another so that one more student gets an interview.
 - A student can ASK at any time, for anyone whom ADVISERS lists, and nobody is sent a notice. A request that's done keeps its position and has no more effect, even after a matching or a release, and a new ASK makes all of its requests afresh. ASK is refused with `ERR role`, `not_joined`, `too_many`, `not_adviser` or `repeated`, in that order, and the first two also apply to UNASK and to ASK alone. A word that isn't a name counts toward the five, and isn't an adviser. `ASK ,` gets `ERR not_adviser`, so that only UNASK empties the list.
 - DROPIN keeps turns fair even when that leaves several advisers idle, and between students with equally few interviews, whoever sends it first goes first. Just those two are sent INTERVIEW, unless the round is over by then. The interview makes a request done and both rankings due, even if they were sent earlier in that round. DROPIN is refused with `ERR arguments`, `role`, `stopping`, `not_joined` or `wait`, in that order, and any other command's `ERR arguments` comes first too.
 - A released student is unmatched and out of the final room, and putting someone back in the people file doesn't restore the match. That student, the others in that room and each chair are sent what STATUS would say, if they're online, and nobody else is told. RELEASE is refused with `ERR role` or `stopping`, and then with `not_matched` for anything but one matched student's name, or `final` if neither of the two has left.
-- Topics are shared if they're the same apart from case and spacing.
 - ADVISERS lists each adviser who has joined and hasn't left, and breaks ties by name. Its text is looked for within one topic, commas and all, and is never refused.
-- If no pair is left among those online right after a matching, the further interviews wait for the chair's START, even once a pair dials in. Otherwise they start at once, with the rounds and minutes of the last START.
-- A round that a restart interrupts keeps its partners, and gets its full time again. START, END, MATCH, RELEASE and DROPIN are refused while the relay is stopping.
-- People can rank at any time, including someone they're meeting now. A ranking stands for later matchings until it's replaced. Someone who sent none isn't matched, and MATCH doesn't wait for them.
-- Being offline doesn't keep anyone from being matched. Someone has left if they're taken out of the people file or listed in another role. That does keep them from being matched, but doesn't undo a match. WHO shows no ranking due for them, and TOTALS doesn't count them as unmatched or their places as free.
+- The series that follows a matching has the rounds and minutes of the last START. If no pair is online right then, it waits for the chair's START, even once a pair dials in.
+- START, END, MATCH, RELEASE and DROPIN are refused while the relay is stopping.
+- People can rank at any time, including someone they're meeting now. A ranking stands for later matchings until it's replaced.
+- WHO shows no ranking due for someone who has left, and TOTALS doesn't count them as unmatched or their places as free.
 - A line of the people file is also refused if it isn't UTF-8, even as a comment, if its token begins with `#` or has an ASCII control character, or if it begins a token with `sha256:`, in any case, and isn't a hash. A token is repeated even if one line gives it by its hash. A file of no bytes is refused.
 - Until a name joins, its role can be changed freely.
 - An adviser can't set fewer places than they've filled, and gets no interviews while they have none free.
-- Talk is never saved, and isn't kept for someone who's away.
-- A second login ends the first. A client that falls 128 KB behind is disconnected.
+- A second login ends the first.
 - Students and advisers may send 50 commands at once, and then 5 a second.
-- A name is 1 to 32 lower-case letters, digits, dots, dashes or underscores. A message may have 1,000 bytes, and a person 10 topics of 60 bytes, with no control characters.
+- A message may have 1,000 bytes, and a person 10 topics of 60 bytes, with no control characters.

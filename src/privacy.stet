@@ -1,10 +1,10 @@
 // Proves that nobody's ranking or requests show in what anyone else is told. Nothing calls this
 // code.
 //
-// Take two years that differ only in other people's rankings. They look alike to me at the start,
-// every command keeps them alike unless a matching comes out differently, and while they're alike
-// I'm told the same in both. The claims are about every Query and Command, so they cover new ones.
-// main.stet keeps the rankings and the requests from all other code.
+// **Private rankings.** Take two years that differ only in other people's rankings. They look alike
+// to me at the start, every command keeps them alike unless a matching comes out differently, and
+// while they're alike I'm told the same in both. The claims are about every Query and Command, so
+// they cover new ones. main.stet keeps the rankings and the requests from all other code.
 import ./commands
 import ./directory { Caller }
 import ./matching { Match }
@@ -140,8 +140,9 @@ pub fn sending_hides_ranking(
 }
 
 // ## Requests
-// The argument is the same, for as long as the two years have the same interviews. An ASK that's
-// sent in just one of them leaves them alike too, by the claims on `commands.run`.
+// **Private requests.** The argument is the same, for as long as the two years have the same
+// interviews. An ASK that's sent in just one of them leaves them alike too, by the claims on
+// `commands.run`.
 
 spec fn differ_only_in_requests(a: State, b: State) -> Bool {
   identical(a, State { ..b, requests: a.requests })

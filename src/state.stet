@@ -98,6 +98,7 @@ spec fn keeps_order(before: Roster, after: Roster) -> Bool {
   }
 }
 
+// **Matches stand.**
 fn keeps_matches(before: Roster, after: Roster) -> Bool {
   release = after.releases.get(before.releases.size())  // This change's, if it made one.
   after.placements.all_changes(before.placements, (student, was, now) => {

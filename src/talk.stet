@@ -124,7 +124,8 @@ fn run(caller: Caller, input: Input, directory: Directory) -> Text {
   // It's given the rankings, so it returns nothing.
   claim saved_state.Database.change.calls.size == saved_state.Database<State>.change<()>.calls.size
 
-  // A command is only confirmed once the store has said that it's saved.
+  // **Nothing confirmed is lost.** A command is only confirmed once the store has said that it's
+  // saved.
   claim if succeeds and input is :command(_) { saved_state.Database.change returned _ }
 
   if not input.is_open_to(caller.role) { fail Refusal.role }
