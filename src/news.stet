@@ -18,22 +18,31 @@ pub fn News.update_for(self, caller: Caller) -> Update {
 // Whatever this looks at has to move `Public.progress`, or nobody will ask for the news.
 pub fn between(before: Public, after: Public) -> News {
   if before.schedule.matchings != after.schedule.matchings { return for_everyone(:status) }
-  is_same_stage = before.schedule.stage() == after.schedule.stage()
-  var news = for_everyone(if is_same_stage { :nothing } else { :stage })
 
-  // Each interview has one adviser, and so does each final room.
-  for adviser in after.roster.advisers.all().keys() {
-    if after.schedule.partner(adviser) is some(student)
-        and before.schedule.partner(adviser) is none {
-      for name in [adviser, student] { _ = news.named.get_or_insert(name, :stage) }
-    }
+  var news = for_everyone(:stage)
+  if before.schedule.stage() == after.schedule.stage() {
+    news = for_everyone(:nothing)
+    for name in newly_paired(before, after) { news.named[name] = :stage }
+  }
 
-    // Between matchings, a final room can only lose students.
-    if after.roster.places_taken(adviser) != before.roster.places_taken(adviser) {
-      for name in before.roster.students_of(adviser) + [adviser] { news.named[name] = :status }
-      news.chairs = :status
-    }
+  for release in after.roster.releases_since(before.roster) {
+    room = [release.student, release.adviser] + after.roster.students_of(release.adviser)
+    for name in room { news.named[name] = :status }
+    news.chairs = :status
   }
 
   news
+}
+
+// Both sides of each interview that has been added to the round.
+fn newly_paired(before: Public, after: Public) -> List<Name> {
+  if before.schedule.total_interviews() == after.schedule.total_interviews() { return [] }
+
+  var names = List<Name>()
+  for adviser in after.roster.advisers.all().keys() {
+    if before.schedule.partner(adviser) is not none { continue }
+    if after.schedule.partner(adviser) is some(student) { names.extend([adviser, student]) }
+  }
+
+  names
 }

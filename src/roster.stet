@@ -29,9 +29,10 @@ pub type Roster {
   pub readonly placements: store.Table<Name, Placement, store.InMemory, PlacementIndexes> =
     store.Table(),
 
-  // The releases since the relay started, numbered from 0. `State.rules` won't save a change that
-  // undoes a match unless it adds one here that excuses it, since that check isn't given the people
-  // file. Nothing else depends on these.
+  // The releases since the relay started, numbered from 0. Two things depend on these, so none can
+  // be removed. `news.between` reads them to find whom to tell. And `State.rules` won't save a
+  // change that undoes a match unless it adds one that excuses that, since it isn't given the
+  // people file.
   pub readonly releases: store.Table<Int, Release, store.Unsaved> = store.Table(),
 }
 
@@ -221,6 +222,13 @@ pub fn Roster.release(edit self, student: Name, roles: Map<Name, Role>) fails Re
 
   (student_role, adviser_role) = (roles.get(student), roles.get(adviser))
   @releases.insert(@releases.size(), Release { student, adviser, student_role, adviser_role })
+}
+
+pub fn Roster.releases_since(self, earlier: Roster) -> List<Release> {
+  first = earlier.releases.size()
+  List.filled_by(@releases.size() - first, at => {
+    @releases.get(first + at) else panic("releases are numbered in order")
+  })
 }
 
 proof fn same_size(a: SpecMap<Name, Placement>, b: SpecMap<Name, Placement>) {

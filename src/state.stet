@@ -34,13 +34,13 @@ pub fn latest() -> Public fails nothing uses saved_state.Store {
   database.state().public()
 }
 
-// There's news whenever this changes. Within a stage, matches only go and interviews only come.
-pub data Progress { stage: Stage, matches: Size, interviews: Size }
+// There's news whenever this changes.
+pub data Progress { stage: Stage, releases: Size, interviews: Size }
 
 pub fn Public.progress(self) -> Progress {
   Progress {
     stage: @schedule.stage(),
-    matches: @roster.placements.size(),
+    releases: @roster.releases.size(),
     interviews: @schedule.total_interviews(),
   }
 }
